@@ -1,0 +1,108 @@
+// Exact numbers, for what goes into a formula and what's reported about it. A float wouldn't do,
+// since it can't hold 0.1, and an error bound has to be measured from the number that was meant.
+
+must only panic explicitly
+
+import big { Integer }
+import ./exact { Fraction }
+
+// A fraction of any size. It isn't kept in lowest terms, but `==` compares values.
+pub type Number { internal readonly top: Integer, internal readonly bottom: Integer }
+  claim @bottom.value() > 0
+
+pub data NotANumber { text: Text }
+
+NotANumber is Shown {
+  fn text(self) -> Text { "\"{@text}\" isn't a number such as 12, -0.25, 1e-3 or 5/9" }
+}
+
+pub spec fn Number.exact(self) -> Fraction {
+  Fraction { top: @top.value(), bottom: @bottom.value() }
+}
+
+pub fn Number.from_int(whole: Int) -> Number {
+  claim result.exact() == Fraction { top: whole, bottom: 1 }
+
+  Number { top: Integer.from_int(whole), bottom: Integer.from_int(1) }
+}
+
+// Returns top / bottom, or none if bottom is 0.
+pub fn Number.from_ratio(top: Integer, bottom: Integer) -> Number? {
+  claim (result is none) == (bottom.value() == 0)
+  claim if result is some(ratio) {
+    ratio.exact().top * bottom.value() == top.value() * ratio.exact().bottom
+  }
+
+  if bottom.is_zero() { return none }
+  Number { top: if bottom.negative { top.neg() } else { top }, bottom: bottom.abs() }
+}
+
+// Reads a decimal such as "-0.25" or "1e-3", or a ratio of two, such as "5/9" or "3.3/4095".
+pub fn Number.parse(text: Str) -> Number fails NotANumber {
+  parse_ratio(text) else fail NotANumber { text }
+}
+
+fn parse_ratio(text: Str) -> Number? {
+  (before, after) = text.cut('/')
+  dividend = try parse_scientific(before)
+  divisor = try parse_scientific(after else "1")
+  Number.from_ratio(dividend.top.mul(divisor.bottom), dividend.bottom.mul(divisor.top))
+}
+
+fn parse_scientific(text: Str) -> Number? {
+  lower = text.lower_ascii()
+  (decimal, exponent_text) = lower.cut('e')
+  exponent = try (exponent_text else "0").to_int()
+
+  // A few bytes of exponent could ask for gigabytes, so it's held to big's own limit on digits.
+  if not (-big.max_decimal_digits <= exponent <= big.max_decimal_digits) { return none }
+
+  (whole, after_point) = decimal.cut('.')
+  places = after_point else ""
+  if not places.bytes.all(byte => byte.is_digit()) { return none }
+  digits = try Integer.parse_decimal(whole + places)
+  Number.from_ratio(
+    digits.mul(power_of_ten(max(exponent, 0))),
+    power_of_ten(places.size).mul(power_of_ten(max(-exponent, 0))),
+  )
+}
+
+fn power_of_ten(exponent: Size) -> Integer { Integer.from_int(10).pow(exponent) }
+
+// Returns -1, 0 or 1, as this number is less than, equal to or greater than the other.
+pub fn Number.compare(self, other: Number) -> Int {
+  claim -1 <= result <= 1
+  claim (result <= 0) == @exact().is_at_most(other.exact())
+  claim (result >= 0) == other.exact().is_at_most(@exact())
+
+  @top.mul(other.bottom).compare(other.top.mul(@bottom))
+}
+
+Number is Equal {
+  fn equals(self, other: Number) -> Bool { @compare(other) == 0 }
+}
+
+// Returns the nearest float, or none if the number is too large for one.
+pub fn Number.to_float(self) -> F64? { @top.divide_to_float(@bottom) }
+
+// A number prints exactly: as a decimal if that ends, and otherwise as a ratio in lowest terms.
+pub Number is Shown {
+  fn text(self) -> Text {
+    // A decimal that ends has no more places than the bottom has factors of 2 or of 5.
+    places = @bottom.magnitude.bit_length()
+    scaled = divide(@top.abs().mul(power_of_ten(places)), @bottom)
+    if not scaled.remainder.is_zero() {
+      common = @top.magnitude.gcd(@bottom.magnitude).to_integer()
+      return "{divide(@top, common).quotient}/{divide(@bottom, common).quotient}"
+    }
+
+    split = divide(scaled.quotient, power_of_ten(places))
+    decimal = "{split.quotient}.{split.remainder.decimal().pad_start(places, '0')}"
+    sign = if @top.negative { "-" } else { "" }
+    sign + decimal.without_trailing_zeros()
+  }
+}
+
+fn divide(dividend: Integer, divisor: Integer) -> big.Division {
+  dividend.div_rem_floor(divisor) else panic("a Number's bottom isn't 0, and nor are its factors")
+}
