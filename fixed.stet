@@ -4,11 +4,15 @@ pub module
 
 must only panic explicitly
 
+import ./format as formats
 import ./number as numbers
 import ./exact
 
+pub type Exponent = numbers.Exponent
+
 pub type Fraction = exact.Fraction
 
+pub type Format = formats.Format
 pub type Number = numbers.Number
 pub type NotANumber = numbers.NotANumber
 

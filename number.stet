@@ -4,11 +4,14 @@
 must only panic explicitly
 
 import big { Integer }
-import ./exact { Fraction }
+import ./exact { Fraction, whole }
 
 // A fraction of any size. It isn't kept in lowest terms, but `==` compares values.
 pub type Number { internal readonly top: Integer, internal readonly bottom: Integer }
   claim @bottom.value() > 0
+
+// A power of two, or a count of fraction bits. No Integer has more than 2^54 bits.
+pub type Exponent = Int where -(1 << 54) <= it <= 1 << 54
 
 pub data NotANumber { text: Text }
 
@@ -20,10 +23,16 @@ pub spec fn Number.exact(self) -> Fraction {
   Fraction { top: @top.value(), bottom: @bottom.value() }
 }
 
-pub fn Number.from_int(whole: Int) -> Number {
-  claim result.exact() == Fraction { top: whole, bottom: 1 }
+pub fn Number.from_int(value: Int) -> Number {
+  claim result.exact() == whole(value)
 
-  Number { top: Integer.from_int(whole), bottom: Integer.from_int(1) }
+  Number.from_integer(Integer.from_int(value))
+}
+
+pub fn Number.from_integer(value: Integer) -> Number {
+  claim result.exact() == whole(value.value())
+
+  Number { top: value, bottom: Integer.from_int(1) }
 }
 
 // Returns top / bottom, or none if bottom is 0.
@@ -35,6 +44,13 @@ pub fn Number.from_ratio(top: Integer, bottom: Integer) -> Number? {
 
   if bottom.is_zero() { return none }
   Number { top: if bottom.negative { top.neg() } else { top }, bottom: bottom.abs() }
+}
+
+internal fn Number.over(top: Integer, bottom: Int) -> Number {
+  proved require bottom > 0
+  claim result.exact() == Fraction { top: top.value(), bottom }
+
+  Number { top, bottom: Integer.from_int(bottom) }
 }
 
 // Reads a decimal such as "-0.25" or "1e-3", or a ratio of two, such as "5/9" or "3.3/4095".
@@ -57,10 +73,10 @@ fn parse_scientific(text: Str) -> Number? {
   // A few bytes of exponent could ask for gigabytes, so it's held to big's own limit on digits.
   if not (-big.max_decimal_digits <= exponent <= big.max_decimal_digits) { return none }
 
-  (whole, after_point) = decimal.cut('.')
+  (before_point, after_point) = decimal.cut('.')
   places = after_point else ""
   if not places.bytes.all(byte => byte.is_digit()) { return none }
-  digits = try Integer.parse_decimal(whole + places)
+  digits = try Integer.parse_decimal(before_point + places)
   Number.from_ratio(
     digits.mul(power_of_ten(max(exponent, 0))),
     power_of_ten(places.size).mul(power_of_ten(max(-exponent, 0))),
@@ -80,6 +96,20 @@ pub fn Number.compare(self, other: Number) -> Int {
 
 Number is Equal {
   fn equals(self, other: Number) -> Bool { @compare(other) == 0 }
+}
+
+// Returns this number times 2^exponent.
+internal fn Number.scaled(self, exponent: Exponent) -> Number {
+  claim result.exact() == @exact().scaled(exponent)
+
+  Number { top: @top.shl(max(exponent, 0)), bottom: @bottom.shl(max(-exponent, 0)) }
+}
+
+// Returns the nearest whole number. A tie goes to the larger one.
+internal fn Number.nearest(self) -> Integer {
+  claim @exact().rounds_to(result.value())
+
+  divide(@top.mul_int(2).add(@bottom), @bottom.mul_int(2)).quotient
 }
 
 // Returns the nearest float, or none if the number is too large for one.
