@@ -1,20 +1,56 @@
-// Fixed-point values whose formats carry a range and an error bound.
+// Fixed-point values whose formats carry a range and an error bound, so that each operation works
+// out how many bits its result needs.
 
 pub module
 
+part input
+
 must only panic explicitly
 
-import ./format as formats
-import ./number as numbers
+import big { Integer }
 import ./exact
-
-pub type Exponent = numbers.Exponent
-
-pub type Fraction = exact.Fraction
+import ./format as formats { is_near, parts_per_step }
+import ./number as numbers
 
 pub type Format = formats.Format
 pub type Number = numbers.Number
 pub type NotANumber = numbers.NotANumber
+pub type Exponent = numbers.Exponent
+pub type Digits = numbers.Digits
+
+// Only claims use this.
+pub type Fraction = exact.Fraction
 
 // Reads an exact number, such as "12", "-0.25", "1e-3" or "5/9".
 pub fn number(text: Str) -> Number fails NotANumber { Number.parse(text) }
+
+// A fixed-point value: the raw integer that a device would store, and the format to read it by.
+pub type Fixed {
+  pub readonly raw: Integer,
+  pub readonly format: Format,
+  // What the formula so far comes to with no rounding at all. It's never worked out.
+  pub readonly exact: ProofOnly<Fraction>,
+}
+  // Nothing overflows.
+  claim @format.holds(@raw.value())
+
+  // The exact answer is within the error bound.
+  claim is_near(@exact.scaled(@format.fraction_bits), @raw.value(), @format.error_parts.value())
+
+// Returns the number that's stored, which is `raw` steps.
+pub fn Fixed.value(self) -> Number {
+  claim result.exact() == exact.whole(@raw.value()).scaled(-@format.fraction_bits)
+
+  @format.value_of(@raw)
+}
+
+// Returns how far the exact answer can be from `value()`. It's the format's bound, so it holds for
+// any inputs in their ranges, and not just for these.
+pub fn Fixed.error_bound(self) -> Number { @format.error_bound() }
+
+// It prints as in "1.25 ± 0.0313 (raw 20, Q4.4)". The value is exact, and the bound is rounded up.
+pub Fixed is Shown {
+  fn text(self) -> Text {
+    "{@value()} ± {@error_bound().round_to_digits(3, :up)} (raw {@raw}, {@format})"
+  }
+}

@@ -60,6 +60,25 @@ internal fn Format.rounding(low: Number, high: Number, fraction_bits: Exponent) 
   Format { min_raw, max_raw, fraction_bits, error_parts: Integer.from_int(parts_per_step / 2) }
 }
 
+// The format of the whole numbers from low to high.
+internal fn Format.whole(low: Int, high: Int) -> Format {
+  proved require low <= high
+
+  Format {
+    min_raw: Integer.from_int(low),
+    max_raw: Integer.from_int(high),
+    fraction_bits: 0,
+    error_parts: Integer.from_int(0),
+  }
+}
+
+// Whether every stored value is the exact answer.
+pub fn Format.is_exact(self) -> Bool {
+  claim result == (@error_parts.value() == 0)
+
+  @error_parts.is_zero()
+}
+
 pub fn Format.is_signed(self) -> Bool { @min_raw.negative }
 
 // Returns the fewest bits that hold every raw integer, including the sign if there is one.

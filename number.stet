@@ -13,6 +13,12 @@ pub type Number { internal readonly top: Integer, internal readonly bottom: Inte
 // A power of two, or a count of fraction bits. No Integer has more than 2^54 bits.
 pub type Exponent = Int where -(1 << 54) <= it <= 1 << 54
 
+internal fn to_exponent(value: Int) -> Exponent {
+  Exponent.of(value) else panic("the binary point has moved further than any memory could hold")
+}
+
+pub type Digits = u16 where it >= 1
+
 pub data NotANumber { text: Text }
 
 NotANumber is Shown {
@@ -78,12 +84,19 @@ fn parse_scientific(text: Str) -> Number? {
   if not places.bytes.all(byte => byte.is_digit()) { return none }
   digits = try Integer.parse_decimal(before_point + places)
   Number.from_ratio(
-    digits.mul(power_of_ten(max(exponent, 0))),
-    power_of_ten(places.size).mul(power_of_ten(max(-exponent, 0))),
+    digits.mul(power_of_ten(exponent)),
+    power_of_ten(places.size).mul(power_of_ten(-exponent)),
   )
 }
 
-fn power_of_ten(exponent: Size) -> Integer { Integer.from_int(10).pow(exponent) }
+// It's 1 for a negative exponent, so that a fraction can be scaled by the exponent on top and by
+// its negative on the bottom.
+fn power_of_ten(exponent: Int) -> Integer {
+  proved require exponent <= 1 << 56
+  claim result.value() > 0
+
+  Integer.from_int(10).pow(max(exponent, 0))
+}
 
 // Returns -1, 0 or 1, as this number is less than, equal to or greater than the other.
 pub fn Number.compare(self, other: Number) -> Int {
@@ -110,6 +123,33 @@ internal fn Number.nearest(self) -> Integer {
   claim @exact().rounds_to(result.value())
 
   divide(@top.mul_int(2).add(@bottom), @bottom.mul_int(2)).quotient
+}
+
+pub fn Number.is_whole(self) -> Bool {
+  claim result == (@exact().top % @exact().bottom == 0)
+
+  divide(@top, @bottom).remainder.is_zero()
+}
+
+// Returns the exponent of the largest power of two that's no more than this number's size.
+internal fn Number.floor_log2(self) -> Exponent {
+  estimate = @top.magnitude.bit_length() - @bottom.magnitude.bit_length()
+  scaled = @scaled(-estimate)
+  to_exponent(if scaled.top.abs().compare(scaled.bottom) >= 0 { estimate } else { estimate - 1 })
+}
+
+// Rounds to this many significant decimal digits, for a report.
+pub fn Number.round_to_digits(self, digits: Digits, rounding: Round) -> Number {
+  // Find the power of ten of the first digit. The sizes alone can be one too high.
+  var first = @top.magnitude.decimal().size - @bottom.magnitude.decimal().size
+  if @top.abs().mul(power_of_ten(-first)).compare(@bottom.mul(power_of_ten(first))) < 0 {
+    first -= 1
+  }
+
+  places = digits - 1 - first
+  kept = @top.mul(power_of_ten(places)).div_rounded(@bottom.mul(power_of_ten(-places)), rounding)
+    else panic("a Number's bottom isn't 0")
+  Number { top: kept.mul(power_of_ten(-places)), bottom: power_of_ten(places) }
 }
 
 // Returns the nearest float, or none if the number is too large for one.

@@ -39,3 +39,19 @@ test "numbers compare by value" {
 
 expect Number.parse("0.1").to_float() == 0.1
 expect Number.parse("1e400").to_float() is none
+
+fn rounded(text: Str, digits: Digits, rounding: Round) -> Text {
+  "{Number.parse(text).round_to_digits(digits, rounding)}"
+}
+
+test rounded {
+  "0", 3, :up             => "0"
+  "1/3", 3, :up           => "0.334"
+  "-2/3", 2, :down        => "-0.66"
+  "0.001", 1, :up         => "0.001"
+  "0.0009991", 3, :up     => "0.001"
+  "10/9", 3, :up          => "1.12"
+  "10/99", 3, :up         => "0.102"
+  "10/11", 3, :up         => "0.91"
+  "123456", 2, :half_even => "120000"
+}

@@ -1,0 +1,102 @@
+// Inputs, which are where the ranges come from.
+
+part of fixed
+
+// A declared input, such as a sensor's reading. Every value that it gives has the same format.
+pub type Input { pub readonly low: Number, pub readonly high: Number, pub readonly format: Format }
+  claim @low.exact().scaled(@format.fraction_bits).rounds_to(@format.min_raw.value())
+  claim @high.exact().scaled(@format.fraction_bits).rounds_to(@format.max_raw.value())
+
+  // An input is either rounded to the nearest step, or only takes whole numbers.
+  claim if @format.is_exact() {
+    @format.fraction_bits == 0
+  } else {
+    2 * @format.error_parts.value() == parts_per_step
+  }
+
+pub type BadDeclaration = empty_range | resolution_not_positive
+
+BadDeclaration is Shown {
+  fn text(self) -> Text {
+    match self {
+      :empty_range => "the low end of the range is above the high end"
+      :resolution_not_positive => "the resolution has to be more than 0"
+    }
+  }
+}
+
+pub type BadReading = out_of_range(Number, Number, Number) | not_whole(Number)
+
+BadReading is Shown {
+  fn text(self) -> Text {
+    match self {
+      :out_of_range(reading, low, high) => "{reading} is outside the range from {low} to {high}"
+      :not_whole(reading) => "{reading} isn't a whole number"
+    }
+  }
+}
+
+// Declares an input that can be any number from low to high, including both. Its step is the
+// largest power of two that's no coarser than the resolution, and its error is half a step.
+pub fn Input.new(low: Number, high: Number, resolution: Number) -> Input fails BadDeclaration {
+  claim if succeeds {
+    result.low.exact() == low.exact()
+      and result.high.exact() == high.exact()
+      and not result.format.is_exact()
+  }
+
+  if low.compare(high) > 0 { fail :empty_range }
+  if resolution.compare(Number.from_int(0)) <= 0 { fail :resolution_not_positive }
+  Input { low, high, format: Format.rounding(low, high, -resolution.floor_log2()) }
+}
+
+// Declares an input that's a whole number from low to high, such as a converter's count. It has no
+// error.
+pub fn Input.whole(low: Int, high: Int) -> Input fails BadDeclaration {
+  claim if succeeds {
+    result.low.exact() == exact.whole(low)
+      and result.high.exact() == exact.whole(high)
+      and result.format.is_exact()
+  }
+
+  if low > high { fail :empty_range }
+  Input { low: Number.from_int(low), high: Number.from_int(high), format: Format.whole(low, high) }
+}
+
+// Returns a reading as the device would store it, rounded to the nearest step.
+pub fn Input.read(self, reading: Number) -> Fixed fails BadReading {
+  spec given = reading.exact()
+
+  claim succeeds
+    == (@low.exact().is_at_most(given)
+      and given.is_at_most(@high.exact())
+      and (not @format.is_exact() or given.top % given.bottom == 0))
+
+  claim if succeeds { result.exact == given and result.format == @format }
+  claim if succeeds {
+    given.scaled(@format.fraction_bits).rounds_to(result.raw.value())
+  }
+
+  if reading.compare(@low) < 0 or reading.compare(@high) > 0 {
+    fail :out_of_range(reading, @low, @high)
+  }
+
+  if @format.is_exact() and not reading.is_whole() { fail :not_whole(reading) }
+
+  raw = reading.scaled(@format.fraction_bits).nearest()
+  proof exact.rounding_keeps_order(
+    @low.exact(),
+    given,
+    @format.fraction_bits,
+    @format.min_raw.value(),
+    raw.value(),
+  )
+  proof exact.rounding_keeps_order(
+    given,
+    @high.exact(),
+    @format.fraction_bits,
+    raw.value(),
+    @format.max_raw.value(),
+  )
+  Fixed { raw, format: @format, exact: proof_only(given) }
+}
