@@ -49,3 +49,22 @@ pub proof fn rounding_keeps_order(x: Fraction, y: Fraction, exponent: Int, a: In
   mul_monotonic(2 * high.top + 1, (2 * b + 1) * high.bottom, low.bottom)
   prove (2 * a - 1) * (low.bottom * high.bottom) < (2 * b + 1) * (low.bottom * high.bottom)
 }
+
+// Scaling twice is scaling once, whatever the signs of the exponents.
+pub proof fn powers_combine(m: Int, n: Int) {
+  claim power(2, m + n) * power(2, -m) * power(2, -n)
+    == power(2, -m - n) * power(2, m) * power(2, n)
+
+  if m >= 0 and n >= 0 { big.exponents_add(2, m, n) }
+  if m <= 0 and n <= 0 { big.exponents_add(2, -m, -n) }
+  if m >= 0 and n < 0 and m + n >= 0 { big.exponents_add(2, m + n, -n) }
+  if m >= 0 and n < 0 and m + n < 0 { big.exponents_add(2, -m - n, m) }
+  if m < 0 and n >= 0 and m + n >= 0 { big.exponents_add(2, m + n, -m) }
+  if m < 0 and n >= 0 and m + n < 0 { big.exponents_add(2, -m - n, n) }
+}
+
+pub proof fn scalings_combine(x: Fraction, m: Int, n: Int) {
+  claim x.scaled(m).scaled(n).equals(x.scaled(m + n))
+
+  powers_combine(m, n)
+}

@@ -3,16 +3,17 @@
 
 pub module
 
-part input
+part input, proofs/operations
 
 must only panic explicitly
 
-import big { Integer }
+import big { Integer, power }
 import ./exact
-import ./format as formats { is_near, parts_per_step }
+import ./format as formats { is_near, is_shifted, parts_per_step }
 import ./number as numbers
 
 pub type Format = formats.Format
+pub type Word = formats.Word
 pub type Number = numbers.Number
 pub type NotANumber = numbers.NotANumber
 pub type Exponent = numbers.Exponent
@@ -47,6 +48,20 @@ pub fn Fixed.value(self) -> Number {
 // Returns how far the exact answer can be from `value()`. It's the format's bound, so it holds for
 // any inputs in their ranges, and not just for these.
 pub fn Fixed.error_bound(self) -> Number { @format.error_bound() }
+
+// Returns this value under another word limit, or under none. Low bits that don't fit are dropped,
+// as by an arithmetic shift, and the error bound grows by what they can be worth.
+pub fn Fixed.limited_to(self, word_limit: Word?) -> Fixed {
+  claim result.exact == @exact
+  claim result.format.word_limit == word_limit
+  claim result.format.keeps_all_it_can_of(@format.fraction_bits)
+
+  format = @format.limited_to(word_limit)
+  dropped = @format.fraction_bits - format.fraction_bits
+  raw = @raw.shr(dropped)
+  proof dropping_is_sound(self, format, raw.value())
+  Fixed { raw, format, exact: @exact }
+}
 
 // It prints as in "1.25 ± 0.0313 (raw 20, Q4.4)". The value is exact, and the bound is rounded up.
 pub Fixed is Shown {

@@ -1,15 +1,21 @@
 // Formats: the range, the binary point and the error bound of a fixed-point value. Nothing here
 // ever sees a value, which is why a result's format can't depend on one.
 
+part proofs/format
+
 must only panic explicitly
 
 import big { Integer, power }
 import ./exact { Fraction, whole }
-import ./number { Exponent, Number }
+import ./integers { divide_up, larger, smaller }
+import ./number { Exponent, Number, to_exponent }
 
 // An error bound is counted in these parts of a step, and rounded up to a whole part. Exact bounds
 // would get longer with each operation.
 pub const parts_per_step = 1 << 62
+
+// A count of bits, including the sign if there is one.
+pub type Word = Exponent where it >= 1
 
 // A raw integer stands for that many steps, where a step is 2^-fraction_bits. If fraction_bits is
 // negative, a step is more than 1.
@@ -17,10 +23,12 @@ pub type Format {
   pub readonly min_raw: Integer,
   pub readonly max_raw: Integer,
   pub readonly fraction_bits: Exponent,
+  pub readonly word_limit: Word? = none,
   internal readonly error_parts: Integer,
 }
   claim @min_raw.value() <= @max_raw.value()
   claim @error_parts.value() >= 0
+  claim if @word_limit is some(word) { fits(@min_raw.value(), @max_raw.value(), word) }
 
 pub spec fn Format.holds(self, raw: Int) -> Bool { @min_raw.value() <= raw <= @max_raw.value() }
 
@@ -41,10 +49,24 @@ pub spec fn fits(low: Int, high: Int, bits: Int) -> Bool {
   }
 }
 
+// Whether the format has this many fraction bits, or else has fewer and a full word. In a full word
+// there's no room for one more.
+pub spec fn Format.keeps_all_it_can_of(self, fraction_bits: Int) -> Bool {
+  if @fraction_bits >= fraction_bits { return @fraction_bits == fraction_bits }
+  word = @word_limit else return false
+  word == 1 or not fits(@min_raw.value(), @max_raw.value(), word - 1)
+}
+
+// Whether `kept` is what's left of `raw` without its lowest `count` bits.
+pub spec fn is_shifted(raw: Int, count: Int, kept: Int) -> Bool {
+  kept * power(2, count) <= raw < (kept + 1) * power(2, count)
+}
+
 // The format of the numbers from low to high, once they're rounded to the nearest step.
 internal fn Format.rounding(low: Number, high: Number, fraction_bits: Exponent) -> Format {
   proved require low.exact().is_at_most(high.exact())
   claim result.fraction_bits == fraction_bits and 2 * result.error_parts.value() == parts_per_step
+  claim result.word_limit is none
   claim low.exact().scaled(fraction_bits).rounds_to(result.min_raw.value())
   claim high.exact().scaled(fraction_bits).rounds_to(result.max_raw.value())
 
@@ -72,6 +94,61 @@ internal fn Format.whole(low: Int, high: Int) -> Format {
   }
 }
 
+// Returns how many low bits have to go for the range to fit a word.
+internal fn Format.excess_bits(self, word_limit: Word?) -> Size {
+  spec low = @min_raw.value()
+  spec high = @max_raw.value()
+
+  claim match word_limit {
+    none => result == 0
+    some(word) =>
+      fits(low, high, word + result) and (result == 0 or not fits(low, high, word + result - 1))
+  }
+
+  word = word_limit else return 0
+  bits = @bits()
+  if bits > word { return bits - word }
+  proof big.power_of_two_is_monotonic(bits, word)
+  proof big.power_of_two_is_monotonic(bits - 1, word - 1)
+  0
+}
+
+// Drops the low bits that a word has no room for, and adds what they can be worth to the error.
+internal fn Format.limited_to(self, word_limit: Word?) -> Format {
+  spec count = @fraction_bits - result.fraction_bits
+
+  claim result.word_limit == word_limit and result.keeps_all_it_can_of(@fraction_bits)
+  claim count == @excess_bits(word_limit)
+  claim is_shifted(@min_raw.value(), count, result.min_raw.value())
+  claim is_shifted(@max_raw.value(), count, result.max_raw.value())
+  claim if count == 0 { result.error_parts.value() == @error_parts.value() }
+  claim result.error_parts.value() * power(2, count)
+    >= @error_parts.value() + parts_per_step * worst_loss(self, count, result.min_raw.value())
+
+  dropped = @excess_bits(word_limit)
+  min_raw = @min_raw.shr(dropped)
+  max_raw = @max_raw.shr(dropped)
+
+  // The dropped bits can all be ones, unless the whole range lies within one new step.
+  new_step = Integer.from_int(1).shl(dropped)
+  loss = smaller(new_step.sub_int(1), @max_raw.sub(min_raw.mul(new_step)))
+  error_parts = divide_up(@error_parts.add(loss.mul_int(parts_per_step)), new_step)
+
+  proof shifting_narrows(self, dropped, min_raw.value(), max_raw.value(), word_limit else 1)
+  Format {
+    min_raw,
+    max_raw,
+    fraction_bits: to_exponent(@fraction_bits - dropped),
+    word_limit,
+    error_parts,
+  }
+}
+
+// The most that the lowest `count` bits of a raw integer can come to.
+pub spec fn worst_loss(format: Format, count: Int, min_kept: Int) -> Int {
+  min(power(2, count) - 1, format.max_raw.value() - min_kept * power(2, count))
+}
+
 // Whether every stored value is the exact answer.
 pub fn Format.is_exact(self) -> Bool {
   claim result == (@error_parts.value() == 0)
@@ -91,12 +168,6 @@ pub fn Format.bits(self) -> Size {
   // Two's complement reaches one further below 0 than above it.
   furthest = larger(@min_raw.neg().sub_int(1), @max_raw)
   1 + furthest.magnitude.bit_length()
-}
-
-fn larger(a: Integer, b: Integer) -> Integer {
-  claim result.value() == max(a.value(), b.value())
-
-  if a.compare(b) >= 0 { a } else { b }
 }
 
 // Returns the number that a raw integer stands for.

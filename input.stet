@@ -14,13 +14,15 @@ pub type Input { pub readonly low: Number, pub readonly high: Number, pub readon
     2 * @format.error_parts.value() == parts_per_step
   }
 
-pub type BadDeclaration = empty_range | resolution_not_positive
+pub type BadDeclaration = empty_range | resolution_not_positive | too_wide(Format, Word)
 
 BadDeclaration is Shown {
   fn text(self) -> Text {
     match self {
       :empty_range => "the low end of the range is above the high end"
       :resolution_not_positive => "the resolution has to be more than 0"
+      :too_wide(format, word) =>
+        "the input needs {format.bits()} bits, as {format}, but the word limit is {word}"
     }
   }
 }
@@ -38,29 +40,40 @@ BadReading is Shown {
 
 // Declares an input that can be any number from low to high, including both. Its step is the
 // largest power of two that's no coarser than the resolution, and its error is half a step.
-pub fn Input.new(low: Number, high: Number, resolution: Number) -> Input fails BadDeclaration {
+pub fn Input.new(low: Number, high: Number, resolution: Number, word_limit: Word? = none) -> Input
+    fails BadDeclaration {
   claim if succeeds {
     result.low.exact() == low.exact()
       and result.high.exact() == high.exact()
       and not result.format.is_exact()
+      and result.format.word_limit == word_limit
   }
 
   if low.compare(high) > 0 { fail :empty_range }
   if resolution.compare(Number.from_int(0)) <= 0 { fail :resolution_not_positive }
-  Input { low, high, format: Format.rounding(low, high, -resolution.floor_log2()) }
+  format = Format.rounding(low, high, -resolution.floor_log2())
+  Input { low, high, format: within_limit(format, word_limit) }
 }
 
 // Declares an input that's a whole number from low to high, such as a converter's count. It has no
 // error.
-pub fn Input.whole(low: Int, high: Int) -> Input fails BadDeclaration {
+pub fn Input.whole(low: Int, high: Int, word_limit: Word? = none) -> Input fails BadDeclaration {
   claim if succeeds {
     result.low.exact() == exact.whole(low)
       and result.high.exact() == exact.whole(high)
       and result.format.is_exact()
+      and result.format.word_limit == word_limit
   }
 
   if low > high { fail :empty_range }
-  Input { low: Number.from_int(low), high: Number.from_int(high), format: Format.whole(low, high) }
+  format = within_limit(Format.whole(low, high), word_limit)
+  Input { low: Number.from_int(low), high: Number.from_int(high), format }
+}
+
+// An input that doesn't fit is refused, since dropping bits would break its declared resolution.
+fn within_limit(format: Format, word_limit: Word?) -> Format fails BadDeclaration {
+  if word_limit is some(word) and format.excess_bits(word) > 0 { fail :too_wide(format, word) }
+  format.limited_to(word_limit)
 }
 
 // Returns a reading as the device would store it, rounded to the nearest step.

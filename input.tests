@@ -49,3 +49,15 @@ test "a declaration that makes no sense is refused" {
   expect declared("0", "1", each("0", "-1")) fails BadDeclaration.resolution_not_positive
   expect Input.whole(1, 0) fails :empty_range
 }
+
+test "an input is refused if its resolution doesn't fit the word" {
+  expect Input.whole(-128, 127, word_limit: 8).format.word_limit == 8
+  expect Input.whole(-128, 128, word_limit: 8) fails :too_wide(_, 8)
+
+  _ = Input(number("0"), number("1"), number("1/256"), word_limit: 8) catch problem {
+    expect "{problem}" == "the input needs 9 bits, as UQ1.8, but the word limit is 8"
+    return
+  }
+
+  expect false
+}
