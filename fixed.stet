@@ -3,7 +3,7 @@
 
 pub module
 
-part input, proofs/operations
+part input, wide, proofs/operations
 
 must only panic explicitly
 
@@ -61,6 +61,33 @@ pub fn Fixed.limited_to(self, word_limit: Word?) -> Fixed {
   raw = @raw.shr(dropped)
   proof dropping_is_sound(self, format, raw.value())
   Fixed { raw, format, exact: @exact }
+}
+
+// Each operation works out its result in full (wide.stet), and then applies the word limit once.
+
+pub fn Fixed.add(self, other: Fixed) -> Fixed {
+  claim result.exact == @exact.plus(other.exact)
+  claim result.format.word_limit == @format.limit_with(other.format)
+  claim result.format.keeps_all_it_can_of(@format.common_fraction_bits(other.format))
+
+  @wide_sum(other).limited_to(@format.limit_with(other.format))
+}
+
+pub fn Fixed.sub(self, other: Fixed) -> Fixed {
+  claim result.exact == @exact.minus(other.exact)
+  claim result.format.word_limit == @format.limit_with(other.format)
+  claim result.format.keeps_all_it_can_of(@format.common_fraction_bits(other.format))
+
+  @wide_sum(other.wide_negation()).limited_to(@format.limit_with(other.format))
+}
+
+// Even this can cost a bit, since 8 bits hold -128 to 127 but not -127 to 128.
+pub fn Fixed.neg(self) -> Fixed {
+  claim result.exact == @exact.negated()
+  claim result.format.word_limit == @format.word_limit
+  claim result.format.keeps_all_it_can_of(@format.fraction_bits)
+
+  @wide_negation().limited_to(@format.word_limit)
 }
 
 // It prints as in "1.25 ± 0.0313 (raw 20, Q4.4)". The value is exact, and the bound is rounded up.

@@ -26,3 +26,46 @@ test "lifting the limit doesn't bring bits back" {
   lifted = count(255, 0, 256).limited_to(8).limited_to(none)
   expect "{lifted}" == "254 ± 1 (raw 127, UQ9.-1)" and lifted.format.word_limit is none
 }
+
+// A value of an input from low to high, rounded to its resolution.
+fn measured(value: Str, low: Str, high: Str, resolution: Str, word_limit: Word? = none) -> Fixed {
+  Input(number(low), number(high), number(resolution), word_limit).read(number(value))
+}
+
+test "a sum lines up the binary points and grows by what its range needs" {
+  sum = count(100, 0, 200).add(measured("0.3", "-1", "1", "1/8"))
+  expect "{sum}" == "100.25 ± 0.0625 (raw 802, Q9.3)"
+  expect "{count(100, 0, 100).add(count(27, 0, 27))}" == "127 ± 0 (raw 127, UQ7.0)"
+}
+
+test "a sum sheds a bit only once it outgrows the word" {
+  expect "{count(3, 0, 200, 8).add(count(4, 0, 55))}" == "7 ± 0 (raw 7, UQ8.0)"
+  expect "{count(3, 0, 200, 8).add(count(4, 0, 56))}" == "6 ± 1 (raw 3, UQ9.-1)"
+}
+
+test "a difference is limited once, and not also when its right side is negated" {
+  expect "{count(255, 255, 255, 8).sub(count(3, 0, 255, 8))}" == "252 ± 0 (raw 252, UQ8.0)"
+}
+
+test "the most negative value can be negated" {
+  expect "{count(-128, -128, 127).neg()}" == "128 ± 0 (raw 128, Q9.0)"
+  expect "{count(-128, -128, 127, 8).neg()}" == "128 ± 1 (raw 64, Q9.-1)"
+}
+
+test "adding zero changes nothing, even if a step is more than 1" {
+  coarse = count(1000, 0, 1000).limited_to(4)
+  expect count(0, 0, 0).add(coarse).format == coarse.format
+  expect coarse.sub(count(0, 0, 0)).format == coarse.format
+}
+
+test "a result has the larger word limit" {
+  expect count(1, 0, 1, 8).add(count(1, 0, 1, 16)).format.word_limit == 16
+  expect count(1, 0, 1, 16).add(count(1, 0, 1, 8)).format.word_limit == 16
+  expect count(1, 0, 1).add(count(1, 0, 1, 8)).format.word_limit == 8
+  expect count(1, 0, 1).add(count(1, 0, 1)).format.word_limit is none
+}
+
+test "with no limit, a result can outgrow any machine word" {
+  largest = count(Int.max_value(), Int.min_value(), Int.max_value())
+  expect "{largest.add(largest).raw}" == "18446744073709551614"
+}

@@ -201,3 +201,59 @@ pub Format is Shown {
 }
 
 Format is Equal
+
+// The limit on a result is the larger of its operands'. An operand with no limit has no say.
+pub fn Format.limit_with(self, other: Format) -> Word? {
+  mine = @word_limit else return other.word_limit
+  max(mine, other.word_limit else mine)
+}
+
+// The rest are the formats of results before any limit is applied, when no bit has been dropped.
+
+// Whether the exact answer is 0 whatever the inputs.
+internal fn Format.is_zero(self) -> Bool {
+  claim result == (@min_raw.value() == 0 and @max_raw.value() == 0 and @error_parts.value() == 0)
+
+  @min_raw.is_zero() and @max_raw.is_zero() and @is_exact()
+}
+
+// Returns the fraction bits that hold the values of both formats. Zero needs none in particular, so
+// a total that starts from it takes the format of its first term.
+internal fn Format.common_fraction_bits(self, other: Format) -> Exponent {
+  if other.is_zero() { return @fraction_bits }
+  if @is_zero() { return other.fraction_bits }
+  max(@fraction_bits, other.fraction_bits)
+}
+
+// The same values, with more fraction bits.
+internal fn Format.widened_to(self, fraction_bits: Exponent) -> Format {
+  spec factor = power(2, fraction_bits - @fraction_bits)
+
+  claim result.fraction_bits == fraction_bits
+  claim result.min_raw.value() == @min_raw.value() * factor
+  claim result.max_raw.value() == @max_raw.value() * factor
+  claim result.error_parts.value() == @error_parts.value() * factor
+
+  added = max(fraction_bits - @fraction_bits, 0)
+  Format {
+    min_raw: @min_raw.shl(added),
+    max_raw: @max_raw.shl(added),
+    fraction_bits,
+    error_parts: @error_parts.shl(added),
+  }
+}
+
+internal fn Format.negation(self) -> Format {
+  Format { ..self, min_raw: @max_raw.neg(), max_raw: @min_raw.neg(), word_limit: none }
+}
+
+internal fn Format.sum(self, other: Format) -> Format {
+  proved require @fraction_bits == other.fraction_bits
+
+  Format {
+    min_raw: @min_raw.add(other.min_raw),
+    max_raw: @max_raw.add(other.max_raw),
+    fraction_bits: @fraction_bits,
+    error_parts: @error_parts.add(other.error_parts),
+  }
+}

@@ -68,3 +68,52 @@ proof fn dropping_is_sound(wide: Fixed, format: Format, raw: Int) {
   exact.scalings_combine(wide.exact, wide.format.fraction_bits, -count)
   equal_is_as_near(steps.scaled(-count), wide.exact.scaled(format.fraction_bits), raw, error)
 }
+
+// The exact answer, counted in steps.
+spec fn Fixed.steps(self) -> Fraction { @exact.scaled(@format.fraction_bits) }
+
+spec fn Fixed.error(self) -> Int { @format.error_parts.value() }
+
+proof fn widening_is_sound(narrow: Fixed, fraction_bits: Int) {
+  spec added = fraction_bits - narrow.format.fraction_bits
+  spec factor = power(2, added)
+  spec raw = narrow.raw.value()
+  spec error = narrow.error()
+
+  require added >= 0 or raw == 0 and error == 0
+
+  claim narrow.format.min_raw.value() * factor
+    <= raw * factor
+    <= narrow.format.max_raw.value() * factor
+  claim is_near(narrow.exact.scaled(fraction_bits), raw * factor, error * factor)
+
+  steps = narrow.steps()
+  gap = (steps.top - raw * steps.bottom) * parts_per_step
+  mul_monotonic(gap, error * steps.bottom, factor)
+  mul_monotonic(-error * steps.bottom, gap, factor)
+  prove is_near(steps.scaled(added), raw * factor, error * factor)
+  exact.scalings_combine(narrow.exact, narrow.format.fraction_bits, added)
+  equal_is_as_near(
+    steps.scaled(added),
+    narrow.exact.scaled(fraction_bits),
+    raw * factor,
+    error * factor,
+  )
+}
+
+proof fn errors_add(x: Fraction, a: Int, a_error: Int, y: Fraction, b: Int, b_error: Int) {
+  require is_near(x, a, a_error), is_near(y, b, b_error)
+  claim is_near(x.plus(y), a + b, a_error + b_error)
+}
+
+proof fn sum_is_sound(a: Fixed, b: Fixed) {
+  spec steps = a.exact.plus(b.exact).scaled(a.format.fraction_bits)
+  spec raw = a.raw.value() + b.raw.value()
+
+  require a.format.fraction_bits == b.format.fraction_bits
+
+  claim is_near(steps, raw, a.error() + b.error())
+
+  errors_add(a.steps(), a.raw.value(), a.error(), b.steps(), b.raw.value(), b.error())
+  equal_is_as_near(a.steps().plus(b.steps()), steps, raw, a.error() + b.error())
+}

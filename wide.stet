@@ -1,0 +1,40 @@
+// The operations before any word limit is applied. Their results are as wide as they need to be.
+
+part of fixed
+
+fn Fixed.widened_to(self, fraction_bits: Exponent) -> Fixed {
+  proved require fraction_bits >= @format.fraction_bits or @format.is_zero()
+  claim result.exact == @exact and result.format == @format.widened_to(fraction_bits)
+
+  proof widening_is_sound(self, fraction_bits)
+  Fixed {
+    raw: @raw.shl(max(fraction_bits - @format.fraction_bits, 0)),
+    format: @format.widened_to(fraction_bits),
+    exact: @exact,
+  }
+}
+
+// Returns both values with their binary points lined up.
+fn Fixed.aligned_with(self, other: Fixed) -> (Fixed, Fixed) {
+  fraction_bits = @format.common_fraction_bits(other.format)
+  (@widened_to(fraction_bits), other.widened_to(fraction_bits))
+}
+
+fn Fixed.wide_negation(self) -> Fixed {
+  claim result.exact == @exact.negated() and result.format == @format.negation()
+
+  Fixed { raw: @raw.neg(), format: @format.negation(), exact: proof_only(@exact.negated()) }
+}
+
+fn Fixed.wide_sum(self, other: Fixed) -> Fixed {
+  claim result.exact == @exact.plus(other.exact)
+  claim result.format.fraction_bits == @format.common_fraction_bits(other.format)
+
+  (a, b) = @aligned_with(other)
+  proof sum_is_sound(a, b)
+  Fixed {
+    raw: a.raw.add(b.raw),
+    format: a.format.sum(b.format),
+    exact: proof_only(a.exact.plus(b.exact)),
+  }
+}
