@@ -3,14 +3,14 @@
 
 pub module
 
-part input, wide, proofs/operations
+part constant, input, wide, proofs/operations
 
 must only panic explicitly
 
 import big { Integer, power }
 import ./exact
 import ./format as formats { is_near, is_shifted, parts_per_step }
-import ./number as numbers
+import ./number as numbers { to_exponent }
 
 pub type Format = formats.Format
 pub type Word = formats.Word

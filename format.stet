@@ -94,6 +94,22 @@ internal fn Format.whole(low: Int, high: Int) -> Format {
   }
 }
 
+// The format of one number, once it's rounded to the nearest step.
+internal fn Format.constant(value: Number, fraction_bits: Exponent) -> Format {
+  claim result.fraction_bits == fraction_bits
+  claim is_near(
+    value.exact().scaled(fraction_bits),
+    result.min_raw.value(),
+    result.error_parts.value(),
+  )
+
+  steps = value.scaled(fraction_bits)
+  raw = steps.nearest()
+  gap = steps.top.sub(raw.mul(steps.bottom)).abs()
+  error_parts = divide_up(gap.mul_int(parts_per_step), steps.bottom)
+  Format { min_raw: raw, max_raw: raw, fraction_bits, error_parts }
+}
+
 // Returns how many low bits have to go for the range to fit a word.
 internal fn Format.excess_bits(self, word_limit: Word?) -> Size {
   spec low = @min_raw.value()

@@ -138,6 +138,15 @@ internal fn Number.floor_log2(self) -> Exponent {
   to_exponent(if scaled.top.abs().compare(scaled.bottom) >= 0 { estimate } else { estimate - 1 })
 }
 
+// Returns the fewest fraction bits that hold this number exactly, or none if its bits never end.
+internal fn Number.binary_places(self) -> Exponent? {
+  enough = @bottom.magnitude.bit_length()
+  scaled = @scaled(enough)
+  if not scaled.is_whole() { return none }
+  spare = scaled.nearest().magnitude.trailing_zeros() else return 0
+  to_exponent(enough - spare)
+}
+
 // Rounds to this many significant decimal digits, for a report.
 pub fn Number.round_to_digits(self, digits: Digits, rounding: Round) -> Number {
   // Find the power of ten of the first digit. The sizes alone can be one too high.
