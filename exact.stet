@@ -23,6 +23,10 @@ pub spec fn Fraction.negated(self) -> Fraction { Fraction { top: -@top, bottom: 
 
 pub spec fn Fraction.minus(self, other: Fraction) -> Fraction { @plus(other.negated()) }
 
+pub spec fn Fraction.times(self, other: Fraction) -> Fraction {
+  Fraction { top: @top * other.top, bottom: @bottom * other.bottom }
+}
+
 pub spec fn Fraction.abs(self) -> Fraction {
   if @top < 0 { @negated() } else { self }
 }
@@ -65,6 +69,12 @@ pub proof fn powers_combine(m: Int, n: Int) {
 
 pub proof fn scalings_combine(x: Fraction, m: Int, n: Int) {
   claim x.scaled(m).scaled(n).equals(x.scaled(m + n))
+
+  powers_combine(m, n)
+}
+
+pub proof fn scalings_multiply(x: Fraction, m: Int, y: Fraction, n: Int) {
+  claim x.scaled(m).times(y.scaled(n)).equals(x.times(y).scaled(m + n))
 
   powers_combine(m, n)
 }

@@ -90,6 +90,37 @@ pub fn Fixed.neg(self) -> Fixed {
   @wide_negation().limited_to(@format.word_limit)
 }
 
+pub fn Fixed.mul(self, other: Fixed) -> Fixed {
+  claim result.exact == @exact.times(other.exact)
+  claim result.format.word_limit == @format.limit_with(other.format)
+  claim result.format.keeps_all_it_can_of(@format.fraction_bits + other.format.fraction_bits)
+
+  @wide_product(other).limited_to(@format.limit_with(other.format))
+}
+
+// Prefer this to `x.mul(x)`, whose format has to allow for two different values.
+pub fn Fixed.square(self) -> Fixed {
+  claim result.exact == @exact.times(@exact)
+  claim result.format.word_limit == @format.word_limit
+  claim result.format.keeps_all_it_can_of(2 * @format.fraction_bits)
+
+  @wide_square().limited_to(@format.word_limit)
+}
+
+// Multiplies by 2^exponent. Only the binary point moves, so it costs a device nothing.
+pub fn Fixed.times_power_of_two(self, exponent: i32) -> Fixed {
+  claim result.exact == @exact.scaled(exponent) and result.raw == @raw
+  claim result.format.word_limit == @format.word_limit
+  claim result.format.fraction_bits == @format.fraction_bits - exponent
+
+  proof moving_the_point_is_sound(self, exponent)
+  Fixed {
+    raw: @raw,
+    format: @format.times_power_of_two(exponent),
+    exact: proof_only(@exact.scaled(exponent)),
+  }
+}
+
 // It prints as in "1.25 ± 0.0313 (raw 20, Q4.4)". The value is exact, and the bound is rounded up.
 pub Fixed is Shown {
   fn text(self) -> Text {

@@ -69,3 +69,30 @@ test "with no limit, a result can outgrow any machine word" {
   largest = count(Int.max_value(), Int.min_value(), Int.max_value())
   expect "{largest.add(largest).raw}" == "18446744073709551614"
 }
+
+test "a product has the fraction bits of both operands" {
+  product = measured("1.5", "-2", "2", "1/4").mul(measured("-0.375", "-1", "3", "1/8"))
+  expect product.value() == number("-0.5625") and "{product.format}" == "Q4.5"
+  expect product.error_bound() == number("65/128")  // 2/16 + 3/8 + 1/8 * 1/16
+}
+
+test "a product is as wide as its range, and not as its operands' words" {
+  expect "{count(5, 0, 5).mul(count(3, 0, 3))}" == "15 ± 0 (raw 15, UQ4.0)"
+}
+
+test "minus one times minus one doesn't overflow Q1.15" {
+  minus_one = count(-32768, -32768, 32767, 16).times_power_of_two(-15)
+  expect "{minus_one}" == "-1 ± 0 (raw -32768, Q1.15)"
+  expect "{minus_one.mul(minus_one)}" == "1 ± 0.0000611 (raw 16384, Q2.14)"
+}
+
+test "a square needs no sign" {
+  x = count(-3, -10, 15)
+  expect "{x.mul(x)}" == "9 ± 0 (raw 9, Q9.0)"
+  expect "{x.square()}" == "9 ± 0 (raw 9, UQ8.0)"
+  expect count(-3, -4, -2).square().format.min_value() == number("4")
+}
+
+test "a power of two scales the error along with the value" {
+  expect "{measured("1", "0", "1", "1/2").times_power_of_two(4)}" == "16 ± 4 (raw 2, UQ5.-3)"
+}

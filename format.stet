@@ -273,3 +273,70 @@ internal fn Format.sum(self, other: Format) -> Format {
     error_parts: @error_parts.add(other.error_parts),
   }
 }
+
+// Returns the largest size of a raw integer, whatever its sign.
+internal fn Format.most(self) -> Integer {
+  claim result.value() == max(-@min_raw.value(), @max_raw.value())
+
+  larger(@min_raw.neg(), @max_raw)
+}
+
+// Returns the smallest size of a raw integer, which is 0 if the range has both signs.
+internal fn Format.least(self) -> Integer {
+  claim result.value() == max(max(@min_raw.value(), -@max_raw.value()), 0)
+
+  larger(larger(@min_raw, @max_raw.neg()), Integer.from_int(0))
+}
+
+// Returns the least and the greatest product of a raw integer with this factor.
+fn Format.range_times(self, factor: Integer) -> (Integer, Integer) {
+  (a, b) = (@min_raw.mul(factor), @max_raw.mul(factor))
+  (smaller(a, b), larger(a, b))
+}
+
+internal fn Format.product(self, other: Format) -> Format {
+  claim result.fraction_bits == @fraction_bits + other.fraction_bits
+  claim holds_products(result, self, other)
+  claim result.error_parts.value() * parts_per_step >= product_error(self, other)
+
+  (low_a, high_a) = @range_times(other.min_raw)
+  (low_b, high_b) = @range_times(other.max_raw)
+
+  // (a + e)(b + f) is off from ab by af + be + ef.
+  first_order = @most().mul(other.error_parts).add(other.most().mul(@error_parts))
+  second_order = divide_up(@error_parts.mul(other.error_parts), Integer.from_int(parts_per_step))
+  Format {
+    min_raw: smaller(low_a, low_b),
+    max_raw: larger(high_a, high_b),
+    fraction_bits: to_exponent(@fraction_bits + other.fraction_bits),
+    error_parts: first_order.add(second_order),
+  }
+}
+
+// Whether `product` holds the products of the ends of two ranges.
+pub spec fn holds_products(product: Format, a: Format, b: Format) -> Bool {
+  product.holds(a.min_raw.value() * b.min_raw.value())
+    and product.holds(a.min_raw.value() * b.max_raw.value())
+    and product.holds(a.max_raw.value() * b.min_raw.value())
+    and product.holds(a.max_raw.value() * b.max_raw.value())
+}
+
+// How far a product can be off, in parts of a part of a step.
+pub spec fn product_error(a: Format, b: Format) -> Int {
+  a_error = a.error_parts.value()
+  b_error = b.error_parts.value()
+  (a.reach() * b_error + b.reach() * a_error) * parts_per_step + a_error * b_error
+}
+
+pub spec fn Format.reach(self) -> Int { max(-@min_raw.value(), @max_raw.value()) }
+
+// A product of a value with itself, which unlike other products can't be negative.
+internal fn Format.square(self) -> Format {
+  least = @least()
+  proof product_grows(least.value(), least.value(), @reach(), @reach())
+  Format { ..@product(self), min_raw: least.mul(least) }
+}
+
+internal fn Format.times_power_of_two(self, exponent: i32) -> Format {
+  Format { ..self, fraction_bits: to_exponent(@fraction_bits - exponent) }
+}

@@ -38,3 +38,23 @@ fn Fixed.wide_sum(self, other: Fixed) -> Fixed {
     exact: proof_only(a.exact.plus(b.exact)),
   }
 }
+
+fn Fixed.wide_product(self, other: Fixed) -> Fixed {
+  claim result.exact == @exact.times(other.exact) and result.format == @format.product(other.format)
+  claim result.raw.value() == @raw.value() * other.raw.value()
+
+  format = @format.product(other.format)
+  proof product_is_in_range(self, other, format)
+  proof product_is_near(self, other, format)
+  Fixed { raw: @raw.mul(other.raw), format, exact: proof_only(@exact.times(other.exact)) }
+}
+
+fn Fixed.wide_square(self) -> Fixed {
+  claim result.exact == @exact.times(@exact)
+  claim result.format.fraction_bits == 2 * @format.fraction_bits
+
+  spec least = @format.least().value()
+  spec size = @raw.value().abs()
+  proof product_grows(least, least, size, size)
+  Fixed { ..@wide_product(self), format: @format.square() }
+}

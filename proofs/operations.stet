@@ -117,3 +117,83 @@ proof fn sum_is_sound(a: Fixed, b: Fixed) {
   errors_add(a.steps(), a.raw.value(), a.error(), b.steps(), b.raw.value(), b.error())
   equal_is_as_near(a.steps().plus(b.steps()), steps, raw, a.error() + b.error())
 }
+
+proof fn product_is_between(low: Int, value: Int, high: Int, factor: Int) {
+  require low <= value <= high
+  claim min(low * factor, high * factor) <= value * factor <= max(low * factor, high * factor)
+}
+
+proof fn product_is_in_range(a: Fixed, b: Fixed, format: Format) {
+  require formats.holds_products(format, a.format, b.format)
+  claim format.holds(a.raw.value() * b.raw.value())
+
+  a_low = a.format.min_raw.value()
+  a_high = a.format.max_raw.value()
+  product_is_between(a_low, a.raw.value(), a_high, b.raw.value())
+  product_is_between(b.format.min_raw.value(), b.raw.value(), b.format.max_raw.value(), a_low)
+  product_is_between(b.format.min_raw.value(), b.raw.value(), b.format.max_raw.value(), a_high)
+}
+
+proof fn sizes_multiply(a: Int, a_most: Int, b: Int, b_most: Int) {
+  require -a_most <= a <= a_most, -b_most <= b <= b_most
+  claim -(a_most * b_most) <= a * b <= a_most * b_most
+}
+
+// How far the exact answer is from the raw integer, in parts of a step, times its bottom.
+spec fn gap(x: Fraction, raw: Int) -> Int { (x.top - raw * x.bottom) * parts_per_step }
+
+proof fn errors_multiply(
+  x: Fraction,
+  a: Int,
+  a_format: Format,
+  y: Fraction,
+  b: Int,
+  b_format: Format,
+  error: Int,
+) {
+  spec a_error = a_format.error_parts.value()
+  spec b_error = b_format.error_parts.value()
+
+  require a_format.holds(a), is_near(x, a, a_error), b_format.holds(b), is_near(y, b, b_error)
+  require error * parts_per_step >= formats.product_error(a_format, b_format)
+
+  claim is_near(x.times(y), a * b, error)
+
+  bottom = x.bottom * y.bottom
+  product_gap = gap(x.times(y), a * b) * parts_per_step
+  prove product_gap
+    == (a * x.bottom * gap(y, b) + b * y.bottom * gap(x, a)) * parts_per_step
+      + gap(x, a) * gap(y, b)
+  sizes_multiply(a, a_format.reach(), x.bottom, x.bottom)
+  sizes_multiply(b, b_format.reach(), y.bottom, y.bottom)
+  sizes_multiply(a * x.bottom, a_format.reach() * x.bottom, gap(y, b), b_error * y.bottom)
+  sizes_multiply(b * y.bottom, b_format.reach() * y.bottom, gap(x, a), a_error * x.bottom)
+  sizes_multiply(gap(x, a), a_error * x.bottom, gap(y, b), b_error * y.bottom)
+  worst = formats.product_error(a_format, b_format)
+  prove -worst * bottom <= product_gap <= worst * bottom
+  mul_monotonic(worst, error * parts_per_step, bottom)
+}
+
+proof fn product_is_near(a: Fixed, b: Fixed, format: Format) {
+  spec steps = a.exact.times(b.exact).scaled(format.fraction_bits)
+  spec raw = a.raw.value() * b.raw.value()
+  spec error = format.error_parts.value()
+
+  require format.fraction_bits == a.format.fraction_bits + b.format.fraction_bits
+  require error * parts_per_step >= formats.product_error(a.format, b.format)
+
+  claim is_near(steps, raw, error)
+
+  errors_multiply(a.steps(), a.raw.value(), a.format, b.steps(), b.raw.value(), b.format, error)
+  exact.scalings_multiply(a.exact, a.format.fraction_bits, b.exact, b.format.fraction_bits)
+  equal_is_as_near(a.steps().times(b.steps()), steps, raw, error)
+}
+
+proof fn moving_the_point_is_sound(value: Fixed, exponent: Int) {
+  spec steps = value.exact.scaled(exponent).scaled(value.format.fraction_bits - exponent)
+
+  claim is_near(steps, value.raw.value(), value.error())
+
+  exact.scalings_combine(value.exact, exponent, value.format.fraction_bits - exponent)
+  equal_is_as_near(value.steps(), steps, value.raw.value(), value.error())
+}
