@@ -27,6 +27,16 @@ pub spec fn Fraction.times(self, other: Fraction) -> Fraction {
   Fraction { top: @top * other.top, bottom: @bottom * other.bottom }
 }
 
+pub spec fn Fraction.over(self, divisor: Fraction) -> Fraction {
+  require divisor.top != 0
+
+  if divisor.top < 0 {
+    Fraction { top: -@top * divisor.bottom, bottom: @bottom * -divisor.top }
+  } else {
+    Fraction { top: @top * divisor.bottom, bottom: @bottom * divisor.top }
+  }
+}
+
 pub spec fn Fraction.abs(self) -> Fraction {
   if @top < 0 { @negated() } else { self }
 }
@@ -77,4 +87,11 @@ pub proof fn scalings_multiply(x: Fraction, m: Int, y: Fraction, n: Int) {
   claim x.scaled(m).times(y.scaled(n)).equals(x.times(y).scaled(m + n))
 
   powers_combine(m, n)
+}
+
+pub proof fn scalings_divide(x: Fraction, m: Int, y: Fraction, n: Int) {
+  require y.top > 0
+  claim y.scaled(n).top > 0 and x.scaled(m).over(y.scaled(n)).equals(x.over(y).scaled(m - n))
+
+  powers_combine(m, -n)
 }

@@ -3,13 +3,14 @@
 
 pub module
 
-part constant, input, wide, proofs/operations
+part constant, input, wide, proofs/division, proofs/operations
 
 must only panic explicitly
 
 import big { Integer, power }
 import ./exact
 import ./format as formats { is_near, is_shifted, parts_per_step }
+import ./integers { divide_down }
 import ./number as numbers { to_exponent }
 
 pub type Format = formats.Format
@@ -105,6 +106,45 @@ pub fn Fixed.square(self) -> Fixed {
   claim result.format.keeps_all_it_can_of(2 * @format.fraction_bits)
 
   @wide_square().limited_to(@format.word_limit)
+}
+
+pub data DivisorMayBeZero {}
+
+DivisorMayBeZero is Shown {
+  fn text(self) -> Text {
+    "the divisor's range includes 0, or comes within its error bound of 0"
+  }
+}
+
+// The quotient gets as many fraction bits as the word has room for. So it needs a word limit,
+// unless the divisor is a constant power of two. Only the formats decide whether this fails.
+pub fn Fixed.div(self, divisor: Fixed) -> Fixed fails DivisorMayBeZero | NeedsWordLimit {
+  spec word_limit = @format.limit_with(divisor.format)
+
+  claim fails
+    == (divisor.format.may_be_zero() or word_limit is none and divisor.format.reach() != 1)
+  claim if succeeds {
+    divisor.exact.top != 0 and result.exact == @exact.over(divisor.exact)
+  }
+
+  claim if succeeds { result.format.word_limit == word_limit }
+  claim if succeeds and divisor.format.reach() == 1 {
+    result.format.keeps_all_it_can_of(@format.fraction_bits - divisor.format.fraction_bits)
+  }
+
+  claim if succeeds and divisor.format.reach() != 1 and @format.reach() != 0 {
+    result.format.fills_its_word()
+  }
+
+  if divisor.format.may_be_zero() { fail DivisorMayBeZero {} }
+  limit = @format.limit_with(divisor.format)
+  quotient = if divisor.format.is_signed() {
+    @wide_negation().wide_quotient(divisor.wide_negation(), limit)
+  } else {
+    @wide_quotient(divisor, limit)
+  }
+
+  quotient.limited_to(limit)
 }
 
 // Multiplies by 2^exponent. Only the binary point moves, so it costs a device nothing.

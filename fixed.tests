@@ -96,3 +96,24 @@ test "a square needs no sign" {
 test "a power of two scales the error along with the value" {
   expect "{measured("1", "0", "1", "1/2").times_power_of_two(4)}" == "16 ± 4 (raw 2, UQ5.-3)"
 }
+
+test "a quotient fills the word, and is rounded down" {
+  third = count(1, 1, 1, 8).div(count(3, 1, 7))
+  expect "{third}" == "0.328125 ± 0.00782 (raw 42, UQ1.7)"
+  expect "{count(1, 1, 1, 8).div(count(-3, -7, -1))}" == "-0.3359375 ± 0.00782 (raw -43, Q1.7)"
+}
+
+test "a divisor that may be zero is refused, whatever its value" {
+  dividend = count(1, 0, 1, 16)
+  expect dividend.div(count(5, each(-5, 0), 5)) fails DivisorMayBeZero {}
+
+  // It's never stored as 0, but its error bound reaches that far.
+  near_zero = measured("4", "2", "4", "1").sub(measured("1", "0", "1", "1"))
+  expect near_zero.format.min_value() == number("1")
+  expect dividend.div(near_zero) fails DivisorMayBeZero {}
+}
+
+test "a quotient needs a word limit, unless its divisor is a power of two" {
+  expect count(6, 0, 9).div(count(3, 3, 3)) fails NeedsWordLimit {}
+  expect "{count(6, 0, 9).div(Fixed.constant(number("-4")))}" == "-1.5 ± 0 (raw -6, Q3.2)"
+}

@@ -7,7 +7,7 @@ must only panic explicitly
 
 import big { Integer, power }
 import ./exact { Fraction, whole }
-import ./integers { divide_up, larger, smaller }
+import ./integers { divide_down, divide_up, larger, smaller }
 import ./number { Exponent, Number, to_exponent }
 
 // An error bound is counted in these parts of a step, and rounded up to a whole part. Exact bounds
@@ -53,6 +53,10 @@ pub spec fn fits(low: Int, high: Int, bits: Int) -> Bool {
 // there's no room for one more.
 pub spec fn Format.keeps_all_it_can_of(self, fraction_bits: Int) -> Bool {
   if @fraction_bits >= fraction_bits { return @fraction_bits == fraction_bits }
+  @fills_its_word()
+}
+
+pub spec fn Format.fills_its_word(self) -> Bool {
   word = @word_limit else return false
   word == 1 or not fits(@min_raw.value(), @max_raw.value(), word - 1)
 }
@@ -339,4 +343,62 @@ internal fn Format.square(self) -> Format {
 
 internal fn Format.times_power_of_two(self, exponent: i32) -> Format {
   Format { ..self, fraction_bits: to_exponent(@fraction_bits - exponent) }
+}
+
+// Whether 0 is in the range, or within the error bound of it.
+pub fn Format.may_be_zero(self) -> Bool {
+  claim result
+    == (@min_raw.value() * parts_per_step <= @error_parts.value()
+      and -@max_raw.value() * parts_per_step <= @error_parts.value())
+
+  @least().mul_int(parts_per_step).compare(@error_parts) <= 0
+}
+
+// Whether the raw integer is never more than 1 in size, so that dividing by it leaves no remainder.
+internal fn Format.is_unit(self) -> Bool {
+  claim result == (@reach() == 1)
+
+  @most().sub_int(1).is_zero()
+}
+
+// The raw integers' quotient, rounded down.
+internal fn Format.quotient(self, divisor: Format) -> Format {
+  proved require divisor.margin() > 0
+  claim result.fraction_bits == @fraction_bits - divisor.fraction_bits
+  claim holds_quotients(result, @min_raw.value(), divisor)
+  claim holds_quotients(result, @max_raw.value(), divisor)
+  claim covers_quotient_error(result.error_parts.value(), self, divisor)
+
+  (least, most) = (divisor.min_raw, divisor.max_raw)
+  (low_a, low_b) = (divide_down(@min_raw, least), divide_down(@min_raw, most))
+  (high_a, high_b) = (divide_down(@max_raw, least), divide_down(@max_raw, most))
+
+  // (a + e) / (b + f) is off from a / b by (be - af) / (b (b + f)), which is worst for the least b.
+  spread = least.mul(@error_parts).add(@most().mul(divisor.error_parts))
+  margin = least.mul_int(parts_per_step).sub(divisor.error_parts)
+  inherited = divide_up(spread.mul_int(parts_per_step), least.mul(margin))
+  Format {
+    min_raw: smaller(smaller(low_a, low_b), smaller(high_a, high_b)),
+    max_raw: larger(larger(low_a, low_b), larger(high_a, high_b)),
+    fraction_bits: to_exponent(@fraction_bits - divisor.fraction_bits),
+    error_parts: inherited.add_int(if divisor.is_unit() { 0 } else { parts_per_step }),
+  }
+}
+
+// How far above 0 the exact answer is sure to be, in parts of a step.
+pub spec fn Format.margin(self) -> Int { @min_raw.value() * parts_per_step - @error_parts.value() }
+
+// Whether `quotient` holds a dividend over each end of a positive range, rounded down.
+pub spec fn holds_quotients(quotient: Format, dividend: Int, divisor: Format) -> Bool {
+  low = quotient.min_raw.value()
+  past = quotient.max_raw.value() + 1
+  low * divisor.min_raw.value() <= dividend < past * divisor.min_raw.value()
+    and low * divisor.max_raw.value() <= dividend < past * divisor.max_raw.value()
+}
+
+// Whether `error` covers what a quotient inherits from its operands, and its own remainder.
+pub spec fn covers_quotient_error(error: Int, a: Format, b: Format) -> Bool {
+  inherited = error - if b.reach() == 1 { 0 } else { parts_per_step }
+  spread = b.min_raw.value() * a.error_parts.value() + a.reach() * b.error_parts.value()
+  inherited >= 0 and inherited * (b.min_raw.value() * b.margin()) >= spread * parts_per_step
 }

@@ -58,3 +58,42 @@ fn Fixed.wide_square(self) -> Fixed {
   proof product_grows(least, least, size, size)
   Fixed { ..@wide_product(self), format: @format.square() }
 }
+
+// A quotient may never end, so this gives the dividend enough bits that the quotient overfills the
+// word. Rounding down here and again at the word limit is the same as rounding down once.
+fn Fixed.wide_quotient(self, divisor: Fixed, word_limit: Word?) -> Fixed fails NeedsWordLimit {
+  proved require divisor.format.margin() > 0
+  claim fails == (word_limit is none and divisor.format.reach() != 1)
+  claim if succeeds {
+    divisor.exact.top > 0 and result.exact == @exact.over(divisor.exact)
+  }
+
+  claim if succeeds and divisor.format.reach() == 1 {
+    result.format.fraction_bits == @format.fraction_bits - divisor.format.fraction_bits
+  }
+
+  claim if succeeds and divisor.format.reach() != 1 and @format.reach() != 0 {
+    word_limit is some(word)
+      and not formats.fits(result.format.min_raw.value(), result.format.max_raw.value(), word)
+  }
+
+  if divisor.format.is_unit() { return @raw_quotient(divisor) }
+  word = word_limit else fail NeedsWordLimit {}
+  divisor_bits = divisor.format.max_raw.magnitude.bit_length()
+  dividend = @widened_to(to_exponent(@format.fraction_bits + word + divisor_bits))
+  quotient = dividend.raw_quotient(divisor)
+  proof quotient_overfills(@format, divisor.format, divisor_bits, word, quotient.format)
+  quotient
+}
+
+fn Fixed.raw_quotient(self, divisor: Fixed) -> Fixed {
+  proved require divisor.format.margin() > 0
+  claim divisor.exact.top > 0 and result.exact == @exact.over(divisor.exact)
+  claim result.format == @format.quotient(divisor.format)
+
+  format = @format.quotient(divisor.format)
+  raw = divide_down(@raw, divisor.raw)
+  proof quotient_is_in_range(self, divisor, format, raw.value())
+  proof quotient_is_near(self, divisor, format, raw.value())
+  Fixed { raw, format, exact: proof_only(@exact.over(divisor.exact)) }
+}

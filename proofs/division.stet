@@ -1,0 +1,141 @@
+// Why a quotient keeps its raw integer in range, and the exact answer within the error bound.
+
+part of fixed
+
+spec fn is_floor(dividend: Int, divisor: Int, quotient: Int) -> Bool {
+  quotient * divisor <= dividend < (quotient + 1) * divisor
+}
+
+proof fn quotient_is_in_range(a: Fixed, b: Fixed, format: Format, raw: Int) {
+  require b.format.margin() > 0, is_floor(a.raw.value(), b.raw.value(), raw)
+  require formats.holds_quotients(format, a.format.min_raw.value(), b.format)
+  require formats.holds_quotients(format, a.format.max_raw.value(), b.format)
+  claim format.holds(raw)
+
+  (least, divisor, most) = (b.format.min_raw.value(), b.raw.value(), b.format.max_raw.value())
+  (low, past) = (format.min_raw.value(), format.max_raw.value() + 1)
+  product_is_between(least, divisor, most, low)
+  product_is_between(least, divisor, most, past)
+  scaling_keeps_order(low, raw + 1, divisor)
+  scaling_keeps_order(raw, past, divisor)
+}
+
+proof fn margin_keeps_it_positive(b: Fixed) {
+  require b.format.margin() > 0
+  claim b.steps().top * parts_per_step >= b.format.margin() * b.steps().bottom
+  claim b.steps().top > 0 and b.exact.top > 0
+
+  mul_monotonic(b.format.min_raw.value(), b.raw.value(), b.steps().bottom)
+  scaling_keeps_order(0, b.format.margin(), b.steps().bottom)
+  scaling_keeps_order(0, b.exact.top, power(2, b.format.fraction_bits))
+}
+
+// An error that's enough for the least divisor is enough for any.
+proof fn least_divisor_is_worst(least: Int, divisor: Int, slope: Int, needed: Int) {
+  require 0 < least <= divisor, 0 <= needed <= least * slope
+  claim needed <= divisor * slope
+}
+
+// x / y is within `error` of a / b. Both sides are multiplied by b, to keep them whole.
+proof fn errors_divide(
+  x: Fraction,
+  a: Int,
+  a_format: Format,
+  y: Fraction,
+  b: Int,
+  b_format: Format,
+  error: Int,
+) {
+  spec a_error = a_format.error_parts.value()
+  spec b_error = b_format.error_parts.value()
+  spec margin = b_format.margin()
+  spec least = b_format.min_raw.value()
+  spec bottom = x.bottom * y.top
+  spec off = (b * x.top * y.bottom - a * bottom) * parts_per_step
+
+  require a_format.holds(a), is_near(x, a, a_error), b_format.holds(b), is_near(y, b, b_error)
+  require margin > 0, y.top * parts_per_step >= margin * y.bottom, error >= 0
+  require error * (least * margin)
+    >= (least * a_error + a_format.reach() * b_error) * parts_per_step
+
+  claim -(error * b * bottom) <= off <= error * b * bottom
+
+  spread = b * a_error + a_format.reach() * b_error
+  prove off == b * y.bottom * gap(x, a) - a * x.bottom * gap(y, b)
+  sizes_multiply(b, b, y.bottom, y.bottom)
+  sizes_multiply(a, a_format.reach(), x.bottom, x.bottom)
+  sizes_multiply(b * y.bottom, b * y.bottom, gap(x, a), a_error * x.bottom)
+  sizes_multiply(a * x.bottom, a_format.reach() * x.bottom, gap(y, b), b_error * y.bottom)
+  prove -(spread * x.bottom * y.bottom) <= off <= spread * x.bottom * y.bottom
+
+  needed = a_format.reach() * b_error * parts_per_step
+  least_divisor_is_worst(least, b, error * margin - a_error * parts_per_step, needed)
+  mul_monotonic(spread * parts_per_step, error * b * margin, x.bottom * y.bottom)
+  mul_nonnegative(error, b)
+  mul_nonnegative(error * b, x.bottom)
+  mul_monotonic(margin * y.bottom, y.top * parts_per_step, error * b * x.bottom)
+  prove spread * x.bottom * y.bottom <= error * b * bottom
+}
+
+// Rounding a / b down to `raw` adds up to a step to the error, unless b is 1.
+proof fn remainder_adds_error(z: Fraction, a: Int, b: Int, raw: Int, error: Int, added: Int) {
+  spec off = (b * z.top - a * z.bottom) * parts_per_step
+
+  require b > 0, is_floor(a, b, raw), added == parts_per_step or added == 0 and b == 1
+  require -(error * b * z.bottom) <= off <= error * b * z.bottom
+
+  claim is_near(z, raw, error + added)
+
+  remainder = a - raw * b
+  prove gap(z, raw) * b == off + remainder * parts_per_step * z.bottom
+  mul_nonnegative(remainder, z.bottom)
+  mul_monotonic(remainder * parts_per_step, added * b, z.bottom)
+  scaling_keeps_order(gap(z, raw), (error + added) * z.bottom, b)
+  scaling_keeps_order(-(error + added) * z.bottom, gap(z, raw), b)
+}
+
+proof fn quotient_is_near(a: Fixed, b: Fixed, format: Format, raw: Int) {
+  spec error = format.error_parts.value()
+
+  require b.format.margin() > 0, is_floor(a.raw.value(), b.raw.value(), raw)
+  require format.fraction_bits == a.format.fraction_bits - b.format.fraction_bits
+  require formats.covers_quotient_error(error, a.format, b.format)
+
+  claim b.exact.top > 0 and is_near(a.exact.over(b.exact).scaled(format.fraction_bits), raw, error)
+
+  margin_keeps_it_positive(b)
+  added = if b.format.reach() == 1 { 0 } else { parts_per_step }
+  steps = a.steps().over(b.steps())
+  errors_divide(
+    a.steps(),
+    a.raw.value(),
+    a.format,
+    b.steps(),
+    b.raw.value(),
+    b.format,
+    error - added,
+  )
+  remainder_adds_error(steps, a.raw.value(), b.raw.value(), raw, error - added, added)
+  exact.scalings_divide(a.exact, a.format.fraction_bits, b.exact, b.format.fraction_bits)
+  equal_is_as_near(steps, a.exact.over(b.exact).scaled(format.fraction_bits), raw, error)
+}
+
+proof fn quotient_overfills(a: Format, b: Format, b_bits: Int, word: Int, quotient: Format) {
+  spec factor = power(2, word + b_bits)
+  spec low = quotient.min_raw.value()
+  spec high = quotient.max_raw.value()
+
+  require word >= 1, b_bits >= 0, 0 < b.max_raw.value() < power(2, b_bits)
+  require formats.holds_quotients(quotient, a.min_raw.value() * factor, b)
+  require formats.holds_quotients(quotient, a.max_raw.value() * factor, b)
+
+  claim a.reach() == 0 or not formats.fits(low, high, word)
+
+  most = b.max_raw.value()
+  big.exponents_add(2, word, b_bits)
+  mul_monotonic(most, power(2, b_bits), power(2, word))
+  scaling_keeps_order(0, a.max_raw.value(), factor)
+  scaling_keeps_order(a.min_raw.value(), 0, factor)
+  scaling_keeps_order(high + 1, power(2, word), most)
+  scaling_keeps_order(-power(2, word), low, most)
+}
