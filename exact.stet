@@ -41,6 +41,14 @@ pub spec fn Fraction.abs(self) -> Fraction {
   if @top < 0 { @negated() } else { self }
 }
 
+pub spec fn Fraction.min(self, other: Fraction) -> Fraction {
+  if other.is_at_most(self) { other } else { self }
+}
+
+pub spec fn Fraction.max(self, other: Fraction) -> Fraction {
+  if @is_at_most(other) { other } else { self }
+}
+
 // Multiplies by 2^exponent. `power` is 1 for a negative exponent, so only one side grows.
 pub spec fn Fraction.scaled(self, exponent: Int) -> Fraction {
   Fraction { top: @top * power(2, exponent), bottom: @bottom * power(2, -exponent) }
@@ -51,11 +59,17 @@ pub spec fn Fraction.rounds_to(self, rounded: Int) -> Bool {
   -@bottom <= 2 * (@top - rounded * @bottom) < @bottom
 }
 
+pub proof fn scaled_keeps_order(x: Fraction, y: Fraction, exponent: Int) {
+  claim x.scaled(exponent).is_at_most(y.scaled(exponent)) == x.is_at_most(y)
+
+  scaling_keeps_order(x.top * y.bottom, y.top * x.bottom, power(2, exponent) * power(2, -exponent))
+}
+
 pub proof fn rounding_keeps_order(x: Fraction, y: Fraction, exponent: Int, a: Int, b: Int) {
   require x.is_at_most(y), x.scaled(exponent).rounds_to(a), y.scaled(exponent).rounds_to(b)
   claim a <= b
 
-  mul_monotonic(x.top * y.bottom, y.top * x.bottom, power(2, exponent) * power(2, -exponent))
+  scaled_keeps_order(x, y, exponent)
   low = x.scaled(exponent)
   high = y.scaled(exponent)
   prove low.is_at_most(high)

@@ -10,7 +10,7 @@ must only panic explicitly
 import big { Integer, power }
 import ./exact
 import ./format as formats { is_near, is_shifted, parts_per_step }
-import ./integers { divide_down }
+import ./integers { divide_down, larger }
 import ./number as numbers { to_exponent }
 
 pub type Format = formats.Format
@@ -159,6 +159,33 @@ pub fn Fixed.times_power_of_two(self, exponent: i32) -> Fixed {
     format: @format.times_power_of_two(exponent),
     exact: proof_only(@exact.scaled(exponent)),
   }
+}
+
+pub fn Fixed.abs(self) -> Fixed {
+  claim result.exact == @exact.abs()
+  claim result.format.word_limit == @format.word_limit
+  claim result.format.keeps_all_it_can_of(@format.fraction_bits)
+
+  @wide_magnitude().limited_to(@format.word_limit)
+}
+
+// Use `min` and `max` in place of an `if` on a value, which would make the format depend on that
+// value, and could take a different branch than the exact formula does.
+pub fn Fixed.min(self, other: Fixed) -> Fixed {
+  claim result.exact == @exact.min(other.exact)
+  claim result.format.word_limit == @format.limit_with(other.format)
+  claim result.format.keeps_all_it_can_of(@format.common_fraction_bits(other.format))
+
+  minimum = @wide_negation().wide_maximum(other.wide_negation()).wide_negation()
+  minimum.limited_to(@format.limit_with(other.format))
+}
+
+pub fn Fixed.max(self, other: Fixed) -> Fixed {
+  claim result.exact == @exact.max(other.exact)
+  claim result.format.word_limit == @format.limit_with(other.format)
+  claim result.format.keeps_all_it_can_of(@format.common_fraction_bits(other.format))
+
+  @wide_maximum(other).limited_to(@format.limit_with(other.format))
 }
 
 // It prints as in "1.25 ± 0.0313 (raw 20, Q4.4)". The value is exact, and the bound is rounded up.

@@ -117,3 +117,18 @@ test "a quotient needs a word limit, unless its divisor is a power of two" {
   expect count(6, 0, 9).div(count(3, 3, 3)) fails NeedsWordLimit {}
   expect "{count(6, 0, 9).div(Fixed.constant(number("-4")))}" == "-1.5 ± 0 (raw -6, Q3.2)"
 }
+
+test "a magnitude drops the sign bit, so the most negative value still fits" {
+  expect "{count(-128, -128, 127, 8).abs()}" == "128 ± 0 (raw 128, UQ8.0)"
+}
+
+test "min and max narrow the range" {
+  x = measured("-3.3", "-100", "100", "1/4")
+  clamped = x.max(Fixed.constant(number("0"))).min(Fixed.constant(number("10")))
+  expect "{clamped}" == "0 ± 0.125 (raw 0, UQ4.2)"
+}
+
+test "a divisor can be kept away from zero with max" {
+  divisor = count(0, 0, 100, 8).max(Fixed.constant(number("2")))
+  expect count(1, 0, 1).div(divisor).value() == number("0.5")
+}

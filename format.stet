@@ -402,3 +402,19 @@ pub spec fn covers_quotient_error(error: Int, a: Format, b: Format) -> Bool {
   spread = b.min_raw.value() * a.error_parts.value() + a.reach() * b.error_parts.value()
   inherited >= 0 and inherited * (b.min_raw.value() * b.margin()) >= spread * parts_per_step
 }
+
+internal fn Format.magnitude(self) -> Format {
+  Format { ..self, min_raw: @least(), max_raw: @most(), word_limit: none }
+}
+
+// The errors don't add up, but the result may be either operand, so it has the larger one.
+internal fn Format.maximum(self, other: Format) -> Format {
+  proved require @fraction_bits == other.fraction_bits
+
+  Format {
+    min_raw: larger(@min_raw, other.min_raw),
+    max_raw: larger(@max_raw, other.max_raw),
+    fraction_bits: @fraction_bits,
+    error_parts: larger(@error_parts, other.error_parts),
+  }
+}

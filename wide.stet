@@ -97,3 +97,23 @@ fn Fixed.raw_quotient(self, divisor: Fixed) -> Fixed {
   proof quotient_is_near(self, divisor, format, raw.value())
   Fixed { raw, format, exact: proof_only(@exact.over(divisor.exact)) }
 }
+
+fn Fixed.wide_magnitude(self) -> Fixed {
+  claim result.exact == @exact.abs() and result.format.fraction_bits == @format.fraction_bits
+
+  proof magnitude_is_near(self)
+  Fixed { raw: @raw.abs(), format: @format.magnitude(), exact: proof_only(@exact.abs()) }
+}
+
+fn Fixed.wide_maximum(self, other: Fixed) -> Fixed {
+  claim result.exact == @exact.max(other.exact)
+  claim result.format.fraction_bits == @format.common_fraction_bits(other.format)
+
+  (a, b) = @aligned_with(other)
+  proof maximum_is_near(a, b)
+  Fixed {
+    raw: larger(a.raw, b.raw),
+    format: a.format.maximum(b.format),
+    exact: proof_only(a.exact.max(b.exact)),
+  }
+}

@@ -197,3 +197,40 @@ proof fn moving_the_point_is_sound(value: Fixed, exponent: Int) {
   exact.scalings_combine(value.exact, exponent, value.format.fraction_bits - exponent)
   equal_is_as_near(value.steps(), steps, value.raw.value(), value.error())
 }
+
+proof fn magnitude_is_near(a: Fixed) {
+  claim is_near(a.exact.abs().scaled(a.format.fraction_bits), a.raw.value().abs(), a.error())
+
+  scaling_keeps_order(a.exact.top, 0, power(2, a.format.fraction_bits))
+  scaling_keeps_order(a.raw.value(), 0, a.steps().bottom)
+}
+
+// The stored values may be in the other order than the exact ones, but only by their errors.
+proof fn larger_is_near(x: Fraction, a: Int, a_error: Int, y: Fraction, b: Int, b_error: Int) {
+  require x.is_at_most(y), is_near(x, a, a_error), is_near(y, b, b_error)
+  claim is_near(y, max(a, b), max(a_error, b_error))
+
+  error = max(a_error, b_error)
+  mul_monotonic(a_error, error, y.bottom)
+  mul_monotonic(b_error, error, y.bottom)
+  mul_monotonic(b, max(a, b), y.bottom)
+  mul_monotonic(-a_error * x.bottom, gap(x, a), y.bottom)
+  prove -a_error * y.bottom * x.bottom <= gap(y, a) * x.bottom
+  scaling_keeps_order(-a_error * y.bottom, gap(y, a), x.bottom)
+}
+
+proof fn maximum_is_near(a: Fixed, b: Fixed) {
+  spec steps = a.exact.max(b.exact).scaled(a.format.fraction_bits)
+
+  require a.format.fraction_bits == b.format.fraction_bits
+
+  claim is_near(steps, max(a.raw.value(), b.raw.value()), max(a.error(), b.error()))
+
+  if a.exact.is_at_most(b.exact) {
+    exact.scaled_keeps_order(a.exact, b.exact, a.format.fraction_bits)
+    larger_is_near(a.steps(), a.raw.value(), a.error(), b.steps(), b.raw.value(), b.error())
+  } else {
+    exact.scaled_keeps_order(b.exact, a.exact, a.format.fraction_bits)
+    larger_is_near(b.steps(), b.raw.value(), b.error(), a.steps(), a.raw.value(), a.error())
+  }
+}
