@@ -161,6 +161,9 @@ pub fn Number.round_to_digits(self, digits: Digits, rounding: Round) -> Number {
   Number { top: kept.mul(power_of_ten(-places)), bottom: power_of_ten(places) }
 }
 
+// Returns the top and the bottom, which is positive. They may have a common factor.
+pub fn Number.to_ratio(self) -> (Integer, Integer) { (@top, @bottom) }
+
 // Returns the nearest float, or none if the number is too large for one.
 pub fn Number.to_float(self) -> F64? { @top.divide_to_float(@bottom) }
 
