@@ -61,8 +61,6 @@ pub spec fn Fraction.rounds_to(self, rounded: Int) -> Bool {
 
 pub proof fn scaled_keeps_order(x: Fraction, y: Fraction, exponent: Int) {
   claim x.scaled(exponent).is_at_most(y.scaled(exponent)) == x.is_at_most(y)
-
-  scaling_keeps_order(x.top * y.bottom, y.top * x.bottom, power(2, exponent) * power(2, -exponent))
 }
 
 pub proof fn rounding_keeps_order(x: Fraction, y: Fraction, exponent: Int, a: Int, b: Int) {
@@ -72,10 +70,7 @@ pub proof fn rounding_keeps_order(x: Fraction, y: Fraction, exponent: Int, a: In
   scaled_keeps_order(x, y, exponent)
   low = x.scaled(exponent)
   high = y.scaled(exponent)
-  prove low.is_at_most(high)
   mul_monotonic((2 * a - 1) * low.bottom, 2 * low.top, high.bottom)
-  mul_monotonic(2 * high.top + 1, (2 * b + 1) * high.bottom, low.bottom)
-  prove (2 * a - 1) * (low.bottom * high.bottom) < (2 * b + 1) * (low.bottom * high.bottom)
 }
 
 // Scaling twice is scaling once, whatever the signs of the exponents.
@@ -83,12 +78,16 @@ pub proof fn powers_combine(m: Int, n: Int) {
   claim power(2, m + n) * power(2, -m) * power(2, -n)
     == power(2, -m - n) * power(2, m) * power(2, n)
 
-  if m >= 0 and n >= 0 { big.exponents_add(2, m, n) }
-  if m <= 0 and n <= 0 { big.exponents_add(2, -m, -n) }
-  if m >= 0 and n < 0 and m + n >= 0 { big.exponents_add(2, m + n, -n) }
-  if m >= 0 and n < 0 and m + n < 0 { big.exponents_add(2, -m - n, m) }
-  if m < 0 and n >= 0 and m + n >= 0 { big.exponents_add(2, m + n, -m) }
-  if m < 0 and n >= 0 and m + n < 0 { big.exponents_add(2, -m - n, n) }
+  // In each case, the largest of the three exponents is the sum of the other two.
+  if m >= 0 and n >= 0 {
+    big.exponents_add(2, m, n)
+  } else if m < 0 and n < 0 {
+    big.exponents_add(2, -m, -n)
+  } else if m + n >= 0 {
+    big.exponents_add(2, m + n, -min(m, n))
+  } else {
+    big.exponents_add(2, -m - n, max(m, n))
+  }
 }
 
 pub proof fn scalings_combine(x: Fraction, m: Int, n: Int) {

@@ -129,7 +129,6 @@ internal fn Format.excess_bits(self, word_limit: Word?) -> Size {
   bits = @bits()
   if bits > word { return bits - word }
   proof big.power_of_two_is_monotonic(bits, word)
-  proof big.power_of_two_is_monotonic(bits - 1, word - 1)
   0
 }
 
@@ -337,7 +336,6 @@ pub spec fn Format.reach(self) -> Int { max(-@min_raw.value(), @max_raw.value())
 // A product of a value with itself, which unlike other products can't be negative.
 internal fn Format.square(self) -> Format {
   least = @least()
-  proof product_grows(least.value(), least.value(), @reach(), @reach())
   Format { ..@product(self), min_raw: least.mul(least) }
 }
 

@@ -19,7 +19,6 @@ pub proof fn nothing_overflows(x: Fixed) {
 
   if x.format.word_limit is some(word) and bits > word {
     big.power_of_two_is_monotonic(word, bits - 1)
-    big.power_of_two_is_monotonic(word - 1, bits - 2)
   }
 }
 

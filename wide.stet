@@ -101,7 +101,6 @@ fn Fixed.raw_quotient(self, divisor: Fixed) -> Fixed {
 fn Fixed.wide_magnitude(self) -> Fixed {
   claim result.exact == @exact.abs() and result.format.fraction_bits == @format.fraction_bits
 
-  proof magnitude_is_near(self)
   Fixed { raw: @raw.abs(), format: @format.magnitude(), exact: proof_only(@exact.abs()) }
 }
 

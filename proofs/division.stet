@@ -14,20 +14,14 @@ proof fn quotient_is_in_range(a: Fixed, b: Fixed, format: Format, raw: Int) {
 
   (least, divisor, most) = (b.format.min_raw.value(), b.raw.value(), b.format.max_raw.value())
   (low, past) = (format.min_raw.value(), format.max_raw.value() + 1)
-  product_is_between(least, divisor, most, low)
   product_is_between(least, divisor, most, past)
   scaling_keeps_order(low, raw + 1, divisor)
-  scaling_keeps_order(raw, past, divisor)
 }
 
 proof fn margin_keeps_it_positive(b: Fixed) {
   require b.format.margin() > 0
   claim b.steps().top * parts_per_step >= b.format.margin() * b.steps().bottom
   claim b.steps().top > 0 and b.exact.top > 0
-
-  mul_monotonic(b.format.min_raw.value(), b.raw.value(), b.steps().bottom)
-  scaling_keeps_order(0, b.format.margin(), b.steps().bottom)
-  scaling_keeps_order(0, b.exact.top, power(2, b.format.fraction_bits))
 }
 
 // An error that's enough for the least divisor is enough for any.
@@ -61,20 +55,17 @@ proof fn errors_divide(
   claim -(error * b * bottom) <= off <= error * b * bottom
 
   spread = b * a_error + a_format.reach() * b_error
+
+  // b(a + e) - a(b + f) = be - af, and each of those terms has a bound.
   prove off == b * y.bottom * gap(x, a) - a * x.bottom * gap(y, b)
-  sizes_multiply(b, b, y.bottom, y.bottom)
   sizes_multiply(a, a_format.reach(), x.bottom, x.bottom)
   sizes_multiply(b * y.bottom, b * y.bottom, gap(x, a), a_error * x.bottom)
   sizes_multiply(a * x.bottom, a_format.reach() * x.bottom, gap(y, b), b_error * y.bottom)
-  prove -(spread * x.bottom * y.bottom) <= off <= spread * x.bottom * y.bottom
 
   needed = a_format.reach() * b_error * parts_per_step
   least_divisor_is_worst(least, b, error * margin - a_error * parts_per_step, needed)
   mul_monotonic(spread * parts_per_step, error * b * margin, x.bottom * y.bottom)
-  mul_nonnegative(error, b)
-  mul_nonnegative(error * b, x.bottom)
   mul_monotonic(margin * y.bottom, y.top * parts_per_step, error * b * x.bottom)
-  prove spread * x.bottom * y.bottom <= error * b * bottom
 }
 
 // Rounding a / b down to `raw` adds up to a step to the error, unless b is 1.
@@ -86,12 +77,9 @@ proof fn remainder_adds_error(z: Fraction, a: Int, b: Int, raw: Int, error: Int,
 
   claim is_near(z, raw, error + added)
 
-  remainder = a - raw * b
-  prove gap(z, raw) * b == off + remainder * parts_per_step * z.bottom
-  mul_nonnegative(remainder, z.bottom)
-  mul_monotonic(remainder * parts_per_step, added * b, z.bottom)
+  // The gap is the one from a / b, plus the remainder.
+  prove gap(z, raw) * b == off + (a - raw * b) * parts_per_step * z.bottom
   scaling_keeps_order(gap(z, raw), (error + added) * z.bottom, b)
-  scaling_keeps_order(-(error + added) * z.bottom, gap(z, raw), b)
 }
 
 proof fn quotient_is_near(a: Fixed, b: Fixed, format: Format, raw: Int) {
@@ -135,7 +123,5 @@ proof fn quotient_overfills(a: Format, b: Format, b_bits: Int, word: Int, quotie
   big.exponents_add(2, word, b_bits)
   mul_monotonic(most, power(2, b_bits), power(2, word))
   scaling_keeps_order(0, a.max_raw.value(), factor)
-  scaling_keeps_order(a.min_raw.value(), 0, factor)
-  scaling_keeps_order(high + 1, power(2, word), most)
   scaling_keeps_order(-power(2, word), low, most)
 }

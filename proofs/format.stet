@@ -2,11 +2,6 @@
 
 part of format
 
-pub proof fn shifting_keeps_order(a: Int, b: Int, count: Int, kept_a: Int, kept_b: Int) {
-  require a <= b, is_shifted(a, count, kept_a), is_shifted(b, count, kept_b)
-  claim kept_a <= kept_b
-}
-
 // Each bit that's dropped makes a range one bit narrower.
 proof fn fit_after_shift(
   low: Int,
@@ -23,11 +18,6 @@ proof fn fit_after_shift(
   claim fits(kept_low, kept_high, bits) == fits(low, high, bits + count)
 
   big.exponents_add(2, bits, count)
-  big.exponents_add(2, bits - 1, count)
-  scaling_keeps_order(kept_low, 0, power(2, count))
-  scaling_keeps_order(kept_low, -power(2, bits - 1), power(2, count))
-  scaling_keeps_order(kept_high, power(2, bits), power(2, count))
-  scaling_keeps_order(kept_high, power(2, bits - 1), power(2, count))
 }
 
 proof fn shifting_narrows(wide: Format, count: Int, low: Int, high: Int, word: Int) {
@@ -41,9 +31,5 @@ proof fn shifting_narrows(wide: Format, count: Int, low: Int, high: Int, word: I
   claim fits(low, high, word) == fits(wide_low, wide_high, word + count)
   claim word == 1 or fits(low, high, word - 1) == fits(wide_low, wide_high, word + count - 1)
 
-  shifting_keeps_order(wide_low, wide_high, count, low, high)
   fit_after_shift(wide_low, wide_high, count, low, high, word)
-  if word > 1 {
-    fit_after_shift(wide_low, wide_high, count, low, high, word - 1)
-  }
 }

@@ -8,21 +8,13 @@ proof fn equal_is_as_near(x: Fraction, y: Fraction, raw: Int, error: Int) {
   claim is_near(y, raw, error)
 
   x_gap = (x.top - raw * x.bottom) * parts_per_step
-  y_gap = (y.top - raw * y.bottom) * parts_per_step
-  prove x_gap * y.bottom == y_gap * x.bottom
   mul_monotonic(x_gap, error * x.bottom, y.bottom)
-  mul_monotonic(-error * x.bottom, x_gap, y.bottom)
-  scaling_keeps_order(y_gap, error * y.bottom, x.bottom)
-  scaling_keeps_order(-error * y.bottom, y_gap, x.bottom)
 }
 
 // Moving the raw integer by up to `loss` adds that to the error.
 proof fn moving_adds_error(x: Fraction, raw: Int, error: Int, moved: Int, loss: Int, total: Int) {
   require is_near(x, raw, error), 0 <= raw - moved <= loss, total >= error + parts_per_step * loss
   claim is_near(x, moved, total)
-
-  mul_monotonic(error + parts_per_step * (raw - moved), total, x.bottom)
-  mul_nonnegative(raw - moved, x.bottom)
 }
 
 proof fn dropping_is_sound(wide: Fixed, format: Format, raw: Int) {
@@ -38,22 +30,6 @@ proof fn dropping_is_sound(wide: Fixed, format: Format, raw: Int) {
   claim format.holds(raw)
   claim is_near(wide.exact.scaled(format.fraction_bits), raw, format.error_parts.value())
 
-  formats.shifting_keeps_order(
-    wide.format.min_raw.value(),
-    wide.raw.value(),
-    count,
-    format.min_raw.value(),
-    raw,
-  )
-  formats.shifting_keeps_order(
-    wide.raw.value(),
-    wide.format.max_raw.value(),
-    count,
-    raw,
-    format.max_raw.value(),
-  )
-  mul_monotonic(format.min_raw.value(), raw, power(2, count))
-
   steps = wide.exact.scaled(wide.format.fraction_bits)
   error = format.error_parts.value()
   moving_adds_error(
@@ -64,7 +40,6 @@ proof fn dropping_is_sound(wide: Fixed, format: Format, raw: Int) {
     loss,
     error * power(2, count),
   )
-  prove is_near(steps.scaled(-count), raw, error)
   exact.scalings_combine(wide.exact, wide.format.fraction_bits, -count)
   equal_is_as_near(steps.scaled(-count), wide.exact.scaled(format.fraction_bits), raw, error)
 }
@@ -91,7 +66,6 @@ proof fn widening_is_sound(narrow: Fixed, fraction_bits: Int) {
   gap = (steps.top - raw * steps.bottom) * parts_per_step
   mul_monotonic(gap, error * steps.bottom, factor)
   mul_monotonic(-error * steps.bottom, gap, factor)
-  prove is_near(steps.scaled(added), raw * factor, error * factor)
   exact.scalings_combine(narrow.exact, narrow.format.fraction_bits, added)
   equal_is_as_near(
     steps.scaled(added),
@@ -131,6 +105,8 @@ proof fn product_is_in_range(a: Fixed, b: Fixed, format: Format) {
   a_high = a.format.max_raw.value()
   product_is_between(a_low, a.raw.value(), a_high, b.raw.value())
   product_is_between(b.format.min_raw.value(), b.raw.value(), b.format.max_raw.value(), a_low)
+
+  // And the same at a's other end.
   product_is_between(b.format.min_raw.value(), b.raw.value(), b.format.max_raw.value(), a_high)
 }
 
@@ -161,6 +137,8 @@ proof fn errors_multiply(
 
   bottom = x.bottom * y.bottom
   product_gap = gap(x.times(y), a * b) * parts_per_step
+
+  // (a + e)(b + f) - ab = af + be + ef, and each of those terms has a bound.
   prove product_gap
     == (a * x.bottom * gap(y, b) + b * y.bottom * gap(x, a)) * parts_per_step
       + gap(x, a) * gap(y, b)
@@ -171,7 +149,6 @@ proof fn errors_multiply(
   sizes_multiply(gap(x, a), a_error * x.bottom, gap(y, b), b_error * y.bottom)
   worst = formats.product_error(a_format, b_format)
   prove -worst * bottom <= product_gap <= worst * bottom
-  mul_monotonic(worst, error * parts_per_step, bottom)
 }
 
 proof fn product_is_near(a: Fixed, b: Fixed, format: Format) {
@@ -198,13 +175,6 @@ proof fn moving_the_point_is_sound(value: Fixed, exponent: Int) {
   equal_is_as_near(value.steps(), steps, value.raw.value(), value.error())
 }
 
-proof fn magnitude_is_near(a: Fixed) {
-  claim is_near(a.exact.abs().scaled(a.format.fraction_bits), a.raw.value().abs(), a.error())
-
-  scaling_keeps_order(a.exact.top, 0, power(2, a.format.fraction_bits))
-  scaling_keeps_order(a.raw.value(), 0, a.steps().bottom)
-}
-
 // The stored values may be in the other order than the exact ones, but only by their errors.
 proof fn larger_is_near(x: Fraction, a: Int, a_error: Int, y: Fraction, b: Int, b_error: Int) {
   require x.is_at_most(y), is_near(x, a, a_error), is_near(y, b, b_error)
@@ -213,10 +183,7 @@ proof fn larger_is_near(x: Fraction, a: Int, a_error: Int, y: Fraction, b: Int, 
   error = max(a_error, b_error)
   mul_monotonic(a_error, error, y.bottom)
   mul_monotonic(b_error, error, y.bottom)
-  mul_monotonic(b, max(a, b), y.bottom)
-  mul_monotonic(-a_error * x.bottom, gap(x, a), y.bottom)
   prove -a_error * y.bottom * x.bottom <= gap(y, a) * x.bottom
-  scaling_keeps_order(-a_error * y.bottom, gap(y, a), x.bottom)
 }
 
 proof fn maximum_is_near(a: Fixed, b: Fixed) {
@@ -227,7 +194,6 @@ proof fn maximum_is_near(a: Fixed, b: Fixed) {
   claim is_near(steps, max(a.raw.value(), b.raw.value()), max(a.error(), b.error()))
 
   if a.exact.is_at_most(b.exact) {
-    exact.scaled_keeps_order(a.exact, b.exact, a.format.fraction_bits)
     larger_is_near(a.steps(), a.raw.value(), a.error(), b.steps(), b.raw.value(), b.error())
   } else {
     exact.scaled_keeps_order(b.exact, a.exact, a.format.fraction_bits)
