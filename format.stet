@@ -223,6 +223,9 @@ Format is Equal
 
 // The limit on a result is the larger of its operands'. An operand with no limit has no say.
 pub fn Format.limit_with(self, other: Format) -> Word? {
+  claim (result is none) == (@word_limit is none and other.word_limit is none)
+  claim (result else 0) == max(@word_limit else 0, other.word_limit else 0)
+
   mine = @word_limit else return other.word_limit
   max(mine, other.word_limit else mine)
 }
@@ -239,6 +242,10 @@ internal fn Format.is_zero(self) -> Bool {
 // Returns the fraction bits that hold the values of both formats. Zero needs none in particular, so
 // a total that starts from it takes the format of its first term.
 internal fn Format.common_fraction_bits(self, other: Format) -> Exponent {
+  claim result == @fraction_bits or result == other.fraction_bits
+  claim @is_zero() or result >= @fraction_bits
+  claim other.is_zero() or result >= other.fraction_bits
+
   if other.is_zero() { return @fraction_bits }
   if @is_zero() { return other.fraction_bits }
   max(@fraction_bits, other.fraction_bits)

@@ -42,6 +42,9 @@ BadReading is Shown {
 // largest power of two that's no coarser than the resolution, and its error is half a step.
 pub fn Input.new(low: Number, high: Number, resolution: Number, word_limit: Word? = none) -> Input
     fails BadDeclaration {
+  spec makes_sense = low.exact().is_at_most(high.exact()) and resolution.exact().top > 0
+
+  claim if word_limit is none { succeeds == makes_sense }
   claim if succeeds {
     result.low.exact() == low.exact()
       and result.high.exact() == high.exact()
@@ -58,6 +61,7 @@ pub fn Input.new(low: Number, high: Number, resolution: Number, word_limit: Word
 // Declares an input that's a whole number from low to high, such as a converter's count. It has no
 // error.
 pub fn Input.whole(low: Int, high: Int, word_limit: Word? = none) -> Input fails BadDeclaration {
+  claim if word_limit is none { succeeds == (low <= high) }
   claim if succeeds {
     result.low.exact() == exact.whole(low)
       and result.high.exact() == exact.whole(high)
