@@ -1,11 +1,12 @@
 # Notes
 ## Open questions
 SPEC.md leaves these open. Each says what the package does today.
-- **Does the word limit cover the sign, and may a word be unsigned?** It counts every bit. A format that can't be negative is unsigned and spends no bit on a sign, and any other is two's complement.
+- **Does the word limit cover the sign, and may a word be unsigned?** It counts every bit. A format that can't be negative is unsigned and spends no bit on a sign, and any other is two's complement. So on a device with only signed words, an unsigned result that fills the word needs a limit one bit lower.
 - **Does the word limit cover the inside of one operation?** No, it covers each stored result. A product is formed in full, as in a double-width register, and then its low bits are dropped.
 - **How are low bits shed?** By rounding down, as an arithmetic shift does.
 - **What if a resolution isn't a power of two?** The input gets the largest power of two that's no coarser.
 - **What if two operands have different word limits?** The result has the larger one, as in C. An operand with no limit takes the other's.
+- **How many bits does a quotient or 0.1 get with no word limit?** None would be enough, and only a limit may drop bits, so it's refused.
 
 ## Rules that must always hold
 1. If my inputs are inside their declared ranges, nothing overflows: each raw integer is inside its format's range, and that range fits the word.
@@ -13,3 +14,12 @@ SPEC.md leaves these open. Each says what the package does today.
 3. A result's format depends only on its operands' formats, so one run tells me where the binary point goes in every run.
 4. Low bits are dropped only when the word limit requires it, and no more of them than it requires.
 5. An input outside its declared range is refused, and one inside it is accepted.
+
+## Other rules
+- A reading or a constant that's halfway between two steps goes to the larger one.
+- An input's ends are rounded as its readings are, so its format can reach up to half a step past the declared range.
+- A constant that's exact has the fewest bits that hold it, so 1024 is raw 1 with -10 fraction bits.
+- An operand that's exactly 0 whatever the inputs has no say in the fraction bits of a sum, a minimum or a maximum.
+- A divisor is refused if 0 is within its error bound of its range, even if it's never stored as 0.
+- An error bound is rounded up to 2^-62 of a step. A Fixed prints it rounded up to three digits.
+- A number's text has no spaces, at most 5,000 digits on each side of a `/`, and an exponent from -5000 to 5000.

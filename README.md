@@ -1,2 +1,55 @@
 # fixed
-Fixed-point values whose formats carry a range and an error bound, so that each operation works out how many bits its result needs.
+Fixed-point values whose formats carry a range and an error bound, for moving a formula onto a device without floats. Declare each input's range and resolution, and compute as usual. Each result works out where its binary point goes. Under a word limit it sheds the low bits that don't fit, and adds them to its error bound.
+
+Add the package to your project with `stet add PATH_TO_THIS_FOLDER local/fixed`.
+
+```stet
+import local/fixed { Fixed, Input, number }
+
+fn main() {
+  thermometer = Input(number("-40"), number("125"), resolution: number("0.1"), word_limit: 16)
+  celsius = thermometer.read(number("21.7"))
+  scale = Fixed.constant(number("9/5"), word_limit: 16)
+  fahrenheit = celsius.mul(scale).add(Fixed.constant(number("32")))
+
+  Console.print("{celsius}")     // 21.6875 ± 0.0313 (raw 347, Q8.4)
+  Console.print("{fahrenheit}")  // 71.03125 ± 0.0734 (raw 4546, Q10.6)
+}
+```
+So the answer is a signed word with 10 integer bits, including its sign, and 6 fraction bits. That format and that error bound hold for every temperature in the range. A format that's never negative is unsigned, and prints as `UQ10.6`. demo/main.stet sizes a longer formula, and compares word sizes.
+
+## Calls
+| Call | What it does |
+|-|-|
+| `number(text)` | Reads an exact `Number`, such as `"-0.25"`, `"1e-3"` or `"3.3/4095"`. There's also `Number.from_int`. |
+| `Input(low, high, resolution, word_limit)` | Declares an input that's rounded to the nearest step, so its error is half a step. It fails if that doesn't fit the word. |
+| `Input.whole(low, high, word_limit)` | Declares an input of whole numbers, such as a converter's counts. It has no error. |
+| `input.read(number)` | Returns a `Fixed`. It fails if the number is outside the range. |
+| `Fixed.constant(number, word_limit)` | Returns the number exactly, or else the nearest value that the word holds. |
+| `add`, `sub`, `mul`, `min`, `max`, `neg`, `abs`, `square` | Compute. They never fail. |
+| `div` | Divides, to as many bits as the word holds. It fails if the divisor's format allows 0, or if there's no word limit and the divisor isn't a constant power of two. |
+| `times_power_of_two(n)` | Moves the binary point. |
+| `limited_to(word_limit)` | Changes the limit, as for a 32-bit accumulator or a 16-bit output. |
+| `raw`, `format`, `value()`, `error_bound()` | Give the raw integer (a `big.Integer`), its format, the number that it stands for, and its worst error. |
+
+A format has `fraction_bits`, `bits()`, `is_signed()`, `min_raw`, `max_raw`, `min_value()`, `max_value()`, `step()` and `word_limit`.
+
+`word_limit` is optional, and with none, results grow as wide as they need. A result has the larger of its operands' limits. To get the same raw integers on a device, do each operation in full, as in a double-width register, and then round down to the result's fraction bits, as an arithmetic shift does. A quotient is rounded down too, and not toward 0 as C's `/` does.
+
+Each operation takes its operands to be unrelated, so `x.sub(x)` has twice the range of `x`, and `x.square()` is tighter than `x.mul(x)`. A stable first-order filter settles on one format. But a loop that multiplies a value by itself can double the length of its range or error bound on each pass, and then runs out of memory after a few dozen.
+
+## What's proved
+For any formula made of the calls above:
+- **Nothing overflows.** Each raw integer is inside its format's range and fits its `bits()`, and those fit the word limit.
+- **The exact answer is within `error_bound()` of `value()`.** That's the answer with no rounding at all, from the Numbers given as readings and constants.
+- **A result's format depends only on its operands' formats,** and so does whether a division is refused.
+- **An operation drops low bits only if its result's range then fills the word.** Otherwise a sum keeps the fraction bits of its finer operand, and a product those of both.
+- A reading is accepted exactly when it's in range, and whole if its input asks for that. It's stored as the nearest step.
+
+These are about calls that return. No arithmetic or index in the package can panic. It stops only if a binary point moves more than 2^54 places, or memory runs out.
+
+## What's only tested
+- That a range isn't wider than it has to be, and a bound isn't much larger than the worst real error. Every pair of values from some small inputs is tried.
+- That a raw integer is the full result rounded down once. Generated formulas are compared with a model in exact fractions.
+- That an input's step meets its resolution, that an input is refused only when it's too wide for its word, and that a constant is the nearest that fits.
+- Reading and printing numbers and formats.
