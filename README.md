@@ -46,7 +46,7 @@ For any formula made of the calls above:
 - **An operation drops low bits only if its result's range then fills the word.** Otherwise a sum keeps the fraction bits of its finer operand, and a product those of both.
 - A reading is accepted exactly when it's in range, and whole if its input asks for that. It's stored as the nearest step.
 
-These are about calls that return. No arithmetic or index in the package can panic. It stops only if a binary point moves more than 2^54 places, or memory runs out.
+These are about calls that return. The package's own arithmetic and indexes are proved not to panic. It's checked at run time, with a panic, that a binary point stays within 2^54 places.
 
 ## What's only tested
 - That a range isn't wider than it has to be, and a bound isn't much larger than the worst real error. Every pair of values from some small inputs is tried.
