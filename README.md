@@ -36,7 +36,20 @@ A format has `fraction_bits`, `bits()`, `is_signed()`, `min_raw`, `max_raw`, `mi
 
 `word_limit` is optional, and with none, results grow as wide as they need. A result has the larger of its operands' limits. To get the same raw integers on a device, do each operation in full, as in a double-width register, and then round down to the result's fraction bits, as an arithmetic shift does. A quotient is rounded down too, and not toward 0 as C's `/` does.
 
-Each operation takes its operands to be unrelated, so `x.sub(x)` has twice the range of `x`, and `x.square()` is tighter than `x.mul(x)`. A stable first-order filter settles on one format. But a loop that multiplies a value by itself can double the length of its range or error bound on each pass, and then runs out of memory after a few dozen.
+Each operation takes its operands to be unrelated, so `x.sub(x)` has twice the range of `x`, and `x.square()` is tighter than `x.mul(x)`.
+
+## Loops and filters
+A format covers the samples so far, so a loop only has one format if that settles. A filter that's stable on paper may not. With `x` from -1 to 0.9999 in 16 bits, and `y` starting at 0:
+
+| Filter | Format of `y` |
+|-|-|
+| `y = 7/8 y + x/8` | It settles on Q1.15. |
+| `y = y + (x - y)/8`, which is the same filter | Q10.6 after 50 samples, and Q35.-19 after 200. Its two `y`s count as unrelated, so the range grows by 9/8 each time. |
+| `y = 1.5 y1 - 0.5625 y2 + x/16`, where `y1` and `y2` are the last two outputs | Q40.-24 after 50 samples, and it goes on growing. |
+
+What counts is the sizes of the coefficients that feed back, ignoring their signs, once for each time that one is written. They have to add up to less than 1, with room for rounding: `y = 255/256 y + x/256` doesn't settle in 8 bits. So write a first-order filter with `y` once. A stable second-order filter doesn't settle either, unless its two coefficients are that small, as 0.5 and -0.25 are. A clamp by `min` and `max` holds the range, but the error bound still grows.
+
+A loop that multiplies a value by itself can double the length of its range or error bound on each pass, and then runs out of memory after a few dozen.
 
 ## What's proved
 For any formula made of the calls above:

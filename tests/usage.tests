@@ -12,7 +12,7 @@ test "the example in the README" {
   expect "{fahrenheit}" == "71.03125 ± 0.0734 (raw 4546, Q10.6)"
 }
 
-test "a stable filter's format and error bound settle, however long it runs" {
+test "a first-order filter that uses its output once settles on a format and an error bound" {
   input = Input(number("-1"), number("1"), resolution: number("0.001"), word_limit: 16)
   (keep, gain) = (Fixed.constant(number("0.9"), 16), Fixed.constant(number("0.1"), 16))
   sample = input.read(number("0.37"))
