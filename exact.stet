@@ -59,6 +59,11 @@ pub spec fn Fraction.rounds_to(self, rounded: Int) -> Bool {
   -@bottom <= 2 * (@top - rounded * @bottom) < @bottom
 }
 
+// Whether `rounded` is the largest whole number that's no more than this.
+pub spec fn Fraction.rounds_down_to(self, rounded: Int) -> Bool {
+  rounded * @bottom <= @top < (rounded + 1) * @bottom
+}
+
 pub proof fn scaled_keeps_order(x: Fraction, y: Fraction, exponent: Int) {
   claim x.scaled(exponent).is_at_most(y.scaled(exponent)) == x.is_at_most(y)
 }

@@ -3,7 +3,7 @@
 
 pub module
 
-part constant, input, wide, proofs/division, proofs/operations
+part constant, input, wide, proofs/division, proofs/operations, proofs/rounding
 
 must only panic explicitly
 
@@ -39,6 +39,14 @@ pub type Fixed {
   // The exact answer is within the error bound.
   claim is_near(@exact.scaled(@format.fraction_bits), @raw.value(), @format.error_parts.value())
 
+// The number that's stored, for claims.
+pub spec fn Fixed.stored(self) -> Fraction { @format.number(@raw.value()) }
+
+// Whether the raw integer is this number, rounded down once to the format's fraction bits.
+pub spec fn Fixed.is_rounded_down(self, full: Fraction) -> Bool {
+  @format.stores(full, @raw.value())
+}
+
 // Returns the number that's stored, which is `raw` steps.
 pub fn Fixed.value(self) -> Number {
   claim result.exact() == exact.whole(@raw.value()).scaled(-@format.fraction_bits)
@@ -54,6 +62,11 @@ pub fn Fixed.error_bound(self) -> Number { @format.error_bound() }
 // as by an arithmetic shift, and the error bound grows by what they can be worth.
 pub fn Fixed.limited_to(self, word_limit: Word?) -> Fixed {
   claim result.exact == @exact
+  claim every full: Fraction {
+    if @is_rounded_down(full) { result.is_rounded_down(full) }
+  }
+
+  claim result.is_rounded_down(@stored())
   claim result.format.word_limit == word_limit
   claim result.format.keeps_all_it_can_of(@format.fraction_bits)
 
@@ -61,6 +74,13 @@ pub fn Fixed.limited_to(self, word_limit: Word?) -> Fixed {
   dropped = @format.fraction_bits - format.fraction_bits
   raw = @raw.shr(dropped)
   proof dropping_is_sound(self, format, raw.value())
+  prove every full: Fraction {
+    if @is_rounded_down(full) { format.stores(full, raw.value()) }
+  } by {
+    shift_rounds_down(full, @format, @raw.value(), format, raw.value())
+  }
+
+  proof steps_are_stored(@stored(), @format, @raw.value())
   Fixed { raw, format, exact: @exact }
 }
 
@@ -68,6 +88,7 @@ pub fn Fixed.limited_to(self, word_limit: Word?) -> Fixed {
 
 pub fn Fixed.add(self, other: Fixed) -> Fixed {
   claim result.exact == @exact.plus(other.exact)
+  claim result.is_rounded_down(@stored().plus(other.stored()))
   claim result.format.word_limit == @format.limit_with(other.format)
   claim result.format.keeps_all_it_can_of(@format.common_fraction_bits(other.format))
 
@@ -76,6 +97,7 @@ pub fn Fixed.add(self, other: Fixed) -> Fixed {
 
 pub fn Fixed.sub(self, other: Fixed) -> Fixed {
   claim result.exact == @exact.minus(other.exact)
+  claim result.is_rounded_down(@stored().minus(other.stored()))
   claim result.format.word_limit == @format.limit_with(other.format)
   claim result.format.keeps_all_it_can_of(@format.common_fraction_bits(other.format))
 
@@ -85,6 +107,7 @@ pub fn Fixed.sub(self, other: Fixed) -> Fixed {
 // Even this can cost a bit, since 8 bits hold -128 to 127 but not -127 to 128.
 pub fn Fixed.neg(self) -> Fixed {
   claim result.exact == @exact.negated()
+  claim result.is_rounded_down(@stored().negated())
   claim result.format.word_limit == @format.word_limit
   claim result.format.keeps_all_it_can_of(@format.fraction_bits)
 
@@ -93,6 +116,7 @@ pub fn Fixed.neg(self) -> Fixed {
 
 pub fn Fixed.mul(self, other: Fixed) -> Fixed {
   claim result.exact == @exact.times(other.exact)
+  claim result.is_rounded_down(@stored().times(other.stored()))
   claim result.format.word_limit == @format.limit_with(other.format)
   claim result.format.keeps_all_it_can_of(@format.fraction_bits + other.format.fraction_bits)
 
@@ -102,6 +126,7 @@ pub fn Fixed.mul(self, other: Fixed) -> Fixed {
 // Prefer this to `x.mul(x)`, whose format has to allow for two different values.
 pub fn Fixed.square(self) -> Fixed {
   claim result.exact == @exact.times(@exact)
+  claim result.is_rounded_down(@stored().times(@stored()))
   claim result.format.word_limit == @format.word_limit
   claim result.format.keeps_all_it_can_of(2 * @format.fraction_bits)
 
@@ -128,6 +153,10 @@ pub fn Fixed.div(self, divisor: Fixed) -> Fixed fails DivisorMayBeZero | NeedsWo
   }
 
   claim if succeeds { result.format.word_limit == word_limit }
+  claim if succeeds {
+    divisor.stored().top != 0 and result.is_rounded_down(@stored().over(divisor.stored()))
+  }
+
   claim if succeeds and divisor.format.reach() == 1 {
     result.format.keeps_all_it_can_of(@format.fraction_bits - divisor.format.fraction_bits)
   }
@@ -163,6 +192,7 @@ pub fn Fixed.times_power_of_two(self, exponent: i32) -> Fixed {
 
 pub fn Fixed.abs(self) -> Fixed {
   claim result.exact == @exact.abs()
+  claim result.is_rounded_down(@stored().abs())
   claim result.format.word_limit == @format.word_limit
   claim result.format.keeps_all_it_can_of(@format.fraction_bits)
 
@@ -173,15 +203,16 @@ pub fn Fixed.abs(self) -> Fixed {
 // value, and could take a different branch than the exact formula does.
 pub fn Fixed.min(self, other: Fixed) -> Fixed {
   claim result.exact == @exact.min(other.exact)
+  claim result.is_rounded_down(@stored().min(other.stored()))
   claim result.format.word_limit == @format.limit_with(other.format)
   claim result.format.keeps_all_it_can_of(@format.common_fraction_bits(other.format))
 
-  minimum = @wide_negation().wide_maximum(other.wide_negation()).wide_negation()
-  minimum.limited_to(@format.limit_with(other.format))
+  @wide_minimum(other).limited_to(@format.limit_with(other.format))
 }
 
 pub fn Fixed.max(self, other: Fixed) -> Fixed {
   claim result.exact == @exact.max(other.exact)
+  claim result.is_rounded_down(@stored().max(other.stored()))
   claim result.format.word_limit == @format.limit_with(other.format)
   claim result.format.keeps_all_it_can_of(@format.common_fraction_bits(other.format))
 

@@ -32,6 +32,15 @@ pub type Format {
 
 pub spec fn Format.holds(self, raw: Int) -> Bool { @min_raw.value() <= raw <= @max_raw.value() }
 
+// The number that a raw integer stands for.
+pub spec fn Format.number(self, raw: Int) -> Fraction { whole(raw).scaled(-@fraction_bits) }
+
+// Whether `raw` is what this format stores for a number, by rounding it down.
+pub spec fn Format.stores(self, full: Fraction, raw: Int) -> Bool {
+  opaque
+  full.scaled(@fraction_bits).rounds_down_to(raw)
+}
+
 // Whether a number of steps is within `error_parts` of a raw integer.
 pub spec fn is_near(steps: Fraction, raw: Int, error_parts: Int) -> Bool {
   -error_parts * steps.bottom

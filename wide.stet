@@ -5,8 +5,10 @@ part of fixed
 fn Fixed.widened_to(self, fraction_bits: Exponent) -> Fixed {
   proved require fraction_bits >= @format.fraction_bits or @format.is_zero()
   claim result.exact == @exact and result.format == @format.widened_to(fraction_bits)
+  claim result.is_exactly(@stored())
 
   proof widening_is_sound(self, fraction_bits)
+  proof widening_keeps_number(@format, @raw.value(), fraction_bits)
   Fixed {
     raw: @raw.shl(max(fraction_bits - @format.fraction_bits, 0)),
     format: @format.widened_to(fraction_bits),
@@ -22,41 +24,48 @@ fn Fixed.aligned_with(self, other: Fixed) -> (Fixed, Fixed) {
 
 fn Fixed.wide_negation(self) -> Fixed {
   claim result.exact == @exact.negated() and result.format == @format.negation()
+  claim result.raw.value() == -@raw.value() and result.stored() == @stored().negated()
+  claim result.is_rounded_down(@stored().negated())
 
+  proof steps_are_stored(@stored().negated(), @format.negation(), -@raw.value())
   Fixed { raw: @raw.neg(), format: @format.negation(), exact: proof_only(@exact.negated()) }
 }
 
 fn Fixed.wide_sum(self, other: Fixed) -> Fixed {
   claim result.exact == @exact.plus(other.exact)
+  claim result.is_rounded_down(@stored().plus(other.stored()))
   claim result.format.fraction_bits == @format.common_fraction_bits(other.format)
 
   (a, b) = @aligned_with(other)
   proof sum_is_sound(a, b)
-  Fixed {
-    raw: a.raw.add(b.raw),
-    format: a.format.sum(b.format),
-    exact: proof_only(a.exact.plus(b.exact)),
-  }
+  format = a.format.sum(b.format)
+  proof steps_add(@stored(), a.raw.value(), other.stored(), b.raw.value(), format)
+  Fixed { raw: a.raw.add(b.raw), format, exact: proof_only(a.exact.plus(b.exact)) }
 }
 
 fn Fixed.wide_product(self, other: Fixed) -> Fixed {
   claim result.exact == @exact.times(other.exact) and result.format == @format.product(other.format)
   claim result.raw.value() == @raw.value() * other.raw.value()
+  claim result.is_rounded_down(@stored().times(other.stored()))
 
   format = @format.product(other.format)
   proof product_is_in_range(self, other, format)
   proof product_is_near(self, other, format)
+  proof steps_multiply(@format, @raw.value(), other.format, other.raw.value(), format)
   Fixed { raw: @raw.mul(other.raw), format, exact: proof_only(@exact.times(other.exact)) }
 }
 
 fn Fixed.wide_square(self) -> Fixed {
   claim result.exact == @exact.times(@exact)
+  claim result.is_rounded_down(@stored().times(@stored()))
   claim result.format.fraction_bits == 2 * @format.fraction_bits
 
   spec least = @format.least().value()
   spec size = @raw.value().abs()
   proof product_grows(least, least, size, size)
-  Fixed { ..@wide_product(self), format: @format.square() }
+  format = @format.square()
+  proof steps_multiply(@format, @raw.value(), @format, @raw.value(), format)
+  Fixed { ..@wide_product(self), format }
 }
 
 // A quotient may never end, so this gives the dividend enough bits that the quotient overfills the
@@ -68,6 +77,10 @@ fn Fixed.wide_quotient(self, divisor: Fixed, word_limit: Word?) -> Fixed fails N
     divisor.exact.top > 0 and result.exact == @exact.over(divisor.exact)
   }
 
+  claim if succeeds {
+    divisor.stored().top > 0 and result.is_rounded_down(@stored().over(divisor.stored()))
+  }
+
   claim if succeeds and divisor.format.reach() == 1 {
     result.format.fraction_bits == @format.fraction_bits - divisor.format.fraction_bits
   }
@@ -77,42 +90,65 @@ fn Fixed.wide_quotient(self, divisor: Fixed, word_limit: Word?) -> Fixed fails N
       and not formats.fits(result.format.min_raw.value(), result.format.max_raw.value(), word)
   }
 
-  if divisor.format.is_unit() { return @raw_quotient(divisor) }
+  if divisor.format.is_unit() { return @raw_quotient(divisor, @format.fraction_bits) }
   word = word_limit else fail NeedsWordLimit {}
   divisor_bits = divisor.format.max_raw.magnitude.bit_length()
-  dividend = @widened_to(to_exponent(@format.fraction_bits + word + divisor_bits))
-  quotient = dividend.raw_quotient(divisor)
+  quotient = @raw_quotient(divisor, to_exponent(@format.fraction_bits + word + divisor_bits))
   proof quotient_overfills(@format, divisor.format, divisor_bits, word, quotient.format)
   quotient
 }
 
-fn Fixed.raw_quotient(self, divisor: Fixed) -> Fixed {
-  proved require divisor.format.margin() > 0
+// Divides the raw integers, once the dividend has been given this many fraction bits.
+fn Fixed.raw_quotient(self, divisor: Fixed, fraction_bits: Exponent) -> Fixed {
+  proved require divisor.format.margin() > 0, fraction_bits >= @format.fraction_bits
   claim divisor.exact.top > 0 and result.exact == @exact.over(divisor.exact)
-  claim result.format == @format.quotient(divisor.format)
+  claim divisor.stored().top > 0 and result.is_rounded_down(@stored().over(divisor.stored()))
+  claim result.format == @format.widened_to(fraction_bits).quotient(divisor.format)
 
-  format = @format.quotient(divisor.format)
-  raw = divide_down(@raw, divisor.raw)
-  proof quotient_is_in_range(self, divisor, format, raw.value())
-  proof quotient_is_near(self, divisor, format, raw.value())
+  dividend = @widened_to(fraction_bits)
+  format = dividend.format.quotient(divisor.format)
+  raw = divide_down(dividend.raw, divisor.raw)
+  proof quotient_is_in_range(dividend, divisor, format, raw.value())
+  proof quotient_is_near(dividend, divisor, format, raw.value())
+  proof steps_divide(
+    divisor.format,
+    divisor.raw.value(),
+    @stored(),
+    fraction_bits,
+    dividend.raw.value(),
+    format,
+    raw.value(),
+  )
   Fixed { raw, format, exact: proof_only(@exact.over(divisor.exact)) }
 }
 
 fn Fixed.wide_magnitude(self) -> Fixed {
   claim result.exact == @exact.abs() and result.format.fraction_bits == @format.fraction_bits
+  claim result.is_rounded_down(@stored().abs())
 
+  proof steps_are_stored(@stored().abs(), @format.magnitude(), @raw.value().abs())
   Fixed { raw: @raw.abs(), format: @format.magnitude(), exact: proof_only(@exact.abs()) }
 }
 
 fn Fixed.wide_maximum(self, other: Fixed) -> Fixed {
   claim result.exact == @exact.max(other.exact)
+  claim result.is_exactly(@stored().max(other.stored()))
+  claim result.is_rounded_down(@stored().max(other.stored()))
   claim result.format.fraction_bits == @format.common_fraction_bits(other.format)
 
   (a, b) = @aligned_with(other)
   proof maximum_is_near(a, b)
-  Fixed {
-    raw: larger(a.raw, b.raw),
-    format: a.format.maximum(b.format),
-    exact: proof_only(a.exact.max(b.exact)),
-  }
+  format = a.format.maximum(b.format)
+  proof steps_keep_order(@stored(), a.raw.value(), other.stored(), b.raw.value(), format)
+  Fixed { raw: larger(a.raw, b.raw), format, exact: proof_only(a.exact.max(b.exact)) }
+}
+
+fn Fixed.wide_minimum(self, other: Fixed) -> Fixed {
+  claim result.exact == @exact.min(other.exact)
+  claim result.is_rounded_down(@stored().min(other.stored()))
+  claim result.format.fraction_bits == @format.common_fraction_bits(other.format)
+
+  minimum = @wide_negation().wide_maximum(other.wide_negation()).wide_negation()
+  proof steps_are_stored(@stored().min(other.stored()), minimum.format, minimum.raw.value())
+  minimum
 }
