@@ -3,13 +3,13 @@
 
 pub module
 
-part constant, input, wide, proofs/division, proofs/operations, proofs/rounding
+part constant, input, wide, proofs/division, proofs/operations, proofs/ranges, proofs/rounding
 
 must only panic explicitly
 
 import big { Integer, power }
 import ./exact
-import ./format as formats { is_near, is_shifted, parts_per_step }
+import ./format as formats { is_floor, is_near, is_shifted, parts_per_step }
 import ./integers { divide_down, larger }
 import ./number as numbers { to_exponent }
 
@@ -67,6 +67,19 @@ pub fn Fixed.limited_to(self, word_limit: Word?) -> Fixed {
   }
 
   claim result.is_rounded_down(@stored())
+  claim every full: Fraction {
+    if @format.stores(full, @format.min_raw.value()) {
+      result.format.stores(full, result.format.min_raw.value())
+    }
+  }
+
+  claim every full: Fraction {
+    if @format.stores(full, @format.max_raw.value()) {
+      result.format.stores(full, result.format.max_raw.value())
+    }
+  }
+
+  claim result.format.spans(@format.lowest(), @format.highest())
   claim result.format.word_limit == word_limit
   claim result.format.keeps_all_it_can_of(@format.fraction_bits)
 
@@ -74,13 +87,9 @@ pub fn Fixed.limited_to(self, word_limit: Word?) -> Fixed {
   dropped = @format.fraction_bits - format.fraction_bits
   raw = @raw.shr(dropped)
   proof dropping_is_sound(self, format, raw.value())
-  prove every full: Fraction {
-    if @is_rounded_down(full) { format.stores(full, raw.value()) }
-  } by {
-    shift_rounds_down(full, @format, @raw.value(), format, raw.value())
-  }
-
-  proof steps_are_stored(@stored(), @format, @raw.value())
+  proof shift_rounds_all_down(@format, @raw.value(), format, raw.value())
+  proof shift_rounds_all_down(@format, @format.min_raw.value(), format, format.min_raw.value())
+  proof shift_rounds_all_down(@format, @format.max_raw.value(), format, format.max_raw.value())
   Fixed { raw, format, exact: @exact }
 }
 
@@ -89,6 +98,7 @@ pub fn Fixed.limited_to(self, word_limit: Word?) -> Fixed {
 pub fn Fixed.add(self, other: Fixed) -> Fixed {
   claim result.exact == @exact.plus(other.exact)
   claim result.is_rounded_down(@stored().plus(other.stored()))
+  claim result.format.is_range_of_sum(@format, other.format)
   claim result.format.word_limit == @format.limit_with(other.format)
   claim result.format.keeps_all_it_can_of(@format.common_fraction_bits(other.format))
 
@@ -98,6 +108,7 @@ pub fn Fixed.add(self, other: Fixed) -> Fixed {
 pub fn Fixed.sub(self, other: Fixed) -> Fixed {
   claim result.exact == @exact.minus(other.exact)
   claim result.is_rounded_down(@stored().minus(other.stored()))
+  claim result.format.is_range_of_difference(@format, other.format)
   claim result.format.word_limit == @format.limit_with(other.format)
   claim result.format.keeps_all_it_can_of(@format.common_fraction_bits(other.format))
 
@@ -108,6 +119,7 @@ pub fn Fixed.sub(self, other: Fixed) -> Fixed {
 pub fn Fixed.neg(self) -> Fixed {
   claim result.exact == @exact.negated()
   claim result.is_rounded_down(@stored().negated())
+  claim result.format.is_range_of_negation(@format)
   claim result.format.word_limit == @format.word_limit
   claim result.format.keeps_all_it_can_of(@format.fraction_bits)
 
@@ -117,6 +129,7 @@ pub fn Fixed.neg(self) -> Fixed {
 pub fn Fixed.mul(self, other: Fixed) -> Fixed {
   claim result.exact == @exact.times(other.exact)
   claim result.is_rounded_down(@stored().times(other.stored()))
+  claim result.format.is_range_of_product(@format, other.format)
   claim result.format.word_limit == @format.limit_with(other.format)
   claim result.format.keeps_all_it_can_of(@format.fraction_bits + other.format.fraction_bits)
 
@@ -127,6 +140,7 @@ pub fn Fixed.mul(self, other: Fixed) -> Fixed {
 pub fn Fixed.square(self) -> Fixed {
   claim result.exact == @exact.times(@exact)
   claim result.is_rounded_down(@stored().times(@stored()))
+  claim result.format.is_range_of_square(@format)
   claim result.format.word_limit == @format.word_limit
   claim result.format.keeps_all_it_can_of(2 * @format.fraction_bits)
 
@@ -157,6 +171,7 @@ pub fn Fixed.div(self, divisor: Fixed) -> Fixed fails DivisorMayBeZero | NeedsWo
     divisor.stored().top != 0 and result.is_rounded_down(@stored().over(divisor.stored()))
   }
 
+  claim if succeeds { result.format.is_range_of_quotient(@format, divisor.format) }
   claim if succeeds and divisor.format.reach() == 1 {
     result.format.keeps_all_it_can_of(@format.fraction_bits - divisor.format.fraction_bits)
   }
@@ -181,6 +196,7 @@ pub fn Fixed.times_power_of_two(self, exponent: i32) -> Fixed {
   claim result.exact == @exact.scaled(exponent) and result.raw == @raw
   claim result.format.word_limit == @format.word_limit
   claim result.format.fraction_bits == @format.fraction_bits - exponent
+  claim result.format.min_raw == @format.min_raw and result.format.max_raw == @format.max_raw
 
   proof moving_the_point_is_sound(self, exponent)
   Fixed {
@@ -193,6 +209,7 @@ pub fn Fixed.times_power_of_two(self, exponent: i32) -> Fixed {
 pub fn Fixed.abs(self) -> Fixed {
   claim result.exact == @exact.abs()
   claim result.is_rounded_down(@stored().abs())
+  claim result.format.is_range_of_magnitude(@format)
   claim result.format.word_limit == @format.word_limit
   claim result.format.keeps_all_it_can_of(@format.fraction_bits)
 
@@ -204,6 +221,7 @@ pub fn Fixed.abs(self) -> Fixed {
 pub fn Fixed.min(self, other: Fixed) -> Fixed {
   claim result.exact == @exact.min(other.exact)
   claim result.is_rounded_down(@stored().min(other.stored()))
+  claim result.format.is_range_of_minimum(@format, other.format)
   claim result.format.word_limit == @format.limit_with(other.format)
   claim result.format.keeps_all_it_can_of(@format.common_fraction_bits(other.format))
 
@@ -213,6 +231,7 @@ pub fn Fixed.min(self, other: Fixed) -> Fixed {
 pub fn Fixed.max(self, other: Fixed) -> Fixed {
   claim result.exact == @exact.max(other.exact)
   claim result.is_rounded_down(@stored().max(other.stored()))
+  claim result.format.is_range_of_maximum(@format, other.format)
   claim result.format.word_limit == @format.limit_with(other.format)
   claim result.format.keeps_all_it_can_of(@format.common_fraction_bits(other.format))
 

@@ -1,7 +1,7 @@
 // Formats: the range, the binary point and the error bound of a fixed-point value. No operation
 // here sees its operands' values, which is why a result's format can't depend on them.
 
-part wide_formats, proofs/format
+part tight, wide_formats, proofs/format
 
 must only panic explicitly
 

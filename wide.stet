@@ -26,20 +26,24 @@ fn Fixed.wide_negation(self) -> Fixed {
   claim result.exact == @exact.negated() and result.format == @format.negation()
   claim result.raw.value() == -@raw.value() and result.stored() == @stored().negated()
   claim result.is_rounded_down(@stored().negated())
+  claim result.format.is_range_of_negation(@format)
 
   proof steps_are_stored(@stored().negated(), @format.negation(), -@raw.value())
+  proof ends_are_stored(@format.negation())
   Fixed { raw: @raw.neg(), format: @format.negation(), exact: proof_only(@exact.negated()) }
 }
 
 fn Fixed.wide_sum(self, other: Fixed) -> Fixed {
   claim result.exact == @exact.plus(other.exact)
   claim result.is_rounded_down(@stored().plus(other.stored()))
+  claim result.format.is_range_of_sum(@format, other.format)
   claim result.format.fraction_bits == @format.common_fraction_bits(other.format)
 
   (a, b) = @aligned_with(other)
   proof sum_is_sound(a, b)
   format = a.format.sum(b.format)
   proof steps_add(@stored(), a.raw.value(), other.stored(), b.raw.value(), format)
+  proof sum_range_is_tight(@format, other.format, format)
   Fixed { raw: a.raw.add(b.raw), format, exact: proof_only(a.exact.plus(b.exact)) }
 }
 
@@ -47,17 +51,20 @@ fn Fixed.wide_product(self, other: Fixed) -> Fixed {
   claim result.exact == @exact.times(other.exact) and result.format == @format.product(other.format)
   claim result.raw.value() == @raw.value() * other.raw.value()
   claim result.is_rounded_down(@stored().times(other.stored()))
+  claim result.format.is_range_of_product(@format, other.format)
 
   format = @format.product(other.format)
   proof product_is_in_range(self, other, format)
   proof product_is_near(self, other, format)
   proof steps_multiply(@format, @raw.value(), other.format, other.raw.value(), format)
+  proof product_range_is_tight(@format, other.format, format)
   Fixed { raw: @raw.mul(other.raw), format, exact: proof_only(@exact.times(other.exact)) }
 }
 
 fn Fixed.wide_square(self) -> Fixed {
   claim result.exact == @exact.times(@exact)
   claim result.is_rounded_down(@stored().times(@stored()))
+  claim result.format.is_range_of_square(@format)
   claim result.format.fraction_bits == 2 * @format.fraction_bits
 
   spec least = @format.least().value()
@@ -65,6 +72,7 @@ fn Fixed.wide_square(self) -> Fixed {
   proof product_grows(least, least, size, size)
   format = @format.square()
   proof steps_multiply(@format, @raw.value(), @format, @raw.value(), format)
+  proof square_range_is_tight(@format, format)
   Fixed { ..@wide_product(self), format }
 }
 
@@ -81,6 +89,7 @@ fn Fixed.wide_quotient(self, divisor: Fixed, word_limit: Word?) -> Fixed fails N
     divisor.stored().top > 0 and result.is_rounded_down(@stored().over(divisor.stored()))
   }
 
+  claim if succeeds { result.format.is_range_of_quotient(@format, divisor.format) }
   claim if succeeds and divisor.format.reach() == 1 {
     result.format.fraction_bits == @format.fraction_bits - divisor.format.fraction_bits
   }
@@ -103,6 +112,7 @@ fn Fixed.raw_quotient(self, divisor: Fixed, fraction_bits: Exponent) -> Fixed {
   proved require divisor.format.margin() > 0, fraction_bits >= @format.fraction_bits
   claim divisor.exact.top > 0 and result.exact == @exact.over(divisor.exact)
   claim divisor.stored().top > 0 and result.is_rounded_down(@stored().over(divisor.stored()))
+  claim result.format.is_range_of_quotient(@format, divisor.format)
   claim result.format == @format.widened_to(fraction_bits).quotient(divisor.format)
 
   dividend = @widened_to(fraction_bits)
@@ -110,6 +120,7 @@ fn Fixed.raw_quotient(self, divisor: Fixed, fraction_bits: Exponent) -> Fixed {
   raw = divide_down(dividend.raw, divisor.raw)
   proof quotient_is_in_range(dividend, divisor, format, raw.value())
   proof quotient_is_near(dividend, divisor, format, raw.value())
+  proof quotient_range_is_tight(@format, dividend.format, divisor.format, format)
   proof steps_divide(
     divisor.format,
     divisor.raw.value(),
@@ -125,30 +136,45 @@ fn Fixed.raw_quotient(self, divisor: Fixed, fraction_bits: Exponent) -> Fixed {
 fn Fixed.wide_magnitude(self) -> Fixed {
   claim result.exact == @exact.abs() and result.format.fraction_bits == @format.fraction_bits
   claim result.is_rounded_down(@stored().abs())
+  claim result.format.is_range_of_magnitude(@format)
 
   proof steps_are_stored(@stored().abs(), @format.magnitude(), @raw.value().abs())
+  proof ends_are_stored(@format.magnitude())
   Fixed { raw: @raw.abs(), format: @format.magnitude(), exact: proof_only(@exact.abs()) }
 }
 
 fn Fixed.wide_maximum(self, other: Fixed) -> Fixed {
+  spec bits = result.format.fraction_bits
+
   claim result.exact == @exact.max(other.exact)
   claim result.is_exactly(@stored().max(other.stored()))
   claim result.is_rounded_down(@stored().max(other.stored()))
+  claim result.format.is_range_of_maximum(@format, other.format)
+  claim result.format.min_raw.value() == max(low_end(@format, bits), low_end(other.format, bits))
+  claim result.format.max_raw.value() == max(high_end(@format, bits), high_end(other.format, bits))
   claim result.format.fraction_bits == @format.common_fraction_bits(other.format)
 
   (a, b) = @aligned_with(other)
   proof maximum_is_near(a, b)
   format = a.format.maximum(b.format)
   proof steps_keep_order(@stored(), a.raw.value(), other.stored(), b.raw.value(), format)
+  proof maximum_range_is_tight(@format, other.format, format)
   Fixed { raw: larger(a.raw, b.raw), format, exact: proof_only(a.exact.max(b.exact)) }
 }
 
 fn Fixed.wide_minimum(self, other: Fixed) -> Fixed {
   claim result.exact == @exact.min(other.exact)
   claim result.is_rounded_down(@stored().min(other.stored()))
+  claim result.format.is_range_of_minimum(@format, other.format)
   claim result.format.fraction_bits == @format.common_fraction_bits(other.format)
 
   minimum = @wide_negation().wide_maximum(other.wide_negation()).wide_negation()
+  spec bits = minimum.format.fraction_bits
+  prove low_end(@format, bits) == -high_end(@format.negation(), bits)
+  prove low_end(other.format, bits) == -high_end(other.format.negation(), bits)
+  prove high_end(@format, bits) == -low_end(@format.negation(), bits)
+  prove high_end(other.format, bits) == -low_end(other.format.negation(), bits)
   proof steps_are_stored(@stored().min(other.stored()), minimum.format, minimum.raw.value())
+  proof minimum_range_is_tight(@format, other.format, minimum.format)
   minimum
 }

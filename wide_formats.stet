@@ -78,6 +78,8 @@ fn Format.range_times(self, factor: Integer) -> (Integer, Integer) {
 internal fn Format.product(self, other: Format) -> Format {
   claim result.fraction_bits == @fraction_bits + other.fraction_bits
   claim holds_products(result, self, other)
+  claim is_corner_product(result.min_raw.value(), self, other)
+  claim is_corner_product(result.max_raw.value(), self, other)
   claim result.error_parts.value() * parts_per_step >= product_error(self, other)
 
   (low_a, high_a) = @range_times(other.min_raw)
@@ -100,6 +102,14 @@ pub spec fn holds_products(product: Format, a: Format, b: Format) -> Bool {
     and product.holds(a.min_raw.value() * b.max_raw.value())
     and product.holds(a.max_raw.value() * b.min_raw.value())
     and product.holds(a.max_raw.value() * b.max_raw.value())
+}
+
+// Whether `raw` is the product of an end of one range and an end of the other.
+pub spec fn is_corner_product(raw: Int, a: Format, b: Format) -> Bool {
+  raw == a.min_raw.value() * b.min_raw.value()
+    or raw == a.min_raw.value() * b.max_raw.value()
+    or raw == a.max_raw.value() * b.min_raw.value()
+    or raw == a.max_raw.value() * b.max_raw.value()
 }
 
 // How far a product can be off, in parts of a part of a step.
@@ -143,6 +153,8 @@ internal fn Format.quotient(self, divisor: Format) -> Format {
   claim result.fraction_bits == @fraction_bits - divisor.fraction_bits
   claim holds_quotients(result, @min_raw.value(), divisor)
   claim holds_quotients(result, @max_raw.value(), divisor)
+  claim is_corner_quotient(result.min_raw.value(), self, divisor)
+  claim is_corner_quotient(result.max_raw.value(), self, divisor)
   claim covers_quotient_error(result.error_parts.value(), self, divisor)
 
   (least, most) = (divisor.min_raw, divisor.max_raw)
@@ -170,6 +182,18 @@ pub spec fn holds_quotients(quotient: Format, dividend: Int, divisor: Format) ->
   past = quotient.max_raw.value() + 1
   low * divisor.min_raw.value() <= dividend < past * divisor.min_raw.value()
     and low * divisor.max_raw.value() <= dividend < past * divisor.max_raw.value()
+}
+
+pub spec fn is_floor(dividend: Int, divisor: Int, quotient: Int) -> Bool {
+  quotient * divisor <= dividend < (quotient + 1) * divisor
+}
+
+// Whether `raw` is an end of one range over an end of the other, rounded down.
+pub spec fn is_corner_quotient(raw: Int, a: Format, b: Format) -> Bool {
+  is_floor(a.min_raw.value(), b.min_raw.value(), raw)
+    or is_floor(a.min_raw.value(), b.max_raw.value(), raw)
+    or is_floor(a.max_raw.value(), b.min_raw.value(), raw)
+    or is_floor(a.max_raw.value(), b.max_raw.value(), raw)
 }
 
 // Whether `error` covers what a quotient inherits from its operands, and its own remainder.

@@ -2,10 +2,6 @@
 
 part of fixed
 
-spec fn is_floor(dividend: Int, divisor: Int, quotient: Int) -> Bool {
-  quotient * divisor <= dividend < (quotient + 1) * divisor
-}
-
 proof fn quotient_is_in_range(a: Fixed, b: Fixed, format: Format, raw: Int) {
   require b.format.margin() > 0, is_floor(a.raw.value(), b.raw.value(), raw)
   require formats.holds_quotients(format, a.format.min_raw.value(), b.format)

@@ -36,6 +36,23 @@ proof fn shift_rounds_down(full: Fraction, wide: Format, raw: Int, narrow: Forma
   equal_rounds_alike(steps.scaled(-count), full.scaled(narrow.fraction_bits), kept)
 }
 
+proof fn shift_rounds_all_down(wide: Format, raw: Int, narrow: Format, kept: Int) {
+  spec count = wide.fraction_bits - narrow.fraction_bits
+
+  require count >= 0, is_shifted(raw, count, kept)
+
+  claim every full: Fraction {
+    if wide.stores(full, raw) { narrow.stores(full, kept) }
+  } by {
+    shift_rounds_down(full, wide, raw, narrow, kept)
+  }
+
+  claim narrow.stores(wide.number(raw), kept)
+
+  steps_are_stored(wide.number(raw), wide, raw)
+  shift_rounds_down(wide.number(raw), wide, raw, narrow, kept)
+}
+
 proof fn widening_keeps_number(narrow: Format, raw: Int, fraction_bits: Int) {
   spec added = fraction_bits - narrow.fraction_bits
 
