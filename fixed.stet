@@ -3,13 +3,20 @@
 
 pub module
 
-part constant, input, wide, proofs/division, proofs/operations, proofs/ranges, proofs/rounding
+part constant
+part input
+part wide
+part proofs/bounds
+part proofs/division
+part proofs/operations
+part proofs/ranges
+part proofs/rounding
 
 must only panic explicitly
 
 import big { Integer, power }
 import ./exact
-import ./format as formats { is_floor, is_near, is_shifted, parts_per_step }
+import ./format as formats { is_at_most_ceiling, is_floor, is_near, is_shifted, parts_per_step }
 import ./integers { divide_down, larger }
 import ./number as numbers { to_exponent }
 
@@ -80,6 +87,17 @@ pub fn Fixed.limited_to(self, word_limit: Word?) -> Fixed {
   }
 
   claim result.format.spans(@format.lowest(), @format.highest())
+  claim every carried: Fraction {
+    if @format.has_bound_within(carried, false) {
+      result.format.adds_only_rounding_to(carried, @format.fraction_bits)
+    }
+  }
+
+  claim every carried: Fraction {
+    if @format.has_bound_within(carried, true) { result.format.has_bound_within(carried, true) }
+  }
+
+  claim result.format.adds_only_rounding_to(@format.bound(), @format.fraction_bits)
   claim result.format.word_limit == word_limit
   claim result.format.keeps_all_it_can_of(@format.fraction_bits)
 
@@ -87,6 +105,7 @@ pub fn Fixed.limited_to(self, word_limit: Word?) -> Fixed {
   dropped = @format.fraction_bits - format.fraction_bits
   raw = @raw.shr(dropped)
   proof dropping_is_sound(self, format, raw.value())
+  proof dropping_adds_at_most_a_step(@format, format)
   proof shift_rounds_all_down(@format, @raw.value(), format, raw.value())
   proof shift_rounds_all_down(@format, @format.min_raw.value(), format, format.min_raw.value())
   proof shift_rounds_all_down(@format, @format.max_raw.value(), format, format.max_raw.value())
@@ -96,53 +115,68 @@ pub fn Fixed.limited_to(self, word_limit: Word?) -> Fixed {
 // Each operation works out its result in full (wide.stet), and then applies the word limit once.
 
 pub fn Fixed.add(self, other: Fixed) -> Fixed {
+  spec full_bits = @format.common_fraction_bits(other.format)
+
   claim result.exact == @exact.plus(other.exact)
   claim result.is_rounded_down(@stored().plus(other.stored()))
   claim result.format.is_range_of_sum(@format, other.format)
+  claim result.format.adds_only_rounding_to(@format.bound().plus(other.format.bound()), full_bits)
   claim result.format.word_limit == @format.limit_with(other.format)
-  claim result.format.keeps_all_it_can_of(@format.common_fraction_bits(other.format))
+  claim result.format.keeps_all_it_can_of(full_bits)
 
   @wide_sum(other).limited_to(@format.limit_with(other.format))
 }
 
 pub fn Fixed.sub(self, other: Fixed) -> Fixed {
+  spec full_bits = @format.common_fraction_bits(other.format)
+
   claim result.exact == @exact.minus(other.exact)
   claim result.is_rounded_down(@stored().minus(other.stored()))
   claim result.format.is_range_of_difference(@format, other.format)
+  claim result.format.adds_only_rounding_to(@format.bound().plus(other.format.bound()), full_bits)
   claim result.format.word_limit == @format.limit_with(other.format)
-  claim result.format.keeps_all_it_can_of(@format.common_fraction_bits(other.format))
+  claim result.format.keeps_all_it_can_of(full_bits)
 
   @wide_sum(other.wide_negation()).limited_to(@format.limit_with(other.format))
 }
 
 // Even this can cost a bit, since 8 bits hold -128 to 127 but not -127 to 128.
 pub fn Fixed.neg(self) -> Fixed {
+  spec full_bits = @format.fraction_bits
+
   claim result.exact == @exact.negated()
   claim result.is_rounded_down(@stored().negated())
   claim result.format.is_range_of_negation(@format)
+  claim result.format.adds_only_rounding_to(@format.bound(), full_bits)
   claim result.format.word_limit == @format.word_limit
-  claim result.format.keeps_all_it_can_of(@format.fraction_bits)
+  claim result.format.keeps_all_it_can_of(full_bits)
 
   @wide_negation().limited_to(@format.word_limit)
 }
 
 pub fn Fixed.mul(self, other: Fixed) -> Fixed {
+  spec full_bits = @format.fraction_bits + other.format.fraction_bits
+
   claim result.exact == @exact.times(other.exact)
   claim result.is_rounded_down(@stored().times(other.stored()))
   claim result.format.is_range_of_product(@format, other.format)
+  claim result.format.adds_only_rounding_to(@format.carried_by_product(other.format), full_bits)
   claim result.format.word_limit == @format.limit_with(other.format)
-  claim result.format.keeps_all_it_can_of(@format.fraction_bits + other.format.fraction_bits)
+  claim result.format.keeps_all_it_can_of(full_bits)
 
   @wide_product(other).limited_to(@format.limit_with(other.format))
 }
 
 // Prefer this to `x.mul(x)`, whose format has to allow for two different values.
 pub fn Fixed.square(self) -> Fixed {
+  spec full_bits = 2 * @format.fraction_bits
+
   claim result.exact == @exact.times(@exact)
   claim result.is_rounded_down(@stored().times(@stored()))
   claim result.format.is_range_of_square(@format)
+  claim result.format.adds_only_rounding_to(@format.carried_by_product(@format), full_bits)
   claim result.format.word_limit == @format.word_limit
-  claim result.format.keeps_all_it_can_of(2 * @format.fraction_bits)
+  claim result.format.keeps_all_it_can_of(full_bits)
 
   @wide_square().limited_to(@format.word_limit)
 }
@@ -159,6 +193,8 @@ DivisorMayBeZero is Shown {
 // unless the divisor is a constant power of two. Only the formats decide whether this fails.
 pub fn Fixed.div(self, divisor: Fixed) -> Fixed fails DivisorMayBeZero | NeedsWordLimit {
   spec word_limit = @format.limit_with(divisor.format)
+  spec full_bits = @format.fraction_bits - divisor.format.fraction_bits
+  spec carried = @format.carried_by_quotient(divisor.format)
 
   claim fails
     == (divisor.format.may_be_zero() or word_limit is none and divisor.format.reach() != 1)
@@ -172,8 +208,13 @@ pub fn Fixed.div(self, divisor: Fixed) -> Fixed fails DivisorMayBeZero | NeedsWo
   }
 
   claim if succeeds { result.format.is_range_of_quotient(@format, divisor.format) }
+  claim if succeeds and divisor.format.reach() != 1 {
+    result.format.has_bound_within(carried, true)
+  }
+
   claim if succeeds and divisor.format.reach() == 1 {
-    result.format.keeps_all_it_can_of(@format.fraction_bits - divisor.format.fraction_bits)
+    result.format.keeps_all_it_can_of(full_bits)
+      and result.format.adds_only_rounding_to(carried, full_bits)
   }
 
   claim if succeeds and divisor.format.reach() != 1 and @format.reach() != 0 {
@@ -183,12 +224,17 @@ pub fn Fixed.div(self, divisor: Fixed) -> Fixed fails DivisorMayBeZero | NeedsWo
   if divisor.format.may_be_zero() { fail DivisorMayBeZero {} }
   limit = @format.limit_with(divisor.format)
   quotient = if divisor.format.is_signed() {
-    @wide_negation().wide_quotient(divisor.wide_negation(), limit)
+    (a, b) = (@wide_negation(), divisor.wide_negation())
+    flipped = a.wide_quotient(b, limit)
+    proof signs_cancel(@format, a.format, divisor.format, b.format, flipped.format)
+    flipped
   } else {
     @wide_quotient(divisor, limit)
   }
 
-  quotient.limited_to(limit)
+  limited = quotient.limited_to(limit)
+  proof quotient_range_stays_tight(@format, divisor.format, quotient.format, limited.format)
+  limited
 }
 
 // Multiplies by 2^exponent. Only the binary point moves, so it costs a device nothing.
@@ -197,6 +243,7 @@ pub fn Fixed.times_power_of_two(self, exponent: i32) -> Fixed {
   claim result.format.word_limit == @format.word_limit
   claim result.format.fraction_bits == @format.fraction_bits - exponent
   claim result.format.min_raw == @format.min_raw and result.format.max_raw == @format.max_raw
+  claim result.format.error_parts == @format.error_parts
 
   proof moving_the_point_is_sound(self, exponent)
   Fixed {
@@ -207,11 +254,14 @@ pub fn Fixed.times_power_of_two(self, exponent: i32) -> Fixed {
 }
 
 pub fn Fixed.abs(self) -> Fixed {
+  spec full_bits = @format.fraction_bits
+
   claim result.exact == @exact.abs()
   claim result.is_rounded_down(@stored().abs())
   claim result.format.is_range_of_magnitude(@format)
+  claim result.format.adds_only_rounding_to(@format.bound(), full_bits)
   claim result.format.word_limit == @format.word_limit
-  claim result.format.keeps_all_it_can_of(@format.fraction_bits)
+  claim result.format.keeps_all_it_can_of(full_bits)
 
   @wide_magnitude().limited_to(@format.word_limit)
 }
@@ -219,21 +269,27 @@ pub fn Fixed.abs(self) -> Fixed {
 // Use `min` and `max` in place of an `if` on a value, which would make the format depend on that
 // value, and could take a different branch than the exact formula does.
 pub fn Fixed.min(self, other: Fixed) -> Fixed {
+  spec full_bits = @format.common_fraction_bits(other.format)
+
   claim result.exact == @exact.min(other.exact)
   claim result.is_rounded_down(@stored().min(other.stored()))
   claim result.format.is_range_of_minimum(@format, other.format)
+  claim result.format.adds_only_rounding_to(@format.bound().max(other.format.bound()), full_bits)
   claim result.format.word_limit == @format.limit_with(other.format)
-  claim result.format.keeps_all_it_can_of(@format.common_fraction_bits(other.format))
+  claim result.format.keeps_all_it_can_of(full_bits)
 
   @wide_minimum(other).limited_to(@format.limit_with(other.format))
 }
 
 pub fn Fixed.max(self, other: Fixed) -> Fixed {
+  spec full_bits = @format.common_fraction_bits(other.format)
+
   claim result.exact == @exact.max(other.exact)
   claim result.is_rounded_down(@stored().max(other.stored()))
   claim result.format.is_range_of_maximum(@format, other.format)
+  claim result.format.adds_only_rounding_to(@format.bound().max(other.format.bound()), full_bits)
   claim result.format.word_limit == @format.limit_with(other.format)
-  claim result.format.keeps_all_it_can_of(@format.common_fraction_bits(other.format))
+  claim result.format.keeps_all_it_can_of(full_bits)
 
   @wide_maximum(other).limited_to(@format.limit_with(other.format))
 }

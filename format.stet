@@ -152,6 +152,8 @@ internal fn Format.limited_to(self, word_limit: Word?) -> Format {
   claim if count == 0 { result.error_parts.value() == @error_parts.value() }
   claim result.error_parts.value() * power(2, count)
     >= @error_parts.value() + parts_per_step * worst_loss(self, count, result.min_raw.value())
+  claim (result.error_parts.value() - 1) * power(2, count)
+    < @error_parts.value() + parts_per_step * (power(2, count) - 1)
 
   dropped = @excess_bits(word_limit)
   min_raw = @min_raw.shr(dropped)

@@ -27,9 +27,11 @@ fn Fixed.wide_negation(self) -> Fixed {
   claim result.raw.value() == -@raw.value() and result.stored() == @stored().negated()
   claim result.is_rounded_down(@stored().negated())
   claim result.format.is_range_of_negation(@format)
+  claim result.format.has_bound_within(@format.bound(), false)
 
   proof steps_are_stored(@stored().negated(), @format.negation(), -@raw.value())
   proof ends_are_stored(@format.negation())
+  proof bound_is_within_itself(@format.negation())
   Fixed { raw: @raw.neg(), format: @format.negation(), exact: proof_only(@exact.negated()) }
 }
 
@@ -37,6 +39,7 @@ fn Fixed.wide_sum(self, other: Fixed) -> Fixed {
   claim result.exact == @exact.plus(other.exact)
   claim result.is_rounded_down(@stored().plus(other.stored()))
   claim result.format.is_range_of_sum(@format, other.format)
+  claim result.format.has_bound_within(@format.bound().plus(other.format.bound()), false)
   claim result.format.fraction_bits == @format.common_fraction_bits(other.format)
 
   (a, b) = @aligned_with(other)
@@ -44,6 +47,7 @@ fn Fixed.wide_sum(self, other: Fixed) -> Fixed {
   format = a.format.sum(b.format)
   proof steps_add(@stored(), a.raw.value(), other.stored(), b.raw.value(), format)
   proof sum_range_is_tight(@format, other.format, format)
+  proof sum_bound_is_tight(@format, other.format, format)
   Fixed { raw: a.raw.add(b.raw), format, exact: proof_only(a.exact.plus(b.exact)) }
 }
 
@@ -52,12 +56,14 @@ fn Fixed.wide_product(self, other: Fixed) -> Fixed {
   claim result.raw.value() == @raw.value() * other.raw.value()
   claim result.is_rounded_down(@stored().times(other.stored()))
   claim result.format.is_range_of_product(@format, other.format)
+  claim result.format.has_bound_within(@format.carried_by_product(other.format), false)
 
   format = @format.product(other.format)
   proof product_is_in_range(self, other, format)
   proof product_is_near(self, other, format)
   proof steps_multiply(@format, @raw.value(), other.format, other.raw.value(), format)
   proof product_range_is_tight(@format, other.format, format)
+  proof product_bound_is_tight(@format, other.format, format)
   Fixed { raw: @raw.mul(other.raw), format, exact: proof_only(@exact.times(other.exact)) }
 }
 
@@ -65,6 +71,7 @@ fn Fixed.wide_square(self) -> Fixed {
   claim result.exact == @exact.times(@exact)
   claim result.is_rounded_down(@stored().times(@stored()))
   claim result.format.is_range_of_square(@format)
+  claim result.format.has_bound_within(@format.carried_by_product(@format), false)
   claim result.format.fraction_bits == 2 * @format.fraction_bits
 
   spec least = @format.least().value()
@@ -73,6 +80,7 @@ fn Fixed.wide_square(self) -> Fixed {
   format = @format.square()
   proof steps_multiply(@format, @raw.value(), @format, @raw.value(), format)
   proof square_range_is_tight(@format, format)
+  proof product_bound_is_tight(@format, @format, format)
   Fixed { ..@wide_product(self), format }
 }
 
@@ -90,6 +98,13 @@ fn Fixed.wide_quotient(self, divisor: Fixed, word_limit: Word?) -> Fixed fails N
   }
 
   claim if succeeds { result.format.is_range_of_quotient(@format, divisor.format) }
+  claim if succeeds {
+    result.format.has_bound_within(
+      @format.carried_by_quotient(divisor.format),
+      divisor.format.reach() != 1,
+    )
+  }
+
   claim if succeeds and divisor.format.reach() == 1 {
     result.format.fraction_bits == @format.fraction_bits - divisor.format.fraction_bits
   }
@@ -113,6 +128,10 @@ fn Fixed.raw_quotient(self, divisor: Fixed, fraction_bits: Exponent) -> Fixed {
   claim divisor.exact.top > 0 and result.exact == @exact.over(divisor.exact)
   claim divisor.stored().top > 0 and result.is_rounded_down(@stored().over(divisor.stored()))
   claim result.format.is_range_of_quotient(@format, divisor.format)
+  claim result.format.has_bound_within(
+    @format.carried_by_quotient(divisor.format),
+    divisor.format.reach() != 1,
+  )
   claim result.format == @format.widened_to(fraction_bits).quotient(divisor.format)
 
   dividend = @widened_to(fraction_bits)
@@ -121,6 +140,7 @@ fn Fixed.raw_quotient(self, divisor: Fixed, fraction_bits: Exponent) -> Fixed {
   proof quotient_is_in_range(dividend, divisor, format, raw.value())
   proof quotient_is_near(dividend, divisor, format, raw.value())
   proof quotient_range_is_tight(@format, dividend.format, divisor.format, format)
+  proof quotient_bound_is_tight(@format, dividend.format, divisor.format, format)
   proof steps_divide(
     divisor.format,
     divisor.raw.value(),
@@ -137,9 +157,11 @@ fn Fixed.wide_magnitude(self) -> Fixed {
   claim result.exact == @exact.abs() and result.format.fraction_bits == @format.fraction_bits
   claim result.is_rounded_down(@stored().abs())
   claim result.format.is_range_of_magnitude(@format)
+  claim result.format.has_bound_within(@format.bound(), false)
 
   proof steps_are_stored(@stored().abs(), @format.magnitude(), @raw.value().abs())
   proof ends_are_stored(@format.magnitude())
+  proof bound_is_within_itself(@format.magnitude())
   Fixed { raw: @raw.abs(), format: @format.magnitude(), exact: proof_only(@exact.abs()) }
 }
 
@@ -150,8 +172,10 @@ fn Fixed.wide_maximum(self, other: Fixed) -> Fixed {
   claim result.is_exactly(@stored().max(other.stored()))
   claim result.is_rounded_down(@stored().max(other.stored()))
   claim result.format.is_range_of_maximum(@format, other.format)
+  claim result.format.has_bound_within(@format.bound().max(other.format.bound()), false)
   claim result.format.min_raw.value() == max(low_end(@format, bits), low_end(other.format, bits))
   claim result.format.max_raw.value() == max(high_end(@format, bits), high_end(other.format, bits))
+  claim result.error() == max(error_at(@format, bits), error_at(other.format, bits))
   claim result.format.fraction_bits == @format.common_fraction_bits(other.format)
 
   (a, b) = @aligned_with(other)
@@ -159,6 +183,7 @@ fn Fixed.wide_maximum(self, other: Fixed) -> Fixed {
   format = a.format.maximum(b.format)
   proof steps_keep_order(@stored(), a.raw.value(), other.stored(), b.raw.value(), format)
   proof maximum_range_is_tight(@format, other.format, format)
+  proof larger_bound_is_tight(@format, other.format, format)
   Fixed { raw: larger(a.raw, b.raw), format, exact: proof_only(a.exact.max(b.exact)) }
 }
 
@@ -166,6 +191,7 @@ fn Fixed.wide_minimum(self, other: Fixed) -> Fixed {
   claim result.exact == @exact.min(other.exact)
   claim result.is_rounded_down(@stored().min(other.stored()))
   claim result.format.is_range_of_minimum(@format, other.format)
+  claim result.format.has_bound_within(@format.bound().max(other.format.bound()), false)
   claim result.format.fraction_bits == @format.common_fraction_bits(other.format)
 
   minimum = @wide_negation().wide_maximum(other.wide_negation()).wide_negation()
@@ -176,5 +202,6 @@ fn Fixed.wide_minimum(self, other: Fixed) -> Fixed {
   prove high_end(other.format, bits) == -low_end(other.format.negation(), bits)
   proof steps_are_stored(@stored().min(other.stored()), minimum.format, minimum.raw.value())
   proof minimum_range_is_tight(@format, other.format, minimum.format)
+  proof larger_bound_is_tight(@format, other.format, minimum.format)
   minimum
 }

@@ -81,6 +81,7 @@ internal fn Format.product(self, other: Format) -> Format {
   claim is_corner_product(result.min_raw.value(), self, other)
   claim is_corner_product(result.max_raw.value(), self, other)
   claim result.error_parts.value() * parts_per_step >= product_error(self, other)
+  claim (result.error_parts.value() - 1) * parts_per_step < product_error(self, other)
 
   (low_a, high_a) = @range_times(other.min_raw)
   (low_b, high_b) = @range_times(other.max_raw)
@@ -156,6 +157,7 @@ internal fn Format.quotient(self, divisor: Format) -> Format {
   claim is_corner_quotient(result.min_raw.value(), self, divisor)
   claim is_corner_quotient(result.max_raw.value(), self, divisor)
   claim covers_quotient_error(result.error_parts.value(), self, divisor)
+  claim not covers_quotient_error(result.error_parts.value() - 1, self, divisor)
 
   (least, most) = (divisor.min_raw, divisor.max_raw)
   (low_a, low_b) = (divide_down(@min_raw, least), divide_down(@min_raw, most))

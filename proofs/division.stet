@@ -121,3 +121,24 @@ proof fn quotient_overfills(a: Format, b: Format, b_bits: Int, word: Int, quotie
   scaling_keeps_order(0, a.max_raw.value(), factor)
   scaling_keeps_order(-power(2, word), low, most)
 }
+
+spec fn is_negation(a: Format, minus_a: Format) -> Bool {
+  minus_a.min_raw.value() == -a.max_raw.value()
+    and minus_a.max_raw.value() == -a.min_raw.value()
+    and minus_a.fraction_bits == a.fraction_bits
+    and minus_a.error_parts.value() == a.error_parts.value()
+}
+
+// -a / -b has the range and the error of a / b.
+proof fn signs_cancel(a: Format, minus_a: Format, b: Format, minus_b: Format, quotient: Format) {
+  require is_negation(a, minus_a), is_negation(b, minus_b), b.max_raw.value() < 0
+  require quotient.is_range_of_quotient(minus_a, minus_b)
+  claim quotient.is_range_of_quotient(a, b)
+  claim minus_a.carried_by_quotient(minus_b) == a.carried_by_quotient(b)
+
+  prove b.lowest().top < 0 and b.highest().top < 0
+  prove minus_a.lowest().over(minus_b.lowest()) == a.highest().over(b.highest())
+  prove minus_a.lowest().over(minus_b.highest()) == a.highest().over(b.lowest())
+  prove minus_a.highest().over(minus_b.lowest()) == a.lowest().over(b.highest())
+  prove minus_a.highest().over(minus_b.highest()) == a.lowest().over(b.lowest())
+}

@@ -140,3 +140,16 @@ proof fn quotient_range_is_tight(a: Format, widened: Format, b: Format, format: 
   corner_divides(a.highest(), widened.max_raw.value(), bits, b, b.min_raw.value(), format)
   corner_divides(a.highest(), widened.max_raw.value(), bits, b, b.max_raw.value(), format)
 }
+
+proof fn quotient_range_stays_tight(a: Format, b: Format, wide: Format, narrow: Format) {
+  require wide.is_range_of_quotient(a, b)
+  require every full: Fraction {
+    if wide.stores(full, wide.min_raw.value()) { narrow.stores(full, narrow.min_raw.value()) }
+  }
+
+  require every full: Fraction {
+    if wide.stores(full, wide.max_raw.value()) { narrow.stores(full, narrow.max_raw.value()) }
+  }
+
+  claim narrow.is_range_of_quotient(a, b)
+}
