@@ -64,6 +64,12 @@ pub spec fn Fraction.rounds_down_to(self, rounded: Int) -> Bool {
   rounded * @bottom <= @top < (rounded + 1) * @bottom
 }
 
+// Whether this number's size is at least 2^exponent, and less than twice that.
+pub spec fn Fraction.has_floor_log2(self, exponent: Int) -> Bool {
+  size = @abs().scaled(-exponent)
+  size.bottom <= size.top < 2 * size.bottom
+}
+
 pub proof fn scaled_keeps_order(x: Fraction, y: Fraction, exponent: Int) {
   claim x.scaled(exponent).is_at_most(y.scaled(exponent)) == x.is_at_most(y)
 }
@@ -112,4 +118,12 @@ pub proof fn scalings_divide(x: Fraction, m: Int, y: Fraction, n: Int) {
   claim y.scaled(n).top > 0 and x.scaled(m).over(y.scaled(n)).equals(x.over(y).scaled(m - n))
 
   powers_combine(m, -n)
+}
+
+pub proof fn one_more_bit_doubles(x: Fraction, exponent: Int) {
+  spec before = x.scaled(exponent)
+  spec after = x.scaled(exponent + 1)
+
+  claim after.top == 2 * before.top and after.bottom == before.bottom
+    or after.top == before.top and 2 * after.bottom == before.bottom
 }

@@ -134,8 +134,11 @@ internal fn Format.excess_bits(self, word_limit: Word?) -> Size {
       fits(low, high, word + result) and (result == 0 or not fits(low, high, word + result - 1))
   }
 
+  claim if word_limit is some(word) { (result == 0) == fits(low, high, word) }
+
   word = word_limit else return 0
   bits = @bits()
+  proof if bits > word { big.power_of_two_is_monotonic(word, bits - 1) }
   if bits > word { return bits - word }
   proof big.power_of_two_is_monotonic(bits, word)
   0
@@ -208,11 +211,23 @@ pub fn Format.value_of(self, raw: Integer) -> Number {
 }
 
 // Returns the gap between one stored value and the next.
-pub fn Format.step(self) -> Number { @value_of(Integer.from_int(1)) }
+pub fn Format.step(self) -> Number {
+  claim result.exact() == @number(1)
 
-pub fn Format.min_value(self) -> Number { @value_of(@min_raw) }
+  @value_of(Integer.from_int(1))
+}
 
-pub fn Format.max_value(self) -> Number { @value_of(@max_raw) }
+pub fn Format.min_value(self) -> Number {
+  claim result.exact() == @lowest()
+
+  @value_of(@min_raw)
+}
+
+pub fn Format.max_value(self) -> Number {
+  claim result.exact() == @highest()
+
+  @value_of(@max_raw)
+}
 
 // Returns how far the exact answer can be from a stored value, for any inputs in their ranges.
 pub fn Format.error_bound(self) -> Number {

@@ -38,6 +38,11 @@ BadReading is Shown {
   }
 }
 
+// Whether a format's step is the coarsest power of two that meets a resolution.
+pub spec fn meets_resolution(format: Format, resolution: Fraction) -> Bool {
+  format.number(1).is_at_most(resolution) and not format.number(2).is_at_most(resolution)
+}
+
 // Declares an input that can be any number from low to high, including both. Its step is the
 // largest power of two that's no coarser than the resolution, and its error is half a step.
 pub fn Input.new(low: Number, high: Number, resolution: Number, word_limit: Word? = none) -> Input
@@ -45,6 +50,20 @@ pub fn Input.new(low: Number, high: Number, resolution: Number, word_limit: Word
   spec makes_sense = low.exact().is_at_most(high.exact()) and resolution.exact().top > 0
 
   claim if word_limit is none { succeeds == makes_sense }
+  claim if succeeds {
+    makes_sense and meets_resolution(result.format, resolution.exact())
+  }
+
+  // One that makes sense is only refused if the format that it asks for doesn't fit.
+  claim if makes_sense and fails { fails :too_wide(_, _) }
+  claim if fails :too_wide(needed, word) {
+    word_limit == word
+      and meets_resolution(needed, resolution.exact())
+      and low.exact().scaled(needed.fraction_bits).rounds_to(needed.min_raw.value())
+      and high.exact().scaled(needed.fraction_bits).rounds_to(needed.max_raw.value())
+      and not formats.fits(needed.min_raw.value(), needed.max_raw.value(), word)
+  }
+
   claim if succeeds {
     result.low.exact() == low.exact()
       and result.high.exact() == high.exact()
@@ -62,6 +81,7 @@ pub fn Input.new(low: Number, high: Number, resolution: Number, word_limit: Word
 // error.
 pub fn Input.whole(low: Int, high: Int, word_limit: Word? = none) -> Input fails BadDeclaration {
   claim if word_limit is none { succeeds == (low <= high) }
+  claim if word_limit is some(word) { succeeds == (low <= high and formats.fits(low, high, word)) }
   claim if succeeds {
     result.low.exact() == exact.whole(low)
       and result.high.exact() == exact.whole(high)

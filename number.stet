@@ -1,9 +1,11 @@
 // Exact numbers, for what goes into a formula and what's reported about it. A float wouldn't do,
 // since it can't hold 0.1, and an error bound has to be measured from the number that was meant.
 
+part proofs/number
+
 must only panic explicitly
 
-import big { Integer }
+import big { Integer, power }
 import ./exact { Fraction, whole }
 
 // A fraction of any size. It isn't kept in lowest terms, but `==` compares values.
@@ -133,7 +135,11 @@ pub fn Number.is_whole(self) -> Bool {
 
 // Returns the exponent of the largest power of two that's no more than this number's size.
 internal fn Number.floor_log2(self) -> Exponent {
-  estimate = @top.magnitude.bit_length() - @bottom.magnitude.bit_length()
+  claim @exact().top == 0 or @exact().has_floor_log2(result)
+
+  (top_bits, bottom_bits) = (@top.magnitude.bit_length(), @bottom.magnitude.bit_length())
+  estimate = top_bits - bottom_bits
+  proof lengths_estimate_log2(@exact().abs(), top_bits, bottom_bits)
   scaled = @scaled(-estimate)
   to_exponent(if scaled.top.abs().compare(scaled.bottom) >= 0 { estimate } else { estimate - 1 })
 }
