@@ -64,6 +64,21 @@ pub spec fn Fraction.rounds_down_to(self, rounded: Int) -> Bool {
   rounded * @bottom <= @top < (rounded + 1) * @bottom
 }
 
+pub spec fn Fraction.nearest(self) -> Int {
+  claim @rounds_to(result)
+
+  (2 * @top + @bottom).floor_div(2 * @bottom)
+}
+
+pub spec fn Fraction.is_whole(self) -> Bool { @top % @bottom == 0 }
+
+pub spec fn Fraction.is_odd(self) -> Bool { @equals(whole(@nearest())) and @nearest() % 2 != 0 }
+
+// Whether no count of fraction bits holds this number exactly.
+pub spec fn Fraction.is_endless(self) -> Bool {
+  every places: Int { not @scaled(places).is_whole() }
+}
+
 // Whether this number's size is at least 2^exponent, and less than twice that.
 pub spec fn Fraction.has_floor_log2(self, exponent: Int) -> Bool {
   size = @abs().scaled(-exponent)
@@ -126,4 +141,18 @@ pub proof fn one_more_bit_doubles(x: Fraction, exponent: Int) {
 
   claim after.top == 2 * before.top and after.bottom == before.bottom
     or after.top == before.top and 2 * after.bottom == before.bottom
+}
+
+pub proof fn nearest_is_unique(x: Fraction, rounded: Int) {
+  require x.rounds_to(rounded)
+  claim x.nearest() == rounded
+
+  scaling_keeps_order(x.nearest(), rounded, x.bottom)
+}
+
+pub proof fn equals_is_transitive(x: Fraction, y: Fraction, z: Fraction) {
+  require y.equals(x), y.equals(z)
+  claim x.equals(z)
+
+  scaling_keeps_order(x.top * z.bottom, z.top * x.bottom, y.bottom)
 }

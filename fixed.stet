@@ -6,7 +6,7 @@ pub module
 part constant
 part input
 part wide
-part proofs/bounds
+part proofs/bounds, proofs/constants
 part proofs/division
 part proofs/operations
 part proofs/ranges
@@ -100,6 +100,15 @@ pub fn Fixed.limited_to(self, word_limit: Word?) -> Fixed {
   claim result.format.adds_only_rounding_to(@format.bound(), @format.fraction_bits)
   claim result.format.word_limit == word_limit
   claim result.format.keeps_all_it_can_of(@format.fraction_bits)
+
+  // A value whose range fits is left as it is.
+  claim if @format.excess_bits(word_limit) == 0 {
+    result.raw.value() == @raw.value()
+      and result.format.fraction_bits == @format.fraction_bits
+      and result.format.min_raw.value() == @format.min_raw.value()
+      and result.format.max_raw.value() == @format.max_raw.value()
+      and result.format.error_parts.value() == @format.error_parts.value()
+  }
 
   format = @format.limited_to(word_limit)
   dropped = @format.fraction_bits - format.fraction_bits

@@ -116,6 +116,8 @@ internal fn Format.constant(value: Number, fraction_bits: Exponent) -> Format {
     result.error_parts.value(),
   )
 
+  claim result.is_nearest_to(value.exact())
+
   steps = value.scaled(fraction_bits)
   raw = steps.nearest()
   gap = steps.top.sub(raw.mul(steps.bottom)).abs()

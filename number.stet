@@ -7,6 +7,7 @@ must only panic explicitly
 
 import big { Integer, power }
 import ./exact { Fraction, whole }
+import ./integers
 
 // A fraction of any size. It isn't kept in lowest terms, but `==` compares values.
 pub type Number { internal readonly top: Integer, internal readonly bottom: Integer }
@@ -146,10 +147,26 @@ internal fn Number.floor_log2(self) -> Exponent {
 
 // Returns the fewest fraction bits that hold this number exactly, or none if its bits never end.
 internal fn Number.binary_places(self) -> Exponent? {
+  claim match result {
+    none => @exact().is_endless()
+    some(places) => if @exact().top == 0 { places == 0 } else { @exact().scaled(places).is_odd() }
+  }
+
   enough = @bottom.magnitude.bit_length()
   scaled = @scaled(enough)
-  if not scaled.is_whole() { return none }
-  spare = scaled.nearest().magnitude.trailing_zeros() else return 0
+  if not scaled.is_whole() {
+    prove every places: Int { not @exact().scaled(places).is_whole() } by {
+      bottom_has_enough_bits(@exact(), places, enough)
+    }
+
+    return none
+  }
+
+  if @top.is_zero() { return 0 }
+  raw = scaled.nearest()
+  proof whole_is_its_nearest(scaled.exact(), raw.value())
+  spare = integers.trailing_zeros(raw.magnitude)
+  proof odd_part_is_left(@exact(), enough, raw.value(), spare)
   to_exponent(enough - spare)
 }
 

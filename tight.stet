@@ -120,3 +120,13 @@ pub spec fn Format.carried_by_quotient(self, divisor: Format) -> Fraction {
   below = least.times(least.minus(divisor.bound()))
   if below.top > 0 { spread.over(below) } else { whole(0) }  // Such a divisor is refused.
 }
+
+// Whether the format's one value is the step that's nearest to a number, and its bound is how far
+// off that is, rounded up to a whole part.
+pub spec fn Format.is_nearest_to(self, value: Fraction) -> Bool {
+  steps = value.scaled(@fraction_bits)
+  raw = @min_raw.value()
+  @max_raw.value() == raw
+    and steps.rounds_to(raw)
+    and is_at_most_ceiling(@error_parts.value(), steps.minus(whole(raw)).abs())
+}

@@ -16,13 +16,6 @@ spec fn error_can_widen(format: Format, bits: Int) -> Bool {
   bits >= format.fraction_bits or format.error_parts.value() == 0
 }
 
-proof fn equals_is_transitive(x: Fraction, y: Fraction, z: Fraction) {
-  require y.equals(x), y.equals(z)
-  claim x.equals(z)
-
-  scaling_keeps_order(x.top * z.bottom, z.top * x.bottom, y.bottom)
-}
-
 proof fn counts_add(x: Fraction, s: Fraction, y: Fraction, t: Fraction, bits: Int) {
   require counts(x, bits, s), counts(y, bits, t)
   claim counts(x.plus(y), bits, s.plus(t))
@@ -33,7 +26,7 @@ proof fn counts_multiply(x: Fraction, m: Int, s: Fraction, y: Fraction, n: Int, 
   claim counts(x.times(y), m + n, s.times(t))
 
   exact.scalings_multiply(x, m, y, n)
-  equals_is_transitive(x.times(y).scaled(m + n), x.scaled(m).times(y.scaled(n)), s.times(t))
+  exact.equals_is_transitive(x.times(y).scaled(m + n), x.scaled(m).times(y.scaled(n)), s.times(t))
 }
 
 proof fn counts_divide(x: Fraction, m: Int, s: Fraction, y: Fraction, n: Int, t: Fraction) {
@@ -43,7 +36,7 @@ proof fn counts_divide(x: Fraction, m: Int, s: Fraction, y: Fraction, n: Int, t:
   prove y.scaled(n).top > 0
 
   exact.scalings_divide(x, m, y, n)
-  equals_is_transitive(x.over(y).scaled(m - n), x.scaled(m).over(y.scaled(n)), s.over(t))
+  exact.equals_is_transitive(x.over(y).scaled(m - n), x.scaled(m).over(y.scaled(n)), s.over(t))
 }
 
 proof fn bound_counts(format: Format, bits: Int) {
@@ -179,7 +172,11 @@ proof fn product_bound_is_tight(a: Format, b: Format, format: Format) {
   counts_add(left, x.times(f), right, y.times(e), m + n)
   counts_add(left.plus(right), first_order, a.bound().times(b.bound()), e.times(f), m + n)
   worst = Fraction { top: formats.product_error(a, b), bottom: parts_per_step * parts_per_step }
-  equals_is_transitive(a.carried_by_product(b).scaled(m + n), first_order.plus(e.times(f)), worst)
+  exact.equals_is_transitive(
+    a.carried_by_product(b).scaled(m + n),
+    first_order.plus(e.times(f)),
+    worst,
+  )
   bound_is_within(format, a.carried_by_product(b), worst, false)
 }
 
@@ -217,6 +214,6 @@ proof fn quotient_bound_is_tight(a: Format, widened: Format, b: Format, format: 
   counts_divide(spread, m + n, s, below, 2 * n, t)
   prove a.carried_by_quotient(b) == spread.over(below)
   worst = Fraction { top: y.top * e.top + x.top * f.top, bottom: b.min_raw.value() * b.margin() }
-  equals_is_transitive(spread.over(below).scaled(m - n), s.over(t), worst)
+  exact.equals_is_transitive(spread.over(below).scaled(m - n), s.over(t), worst)
   bound_is_within(format, spread.over(below), worst, b.reach() != 1)
 }

@@ -1,4 +1,4 @@
-// Facts about the size of a number.
+// Facts about the size of a number, and about where its bits end.
 
 part of number
 
@@ -33,4 +33,55 @@ proof fn shifting_adds_length(value: Int, length: Int, count: Int) {
   big.exponents_add(2, length - 1, count)
   scaling_keeps_order(value, power(2, length), power(2, count))
   mul_monotonic(power(2, length - 1), value, power(2, count))
+}
+
+// A bottom below 2^length has fewer factors of 2 than that, so more of them on top don't help.
+proof fn twos_run_out(top: Int, bottom: Int, places: Int, quotient: Int, length: Int) {
+  require 0 < bottom < power(2, length), top * power(2, places) == quotient * bottom
+  claim top * power(2, length) % bottom == 0
+  decreases max(places, 0)
+
+  if places <= 0 {
+    integers.multiple_divides(top * power(2, length), bottom, quotient * power(2, length))
+  } else if quotient % 2 == 0 {
+    twos_run_out(top, bottom, places - 1, quotient / 2, length)
+  } else {
+    prove quotient * bottom == 2 * (top * power(2, places - 1))
+    prove bottom % 2 == 0
+    twos_run_out(top, bottom / 2, places - 1, quotient, length - 1)
+    integers.multiple_divides(
+      top * power(2, length),
+      bottom,
+      top * power(2, length - 1) / (bottom / 2),
+    )
+  }
+}
+
+proof fn bottom_has_enough_bits(x: Fraction, places: Int, length: Int) {
+  require x.bottom < power(2, length), length >= 0
+  claim if x.scaled(places).is_whole() { x.scaled(length).is_whole() }
+
+  steps = x.scaled(places)
+  if steps.is_whole() {
+    twos_run_out(x.top, x.bottom, places, steps.top / steps.bottom * power(2, -places), length)
+  }
+}
+
+proof fn whole_is_its_nearest(x: Fraction, rounded: Int) {
+  require x.is_whole(), x.rounds_to(rounded)
+  claim x.top == rounded * x.bottom
+
+  scaling_keeps_order(x.top / x.bottom, rounded, x.bottom)
+}
+
+proof fn odd_part_is_left(x: Fraction, places: Int, raw: Int, spare: Int) {
+  require x.scaled(places).equals(whole(raw)), spare >= 0
+  require raw.abs() % power(2, spare) == 0, raw.abs() / power(2, spare) % 2 == 1
+  claim x.scaled(places - spare).is_odd()
+
+  odd = if raw < 0 { -(raw.abs() / power(2, spare)) } else { raw / power(2, spare) }
+  prove raw == odd * power(2, spare)
+  exact.scalings_combine(x, places, -spare)
+  exact.equals_is_transitive(x.scaled(places - spare), x.scaled(places).scaled(-spare), whole(odd))
+  exact.nearest_is_unique(x.scaled(places - spare), odd)
 }
