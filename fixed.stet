@@ -63,7 +63,11 @@ pub fn Fixed.value(self) -> Number {
 
 // Returns how far the exact answer can be from `value()`. It's the format's bound, so it holds for
 // any inputs in their ranges, and not just for these.
-pub fn Fixed.error_bound(self) -> Number { @format.error_bound() }
+pub fn Fixed.error_bound(self) -> Number {
+  claim result.exact() == @format.bound()
+
+  @format.error_bound()
+}
 
 // Returns this value under another word limit, or under none. Low bits that don't fit are dropped,
 // as by an arithmetic shift, and the error bound grows by what they can be worth.
@@ -303,9 +307,18 @@ pub fn Fixed.max(self, other: Fixed) -> Fixed {
   @wide_maximum(other).limited_to(@format.limit_with(other.format))
 }
 
+// The bound that's printed is shorter than the true one, and never smaller.
+internal fn Fixed.printed_bound(self) -> Number {
+  claim @format.bound().is_at_most(result.exact())
+
+  @error_bound().round_to_digits(3, :up)
+}
+
 // It prints as in "1.25 ± 0.0313 (raw 20, Q4.4)". The value is exact, and the bound is rounded up.
 pub Fixed is Shown {
   fn text(self) -> Text {
-    "{@value()} ± {@error_bound().round_to_digits(3, :up)} (raw {@raw}, {@format})"
+    claim result == "{@value()} ± {@printed_bound()} (raw {@raw}, {@format})"
+
+    "{@value()} ± {@printed_bound()} (raw {@raw}, {@format})"
   }
 }

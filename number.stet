@@ -172,6 +172,11 @@ internal fn Number.binary_places(self) -> Exponent? {
 
 // Rounds to this many significant decimal digits, for a report.
 pub fn Number.round_to_digits(self, digits: Digits, rounding: Round) -> Number {
+  claim if rounding is :up { @exact().abs().is_at_most(result.exact().abs()) }
+  claim if rounding is :down { result.exact().abs().is_at_most(@exact().abs()) }
+  claim if @exact().top >= 0 { result.exact().top >= 0 }
+  claim if @exact().top <= 0 { result.exact().top <= 0 }
+
   // Find the power of ten of the first digit. The sizes alone can be one too high.
   var first = @top.magnitude.decimal().size - @bottom.magnitude.decimal().size
   if @top.abs().mul(power_of_ten(-first)).compare(@bottom.mul(power_of_ten(first))) < 0 {

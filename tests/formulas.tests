@@ -2,6 +2,7 @@
 
 import fixed { Fixed, Input, Word }
 import ./model { Operation, Ratio, ratio }
+import ./printing
 
 type Limit = u8 where 1 <= it <= 80
 type Divisor = u8 where it >= 1
@@ -83,6 +84,7 @@ fn expect_the_rules(value: Tracked) {
 
   error = value.exact.sub(Ratio.of(stored.value())).abs()
   expect not Ratio.of(stored.error_bound()).is_below(error)
+  printing.expect_true_line(stored, value.exact)
 }
 
 test "every step of a formula keeps the rules" (x: Declared, y: Declared, steps: Steps) {

@@ -80,3 +80,29 @@ pub fn Operation.in_fixed(self, a: Fixed, b: Fixed) -> Fixed? {
     :square => a.square()
   }
 }
+
+// Reads a plain decimal such as "-12.5", a digit at a time, as a person would.
+pub fn Ratio.read(text: Str) -> Ratio {
+  var read = ratio(0), is_past_point = false
+  for byte in text.trim_prefix("-").bytes {
+    if byte == '.' and not is_past_point {
+      is_past_point = true
+      continue
+    }
+
+    digit = byte.to_digit(10) else panic("it isn't a plain decimal")
+    read.top = read.top.mul_int(10).add_int(digit)
+    if is_past_point { read.bottom = read.bottom.mul_int(10) }
+  }
+
+  if text.starts_with("-") { ratio(0).sub(read) } else { read }
+}
+
+pub fn Ratio.equals(self, other: Ratio) -> Bool { @sub(other).top.is_zero() }
+
+pub fn power_of(base: Int, exponent: Int) -> Ratio {
+  Ratio {
+    top: Integer.from_int(base).pow(max(exponent, 0)),
+    bottom: Integer.from_int(base).pow(max(-exponent, 0)),
+  }
+}
