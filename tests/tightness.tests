@@ -3,7 +3,7 @@
 
 import big { Integer }
 import fixed { Fixed, Input, Word }
-import ./model { Operation, Ratio, ratio }
+import ./model { Operation, Ratio, power_of, ratio }
 
 const ranges = [(-8, 7), (0, 15), (-6, -2), (3, 9), (-1, 4)]
 
@@ -72,4 +72,87 @@ test "some readings come to more than half of the error bound" {
     error = outcome.exact.sub(Ratio.of(outcome.stored.value())).abs()
     Ratio.of(outcome.stored.error_bound()).is_below(error.mul(ratio(2)))
   })
+}
+
+// For each raw integer from low to high, the two readings that are furthest from it.
+fn worst_readings(low: Int, high: Int, step: Ratio, word: Word) -> List<Outcome> {
+  (below, above) = (ratio(-1, 2), ratio(499_999, 1_000_000))
+  (first, last) = (ratio(low).add(below).mul(step), ratio(high).add(above).mul(step))
+  input = Input(first.number(), last.number(), step.number(), word)
+  var all = List<Outcome>()
+  for raw in low..=high {
+    for offset in [below, above] {
+      exact = ratio(raw).add(offset).mul(step)
+      all.push(Outcome { stored: input.read(exact.number()), exact })
+    }
+  }
+
+  all
+}
+
+fn Outcome.error(self) -> Ratio { @exact.sub(Ratio.of(@stored.value())).abs() }
+
+// Whether some readings come within 0.1% of the bound, after allowing two steps: rounding down adds
+// one to the bound, and can take one off the real error.
+fn bound_is_nearly_reached(operation: Operation, xs: [Outcome], ys: [Outcome]) -> Bool {
+  xs.any(x => ys.any(y => {
+    stored = operation.in_fixed(x.stored, y.stored) else return false
+    error = Outcome { stored, exact: operation.on_paper(x.exact, y.exact) }.error()
+    is_full = stored.format.bits() + 1 >= (stored.format.word_limit else 0)
+    allowed = if is_full { Ratio.of(stored.format.step()).mul(ratio(2)) } else { ratio(0) }
+    not error.mul(ratio(1001, 1000)).add(allowed).is_below(Ratio.of(stored.error_bound()))
+  }))
+}
+
+test "for many pairs of inputs, some readings come close to the error bound" {
+  operation = each(Operation.all)
+  word: Word = each(5, 40)
+  b_step = power_of(2, each(-3, 0, 1))
+  for (a_low, a_high) in ranges {
+    for (b_low, b_high) in ranges {
+      is_overlap = ratio(b_low).mul(b_step).is_below(ratio(a_high))
+        and ratio(a_low).is_below(ratio(b_high).mul(b_step))
+      if operation is :div and b_low <= 0 <= b_high { continue }   // It's refused.
+      if operation is :min | :max and not is_overlap { continue }  // See the next test.
+
+      xs = worst_readings(a_low, a_high, ratio(1), word)
+      expect bound_is_nearly_reached(operation, xs, worst_readings(b_low, b_high, b_step, word))
+    }
+  }
+}
+
+test "a minimum has the larger bound, even that of an operand that's never chosen" {
+  x = Input(ratio(5).number(), ratio(10).number(), ratio(1).number()).read(ratio(7).number())
+  expect "{x.min(Fixed.constant(ratio(1).number()))}" == "1 ± 0.5 (raw 1, UQ1.0)"
+}
+
+type Limit = u8 where 2 <= it <= 70
+
+// An input of any size, and the operation that brings it into a formula.
+data Term { operation: Operation, low: i32, width: u32, point: i8, limit: Limit? }
+
+type Terms = List<Term> where it.size <= 4
+
+fn Term.ends(self) -> List<Fixed> {
+  (low, high) = (Int(@low), Int(@low) + @width)
+  input = Input.whole(low, high)
+  limit = @limit.map(bits => Word(bits))
+  [low, high].map(
+    end => input.read(ratio(end).number()).times_power_of_two(@point).limited_to(limit)
+  )
+}
+
+// These operations are at their extremes when their operands are, so if each input is used once,
+// the ends of the inputs reach the ends of every result.
+test "a whole formula reaches both ends of its range" (first: Term, terms: Terms) {
+  var values = first.ends()
+  for term in terms {
+    if term.operation is :abs | :square { continue }
+    ends = term.ends()
+    results = values.flat_map(a => ends.filter_map(b => term.operation.in_fixed(a, b)))
+    format = (results.first() else continue).format
+    expect results.any(result => result.raw == format.min_raw)
+    expect results.any(result => result.raw == format.max_raw)
+    values = results
+  }
 }
