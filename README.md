@@ -56,13 +56,24 @@ For any formula made of the calls above:
 - **Nothing overflows.** Each raw integer is inside its format's range and fits its `bits()`, and those fit the word limit.
 - **The exact answer is within `error_bound()` of `value()`.** That's the answer with no rounding at all, from the Numbers given as readings and constants.
 - **A result's format depends only on its operands' formats,** and so does whether a division is refused.
+- **Each raw integer is the full result, rounded down once** to the result's fraction bits. The full result is the operation done exactly, on its operands' stored values.
 - **An operation drops low bits only if its result's range then fills the word.** Otherwise a sum keeps the fraction bits of its finer operand, and a product those of both.
-- A reading is accepted exactly when it's in range, and whole if its input asks for that. It's stored as the nearest step.
+- **That range is no wider than it has to be.** Each end is the result for some values in the operands' ranges.
+- **A bound is no more than the error that the operands carry in,** plus one step if the result is rounded, and less than 2^-62 of a step. A sum or a difference carries in both bounds, `min` and `max` the larger, and a product or a quotient the worst that the two ranges and bounds allow. A quotient counts as rounded unless the divisor's raw integer is always 1 or -1.
+- **The bound that a Fixed prints is never below `error_bound()`.** The proof stops at the Number that's printed. Turning it into digits is only tested.
 
-These are about calls that return. The package's own arithmetic and indexes are proved not to panic. It's checked at run time, with a panic, that a binary point stays within 2^54 places.
+The two on ranges and bounds are about one operation, whose operands are taken to be unrelated. They don't stop a formula that uses a value twice from having a range or a bound that's far too large, as the filters above do. And `min` and `max` keep the bound of an operand that's never chosen.
+
+For what goes in:
+- **A declaration is accepted exactly when it makes sense and fits its word.** Its step is the coarsest power of two that meets its resolution.
+- **A reading is accepted exactly when it's in range,** and whole if its input asks for that. It's stored as the nearest step.
+- **A constant is only refused if its bits never end and there's no word limit.** With no limit it's exact. With one, it's exact, or else it's the nearest step and one more fraction bit wouldn't fit. Its bound is its real error, rounded up to 2^-62 of a step.
+
+These are about calls that return, and not one that runs out of memory. The package's own arithmetic and indexes are proved not to panic. It's checked at run time, with a panic, that a binary point stays within 2^54 places.
 
 ## What's only tested
-- That a range isn't wider than it has to be, and a bound isn't much larger than the worst real error. Every pair of values from some small inputs is tried.
-- That a raw integer is the full result rounded down once. Generated formulas are compared with a model in exact fractions.
-- That an input's step meets its resolution, that an input is refused only when it's too wide for its word, and that a constant is the nearest that fits.
-- Reading and printing numbers and formats.
+- That real readings reach the ends of a whole formula's range, if it uses each input once and has no `abs` or `square`.
+- That real readings come close to one operation's bound. Some do within 0.1%, or two steps more in a full word, for each of 75 pairs of small inputs, apart from `min` and `max` of ranges that don't overlap.
+- That no value that the word holds is nearer than a constant.
+- Which filters settle. The ones above are tested, and the rule about their coefficients isn't proved.
+- Reading and printing numbers and formats, and that a printed bound is at most 1% above the true one. Generated values' lines are read back by a separate reader.
