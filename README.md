@@ -67,13 +67,12 @@ The two on ranges and bounds are about one operation, whose operands are taken t
 For what goes in:
 - **A declaration is accepted exactly when it makes sense and fits its word.** Its step is the coarsest power of two that meets its resolution.
 - **A reading is accepted exactly when it's in range,** and whole if its input asks for that. It's stored as the nearest step.
-- **A constant is only refused if its bits never end and there's no word limit.** With no limit it's exact. With one, it's exact, or else it's the nearest step and one more fraction bit wouldn't fit. Its bound is its real error, rounded up to 2^-62 of a step.
+- **A constant is only refused if its bits never end and there's no word limit.** With no limit it's exact. With one, no value that the word holds is nearer, and it's only rounded if one more fraction bit wouldn't fit. Its bound is its real error, rounded up to 2^-62 of a step.
 
 These are about calls that return, and not one that runs out of memory. The package's own arithmetic and indexes are proved not to panic. It's checked at run time, with a panic, that a binary point stays within 2^54 places.
 
 ## What's only tested
 - That real readings reach the ends of a whole formula's range, if it uses each input once and has no `abs` or `square`.
 - That real readings come close to one operation's bound. Some do within 0.1%, or two steps more in a full word, for each of 75 pairs of small inputs, apart from `min` and `max` of ranges that don't overlap.
-- That no value that the word holds is nearer than a constant.
 - Which filters settle. The ones above are tested, and the rule about their coefficients isn't proved.
 - Reading and printing numbers and formats, and that a printed bound is at most 1% above the true one. Generated values' lines are read back by a separate reader.

@@ -6,7 +6,8 @@ pub module
 part constant
 part input
 part wide
-part proofs/bounds, proofs/constants
+part proofs/bounds
+part proofs/constants
 part proofs/division
 part proofs/operations
 part proofs/ranges

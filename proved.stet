@@ -1,8 +1,8 @@
 // The package's rules, in terms of what its users see. This file is only here for its proofs.
 
 import big
-import ./fixed { Fixed, Word }
-import ./format { parts_per_step }
+import ./fixed { Fixed, Number, Word }
+import ./format { fits, parts_per_step }
 
 // The raw integer fits the bits that its format reports, and those fit the word.
 pub proof fn nothing_overflows(x: Fixed) {
@@ -34,6 +34,22 @@ pub proof fn the_exact_answer_is_within_the_bound(x: Fixed) {
   off = x.exact.minus(x.value().exact())
   bound = x.error_bound().exact()
   prove off.top * bound.bottom == gap * factor and bound.top * off.bottom == limit * factor
+}
+
+// No value that the word holds is nearer than a constant, wherever its binary point is. So a
+// constant that the word can hold is exact.
+pub proof fn no_value_is_nearer_than_a_constant(value: Number, word: Word, other: Fixed) {
+  spec given = value.exact()
+
+  require fits(other.raw.value(), other.raw.value(), word)
+
+  claim if Fixed.constant(value, word) returns constant {
+    given.minus(constant.stored()).abs().is_at_most(given.minus(other.stored()).abs())
+  }
+
+  if Fixed.constant(value, word) returns constant {
+    fixed.full_constant_is_nearest(given, constant, other, word)
+  }
 }
 
 // The rest say that other values in the same formats give a result in the same format. In each, c

@@ -40,3 +40,140 @@ proof fn top_bit_decides(x: Fraction, log2: Int, word: Int) {
   scaling_keeps_order(under.nearest().abs(), power(2, word - 1), under.bottom)
   prove under.nearest().abs() <= power(2, word - 1)
 }
+
+// How far a number is from a whole number, times its bottom.
+spec fn distance(x: Fraction, raw: Int) -> Int { (x.top - raw * x.bottom).abs() }
+
+proof fn equal_is_as_far(x: Fraction, y: Fraction, a: Int, b: Int) {
+  require x.equals(y), distance(x, a) <= distance(x, b)
+  claim distance(y, a) <= distance(y, b)
+
+  prove distance(x, a) * y.bottom == distance(y, a) * x.bottom
+  prove distance(x, b) * y.bottom == distance(y, b) * x.bottom
+
+  mul_monotonic(distance(x, a), distance(x, b), y.bottom)
+  scaling_keeps_order(distance(y, a), distance(y, b), x.bottom)
+}
+
+// The distance between two numbers, counted in steps, when one is a whole number of them.
+proof fn distance_counts(x: Fraction, u: Fraction, raw: Int, bits: Int) {
+  spec steps = x.scaled(bits)
+
+  require is_steps(u, bits, raw)
+
+  claim counts(x.minus(u).abs(), bits, Fraction { top: distance(steps, raw), bottom: steps.bottom })
+
+  counts_add(x, steps, u.negated(), exact.whole(-raw), bits)
+  prove x.minus(u).abs().scaled(bits) == x.minus(u).scaled(bits).abs()
+  off = x.minus(u).scaled(bits)
+  scaling_keeps_order(0, off.top, steps.bottom)
+  scaling_keeps_order(0, steps.top - raw * steps.bottom, off.bottom)
+}
+
+proof fn equals_keep_order(x: Fraction, s: Int, y: Fraction, t: Int, bottom: Int) {
+  require bottom > 0, x.top * bottom == s * x.bottom, y.top * bottom == t * y.bottom, s <= t
+  claim x.is_at_most(y)
+
+  mul_monotonic(s, t, x.bottom * y.bottom)
+  scaling_keeps_order(x.top * y.bottom, y.top * x.bottom, bottom)
+}
+
+proof fn nearer_in_steps(x: Fraction, u: Fraction, a: Int, v: Fraction, b: Int, bits: Int) {
+  spec steps = x.scaled(bits)
+
+  require is_steps(u, bits, a), is_steps(v, bits, b), distance(steps, a) <= distance(steps, b)
+
+  claim x.minus(u).abs().is_at_most(x.minus(v).abs())
+
+  distance_counts(x, u, a, bits)
+  distance_counts(x, v, b, bits)
+  (near, far) = (x.minus(u).abs(), x.minus(v).abs())
+  equals_keep_order(
+    near.scaled(bits),
+    distance(steps, a),
+    far.scaled(bits),
+    distance(steps, b),
+    steps.bottom,
+  )
+  exact.scaled_keeps_order(near, far, bits)
+}
+
+proof fn nearest_is_nearer(x: Fraction, raw: Int, other: Int) {
+  require x.rounds_to(raw)
+  claim distance(x, raw) <= distance(x, other)
+
+  scaling_keeps_order(raw, other, x.bottom)
+}
+
+// A number that rounds to past a word's end is no further from an even number than from that end.
+proof fn even_is_nearer(x: Fraction, raw: Int, end: Int, other: Int, factor: Int) {
+  spec finer = Fraction { top: x.top * factor, bottom: x.bottom }
+
+  require factor >= 1, -x.bottom <= x.top - 2 * raw * x.bottom <= x.bottom
+  require x.nearest() > end and other <= end * factor or x.nearest() < end and other >= end * factor
+
+  claim distance(finer, 2 * raw * factor) <= distance(finer, other)
+
+  scaling_keeps_order(x.nearest(), end, x.bottom)
+  scaling_keeps_order(2 * raw, end, x.bottom)
+  scaling_keeps_order(2 * raw, end + 1, x.bottom)
+  scaling_keeps_order(2 * raw, end - 1, x.bottom)
+  prove distance(x, 2 * raw) <= distance(x, end)
+  mul_monotonic(distance(x, 2 * raw), distance(x, end), factor)
+  scaling_keeps_order(0, x.top - 2 * raw * x.bottom, factor)
+  scaling_keeps_order(0, x.top - end * x.bottom, factor)
+  prove distance(finer, 2 * raw * factor) == distance(x, 2 * raw) * factor
+  scaling_keeps_order(other, end * factor, x.bottom)
+}
+
+proof fn finer_is_no_nearer(
+  x: Fraction,
+  bits: Int,
+  raw: Int,
+  other_bits: Int,
+  other: Int,
+  word: Int,
+) {
+  require word >= 1, other_bits > bits, formats.fits(other, other, word)
+  require x.scaled(bits).rounds_to(raw), not fits_when_rounded(x, bits + 1, word)
+  claim distance(x.scaled(other_bits), raw * power(2, other_bits - bits))
+    <= distance(x.scaled(other_bits), other)
+
+  added = other_bits - bits - 1
+  factor = power(2, added)
+  next = x.scaled(bits + 1)
+  end = if next.nearest() >= 0 { power(2, word) - 1 } else { -power(2, word - 1) }
+  exact.one_more_bit_doubles(x, bits)
+  mul_monotonic(1, factor, end.abs())
+  even_is_nearer(next, raw, end, other, factor)
+  exact.scalings_combine(x, bits + 1, added)
+  equal_is_as_far(next.scaled(added), x.scaled(other_bits), 2 * raw * factor, other)
+}
+
+internal proof fn full_constant_is_nearest(x: Fraction, a: Fixed, b: Fixed, word: Int) {
+  spec bits = a.format.fraction_bits
+  spec raw = a.raw.value()
+
+  require word >= 1, formats.fits(b.raw.value(), b.raw.value(), word), a.exact == x
+  require x.scaled(bits).rounds_to(raw)
+  require a.format.is_exact() or not fits_when_rounded(x, bits + 1, word)
+
+  claim x.minus(a.stored()).abs().is_at_most(x.minus(b.stored()).abs())
+
+  finest = max(bits, b.format.fraction_bits)
+  mine = raw * power(2, finest - bits)
+  other = b.raw.value() * power(2, finest - b.format.fraction_bits)
+  if a.format.is_exact() {
+    prove x.minus(a.stored()).top == 0
+  } else {
+    if finest == bits {
+      nearest_is_nearer(x.scaled(bits), raw, other)
+    } else {
+      finer_is_no_nearer(x, bits, raw, finest, other, word)
+    }
+
+    widening_keeps_number(a.format, raw, finest)
+    widening_keeps_number(b.format, b.raw.value(), finest)
+    nearer_in_steps(x, a.stored(), mine, b.stored(), other, finest)
+  }
+}
