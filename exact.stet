@@ -135,24 +135,12 @@ pub proof fn scalings_divide(x: Fraction, m: Int, y: Fraction, n: Int) {
   powers_combine(m, -n)
 }
 
-pub proof fn one_more_bit_doubles(x: Fraction, exponent: Int) {
-  spec before = x.scaled(exponent)
-  spec after = x.scaled(exponent + 1)
-
-  claim after.top == 2 * before.top and after.bottom == before.bottom
-    or after.top == before.top and 2 * after.bottom == before.bottom
-}
-
 pub proof fn nearest_is_unique(x: Fraction, rounded: Int) {
   require x.rounds_to(rounded)
   claim x.nearest() == rounded
-
-  scaling_keeps_order(x.nearest(), rounded, x.bottom)
 }
 
 pub proof fn equals_is_transitive(x: Fraction, y: Fraction, z: Fraction) {
   require y.equals(x), y.equals(z)
   claim x.equals(z)
-
-  scaling_keeps_order(x.top * z.bottom, z.top * x.bottom, y.bottom)
 }

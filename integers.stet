@@ -42,25 +42,11 @@ pub fn trailing_zeros(number: Nat) -> Size {
 
   length = number.bit_length()
   for count in 0..length {
+    // The bits so far were all 0.
     invariant number.value() % power(2, count) == 0
 
     if number.has_bit(count) { return count }
-    proof even_quotient_divides(number.value(), power(2, count))
   }
 
   never
-}
-
-proof fn even_quotient_divides(value: Int, divisor: Int) {
-  require value >= 0, divisor > 0, value % divisor == 0, value / divisor % 2 != 1
-  claim value % (2 * divisor) == 0
-
-  multiple_divides(value, 2 * divisor, value / divisor / 2)
-}
-
-pub proof fn multiple_divides(value: Int, divisor: Int, quotient: Int) {
-  require divisor > 0, value == quotient * divisor
-  claim value % divisor == 0 and value / divisor == quotient
-
-  scaling_keeps_order(quotient, value / divisor, divisor)
 }

@@ -31,7 +31,6 @@ fn Fixed.wide_negation(self) -> Fixed {
 
   proof steps_are_stored(@stored().negated(), @format.negation(), -@raw.value())
   proof ends_are_stored(@format.negation())
-  proof bound_is_within_itself(@format.negation())
   Fixed { raw: @raw.neg(), format: @format.negation(), exact: proof_only(@exact.negated()) }
 }
 
@@ -74,6 +73,7 @@ fn Fixed.wide_square(self) -> Fixed {
   claim result.format.has_bound_within(@format.carried_by_product(@format), false)
   claim result.format.fraction_bits == 2 * @format.fraction_bits
 
+  // A square grows with its root's size, so it's no less than that of the least size.
   spec least = @format.least().value()
   spec size = @raw.value().abs()
   proof product_grows(least, least, size, size)
@@ -161,7 +161,6 @@ fn Fixed.wide_magnitude(self) -> Fixed {
 
   proof steps_are_stored(@stored().abs(), @format.magnitude(), @raw.value().abs())
   proof ends_are_stored(@format.magnitude())
-  proof bound_is_within_itself(@format.magnitude())
   Fixed { raw: @raw.abs(), format: @format.magnitude(), exact: proof_only(@exact.abs()) }
 }
 

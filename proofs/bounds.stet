@@ -33,10 +33,7 @@ proof fn counts_divide(x: Fraction, m: Int, s: Fraction, y: Fraction, n: Int, t:
   require counts(x, m, s), counts(y, n, t), t.top > 0
   claim y.top > 0 and counts(x.over(y), m - n, s.over(t))
 
-  prove y.scaled(n).top > 0
-
   exact.scalings_divide(x, m, y, n)
-  exact.equals_is_transitive(x.over(y).scaled(m - n), x.scaled(m).over(y.scaled(n)), s.over(t))
 }
 
 proof fn bound_counts(format: Format, bits: Int) {
@@ -49,9 +46,6 @@ proof fn bound_counts(format: Format, bits: Int) {
 proof fn ceilings_agree(x: Fraction, y: Fraction, count: Int) {
   require x.equals(y), is_at_most_ceiling(count, y)
   claim is_at_most_ceiling(count, x)
-
-  scaling_keeps_order((count - 1) * y.bottom, y.top * parts_per_step, x.bottom)
-  scaling_keeps_order((count - 1) * x.bottom, x.top * parts_per_step, y.bottom)
 }
 
 proof fn bound_is_within(format: Format, carried: Fraction, steps: Fraction, is_rounded: Bool) {
@@ -66,8 +60,6 @@ proof fn bound_is_within(format: Format, carried: Fraction, steps: Fraction, is_
 
 proof fn bound_is_within_itself(format: Format) {
   claim format.has_bound_within(format.bound(), false)
-
-  bound_is_within(format, format.bound(), parts(format.error_parts.value()), false)
 }
 
 // Whether `narrow` has the error of `wide`, and no more besides than the dropped bits can be worth.
@@ -108,14 +100,11 @@ proof fn dropping_adds_at_most_a_step(wide: Format, narrow: Format) {
 
   claim every carried: Fraction {
     if wide.has_bound_within(carried, true) { narrow.has_bound_within(carried, true) }
-  } by {
-    one_step_is_enough(wide, narrow, carried, true)
   }
 
   claim narrow.adds_only_rounding_to(wide.bound(), wide.fraction_bits)
 
   bound_is_within_itself(wide)
-  one_step_is_enough(wide, narrow, wide.bound(), false)
 }
 
 proof fn sum_bound_is_tight(a: Format, b: Format, format: Format) {
@@ -129,7 +118,6 @@ proof fn sum_bound_is_tight(a: Format, b: Format, format: Format) {
   (s, t) = (parts(error_at(a, bits)), parts(error_at(b, bits)))
   bound_counts(a, bits)
   bound_counts(b, bits)
-  counts_add(a.bound(), s, b.bound(), t, bits)
   bound_is_within(format, a.bound().plus(b.bound()), s.plus(t), false)
 }
 
@@ -138,7 +126,6 @@ proof fn counts_keep_order(x: Fraction, s: Int, y: Fraction, t: Int, bits: Int) 
   claim x.is_at_most(y) == (s <= t)
 
   exact.scaled_keeps_order(x, y, bits)
-  scaling_keeps_order(s, t, x.scaled(bits).bottom * y.scaled(bits).bottom)
 }
 
 proof fn larger_bound_is_tight(a: Format, b: Format, format: Format) {
@@ -149,10 +136,10 @@ proof fn larger_bound_is_tight(a: Format, b: Format, format: Format) {
 
   claim format.has_bound_within(a.bound().max(b.bound()), false)
 
+  // Both bounds are counted in the result's steps, which keeps their order.
   bound_counts(a, bits)
   bound_counts(b, bits)
   counts_keep_order(a.bound(), error_at(a, bits), b.bound(), error_at(b, bits), bits)
-  bound_is_within(format, a.bound().max(b.bound()), parts(format.error_parts.value()), false)
 }
 
 proof fn product_bound_is_tight(a: Format, b: Format, format: Format) {
@@ -169,7 +156,6 @@ proof fn product_bound_is_tight(a: Format, b: Format, format: Format) {
 
   (left, right) = (a.largest_size().times(b.bound()), b.largest_size().times(a.bound()))
   first_order = x.times(f).plus(y.times(e))
-  counts_add(left, x.times(f), right, y.times(e), m + n)
   counts_add(left.plus(right), first_order, a.bound().times(b.bound()), e.times(f), m + n)
   worst = Fraction { top: formats.product_error(a, b), bottom: parts_per_step * parts_per_step }
   exact.equals_is_transitive(
@@ -212,7 +198,6 @@ proof fn quotient_bound_is_tight(a: Format, widened: Format, b: Format, format: 
   below = least.times(least.minus(b.bound()))
   (s, t) = (y.times(e).plus(x.times(f)), y.times(y.minus(f)))
   counts_divide(spread, m + n, s, below, 2 * n, t)
-  prove a.carried_by_quotient(b) == spread.over(below)
   worst = Fraction { top: y.top * e.top + x.top * f.top, bottom: b.min_raw.value() * b.margin() }
   exact.equals_is_transitive(spread.over(below).scaled(m - n), s.over(t), worst)
   bound_is_within(format, spread.over(below), worst, b.reach() != 1)

@@ -15,12 +15,8 @@ proof fn scaled_size(x: Fraction, log2: Int, bits: Int) {
   prove size == x.abs().scaled(bits - log2)
   if bits >= 0 {
     prove first.top * power(2, bits) * size.bottom == size.top * first.bottom
-    mul_monotonic(first.bottom, first.top, power(2, bits) * size.bottom)
     scaling_keeps_order(first.top, 2 * first.bottom, power(2, bits) * size.bottom)
-    scaling_keeps_order(power(2, bits) * size.bottom, size.top, first.bottom)
     scaling_keeps_order(power(2, bits + 1) * size.bottom, size.top, first.bottom)
-  } else if bits == -1 {
-    exact.one_more_bit_doubles(x.abs(), -log2 - 1)
   }
 }
 
@@ -33,7 +29,6 @@ proof fn top_bit_decides(x: Fraction, log2: Int, word: Int) {
   scaled_size(x, log2, word)
   past = x.scaled(word - log2)
   scaling_keeps_order(past.nearest().abs(), power(2, word), past.bottom)
-  prove past.nearest().abs() >= power(2, word)
 
   scaled_size(x, log2, word - 2)
   under = x.scaled(word - 2 - log2)
@@ -50,9 +45,6 @@ proof fn equal_is_as_far(x: Fraction, y: Fraction, a: Int, b: Int) {
 
   prove distance(x, a) * y.bottom == distance(y, a) * x.bottom
   prove distance(x, b) * y.bottom == distance(y, b) * x.bottom
-
-  mul_monotonic(distance(x, a), distance(x, b), y.bottom)
-  scaling_keeps_order(distance(y, a), distance(y, b), x.bottom)
 }
 
 // The distance between two numbers, counted in steps, when one is a whole number of them.
@@ -64,7 +56,6 @@ proof fn distance_counts(x: Fraction, u: Fraction, raw: Int, bits: Int) {
   claim counts(x.minus(u).abs(), bits, Fraction { top: distance(steps, raw), bottom: steps.bottom })
 
   counts_add(x, steps, u.negated(), exact.whole(-raw), bits)
-  prove x.minus(u).abs().scaled(bits) == x.minus(u).scaled(bits).abs()
   off = x.minus(u).scaled(bits)
   scaling_keeps_order(0, off.top, steps.bottom)
   scaling_keeps_order(0, steps.top - raw * steps.bottom, off.bottom)
@@ -73,9 +64,6 @@ proof fn distance_counts(x: Fraction, u: Fraction, raw: Int, bits: Int) {
 proof fn equals_keep_order(x: Fraction, s: Int, y: Fraction, t: Int, bottom: Int) {
   require bottom > 0, x.top * bottom == s * x.bottom, y.top * bottom == t * y.bottom, s <= t
   claim x.is_at_most(y)
-
-  mul_monotonic(s, t, x.bottom * y.bottom)
-  scaling_keeps_order(x.top * y.bottom, y.top * x.bottom, bottom)
 }
 
 proof fn nearer_in_steps(x: Fraction, u: Fraction, a: Int, v: Fraction, b: Int, bits: Int) {
@@ -101,8 +89,6 @@ proof fn nearer_in_steps(x: Fraction, u: Fraction, a: Int, v: Fraction, b: Int, 
 proof fn nearest_is_nearer(x: Fraction, raw: Int, other: Int) {
   require x.rounds_to(raw)
   claim distance(x, raw) <= distance(x, other)
-
-  scaling_keeps_order(raw, other, x.bottom)
 }
 
 // A number that rounds to past a word's end is no further from an even number than from that end.
@@ -117,13 +103,7 @@ proof fn even_is_nearer(x: Fraction, raw: Int, end: Int, other: Int, factor: Int
   scaling_keeps_order(x.nearest(), end, x.bottom)
   scaling_keeps_order(2 * raw, end, x.bottom)
   scaling_keeps_order(2 * raw, end + 1, x.bottom)
-  scaling_keeps_order(2 * raw, end - 1, x.bottom)
-  prove distance(x, 2 * raw) <= distance(x, end)
-  mul_monotonic(distance(x, 2 * raw), distance(x, end), factor)
   scaling_keeps_order(0, x.top - 2 * raw * x.bottom, factor)
-  scaling_keeps_order(0, x.top - end * x.bottom, factor)
-  prove distance(finer, 2 * raw * factor) == distance(x, 2 * raw) * factor
-  scaling_keeps_order(other, end * factor, x.bottom)
 }
 
 proof fn finer_is_no_nearer(
@@ -143,8 +123,6 @@ proof fn finer_is_no_nearer(
   factor = power(2, added)
   next = x.scaled(bits + 1)
   end = if next.nearest() >= 0 { power(2, word) - 1 } else { -power(2, word - 1) }
-  exact.one_more_bit_doubles(x, bits)
-  mul_monotonic(1, factor, end.abs())
   even_is_nearer(next, raw, end, other, factor)
   exact.scalings_combine(x, bits + 1, added)
   equal_is_as_far(next.scaled(added), x.scaled(other_bits), 2 * raw * factor, other)

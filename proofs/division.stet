@@ -140,5 +140,7 @@ proof fn signs_cancel(a: Format, minus_a: Format, b: Format, minus_b: Format, qu
   prove minus_a.lowest().over(minus_b.lowest()) == a.highest().over(b.highest())
   prove minus_a.lowest().over(minus_b.highest()) == a.highest().over(b.lowest())
   prove minus_a.highest().over(minus_b.lowest()) == a.lowest().over(b.highest())
+
+  // That makes all four corners.
   prove minus_a.highest().over(minus_b.highest()) == a.lowest().over(b.lowest())
 }

@@ -20,19 +20,12 @@ proof fn lengths_estimate_log2(x: Fraction, top_bits: Int, bottom_bits: Int) {
     length = max(top_bits, bottom_bits)
     shifting_adds_length(x.top, top_bits, length - top_bits)
     shifting_adds_length(x.bottom, bottom_bits, length - bottom_bits)
-    prove has_bit_length(size.top, length) and has_bit_length(size.bottom, length)
-    exact.one_more_bit_doubles(x, -estimate)
   }
 }
 
 proof fn shifting_adds_length(value: Int, length: Int, count: Int) {
   require has_bit_length(value, length), count >= 0
   claim has_bit_length(value * power(2, count), length + count)
-
-  big.exponents_add(2, length, count)
-  big.exponents_add(2, length - 1, count)
-  scaling_keeps_order(value, power(2, length), power(2, count))
-  mul_monotonic(power(2, length - 1), value, power(2, count))
 }
 
 // A bottom below 2^length has fewer factors of 2 than that, so more of them on top don't help.
@@ -41,19 +34,12 @@ proof fn twos_run_out(top: Int, bottom: Int, places: Int, quotient: Int, length:
   claim top * power(2, length) % bottom == 0
   decreases max(places, 0)
 
-  if places <= 0 {
-    integers.multiple_divides(top * power(2, length), bottom, quotient * power(2, length))
-  } else if quotient % 2 == 0 {
+  // Each factor of 2 on top cancels one in the quotient, or else one in the bottom.
+  if places > 0 and quotient % 2 == 0 {
     twos_run_out(top, bottom, places - 1, quotient / 2, length)
-  } else {
-    prove quotient * bottom == 2 * (top * power(2, places - 1))
+  } else if places > 0 {
     prove bottom % 2 == 0
     twos_run_out(top, bottom / 2, places - 1, quotient, length - 1)
-    integers.multiple_divides(
-      top * power(2, length),
-      bottom,
-      top * power(2, length - 1) / (bottom / 2),
-    )
   }
 }
 
@@ -70,8 +56,6 @@ proof fn bottom_has_enough_bits(x: Fraction, places: Int, length: Int) {
 proof fn whole_is_its_nearest(x: Fraction, rounded: Int) {
   require x.is_whole(), x.rounds_to(rounded)
   claim x.top == rounded * x.bottom
-
-  scaling_keeps_order(x.top / x.bottom, rounded, x.bottom)
 }
 
 proof fn odd_part_is_left(x: Fraction, places: Int, raw: Int, spare: Int) {
@@ -80,8 +64,6 @@ proof fn odd_part_is_left(x: Fraction, places: Int, raw: Int, spare: Int) {
   claim x.scaled(places - spare).is_odd()
 
   odd = if raw < 0 { -(raw.abs() / power(2, spare)) } else { raw / power(2, spare) }
-  prove raw == odd * power(2, spare)
   exact.scalings_combine(x, places, -spare)
   exact.equals_is_transitive(x.scaled(places - spare), x.scaled(places).scaled(-spare), whole(odd))
-  exact.nearest_is_unique(x.scaled(places - spare), odd)
 }

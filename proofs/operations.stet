@@ -104,6 +104,8 @@ proof fn product_is_in_range(a: Fixed, b: Fixed, format: Format) {
   a_low = a.format.min_raw.value()
   a_high = a.format.max_raw.value()
   product_is_between(a_low, a.raw.value(), a_high, b.raw.value())
+
+  // At a's low end, the product is between those with b's ends.
   product_is_between(b.format.min_raw.value(), b.raw.value(), b.format.max_raw.value(), a_low)
 
   // And the same at a's other end.
@@ -182,7 +184,6 @@ proof fn larger_is_near(x: Fraction, a: Int, a_error: Int, y: Fraction, b: Int, 
 
   error = max(a_error, b_error)
   mul_monotonic(a_error, error, y.bottom)
-  mul_monotonic(b_error, error, y.bottom)
   prove -a_error * y.bottom * x.bottom <= gap(y, a) * x.bottom
 }
 

@@ -24,12 +24,7 @@ proof fn widening_keeps_ends(format: Format, fraction_bits: Int) {
   widening_keeps_number(format, format.max_raw.value(), fraction_bits)
 }
 
-proof fn ends_are_stored(format: Format) {
-  claim format.spans(format.lowest(), format.highest())
-
-  steps_are_stored(format.lowest(), format, format.min_raw.value())
-  steps_are_stored(format.highest(), format, format.max_raw.value())
-}
+proof fn ends_are_stored(format: Format) { claim format.spans(format.lowest(), format.highest()) }
 
 proof fn sum_range_is_tight(a: Format, b: Format, format: Format) {
   spec bits = format.fraction_bits
@@ -43,6 +38,8 @@ proof fn sum_range_is_tight(a: Format, b: Format, format: Format) {
   widening_keeps_ends(a, bits)
   widening_keeps_ends(b, bits)
   steps_add(a.lowest(), low_end(a, bits), b.lowest(), low_end(b, bits), format)
+
+  // And the same at the high end.
   steps_add(a.highest(), high_end(a, bits), b.highest(), high_end(b, bits), format)
 }
 
@@ -58,6 +55,8 @@ proof fn maximum_range_is_tight(a: Format, b: Format, format: Format) {
   widening_keeps_ends(a, bits)
   widening_keeps_ends(b, bits)
   steps_keep_order(a.lowest(), low_end(a, bits), b.lowest(), low_end(b, bits), format)
+
+  // And the same at the high end.
   steps_keep_order(a.highest(), high_end(a, bits), b.highest(), high_end(b, bits), format)
 }
 
@@ -105,6 +104,8 @@ proof fn square_range_is_tight(a: Format, format: Format) {
   mul_monotonic(low, high, high.abs())
   mul_monotonic(low, high, low.abs())
   prove low * high <= max(low * low, high * high)
+
+  // The low end is the square of the value that's nearest 0.
   steps_multiply(a, least, a, least, format)
   steps_multiply(a, low, a, low, format)
   steps_multiply(a, high, a, high, format)

@@ -14,11 +14,6 @@ spec fn Fixed.is_exactly(self, x: Fraction) -> Bool {
 proof fn equal_rounds_alike(x: Fraction, y: Fraction, raw: Int) {
   require x.equals(y), x.rounds_down_to(raw)
   claim y.rounds_down_to(raw)
-
-  mul_monotonic(raw * x.bottom, x.top, y.bottom)
-  mul_monotonic(x.top + 1, (raw + 1) * x.bottom, y.bottom)
-  scaling_keeps_order(raw * y.bottom, y.top, x.bottom)
-  scaling_keeps_order((raw + 1) * y.bottom, y.top, x.bottom)
 }
 
 // Rounding down and then dropping bits is the same as rounding down once.
@@ -31,7 +26,6 @@ proof fn shift_rounds_down(full: Fraction, wide: Format, raw: Int, narrow: Forma
 
   steps = full.scaled(wide.fraction_bits)
   mul_monotonic(kept * power(2, count), raw, steps.bottom)
-  mul_monotonic(raw + 1, (kept + 1) * power(2, count), steps.bottom)
   exact.scalings_combine(full, wide.fraction_bits, -count)
   equal_rounds_alike(steps.scaled(-count), full.scaled(narrow.fraction_bits), kept)
 }
@@ -48,9 +42,6 @@ proof fn shift_rounds_all_down(wide: Format, raw: Int, narrow: Format, kept: Int
   }
 
   claim narrow.stores(wide.number(raw), kept)
-
-  steps_are_stored(wide.number(raw), wide, raw)
-  shift_rounds_down(wide.number(raw), wide, raw, narrow, kept)
 }
 
 proof fn widening_keeps_number(narrow: Format, raw: Int, fraction_bits: Int) {
@@ -71,8 +62,6 @@ proof fn steps_are_stored(x: Fraction, format: Format, raw: Int) {
 proof fn steps_add(x: Fraction, a: Int, y: Fraction, b: Int, format: Format) {
   require is_steps(x, format.fraction_bits, a), is_steps(y, format.fraction_bits, b)
   claim format.stores(x.plus(y), a + b)
-
-  steps_are_stored(x.plus(y), format, a + b)
 }
 
 proof fn steps_keep_order(x: Fraction, a: Int, y: Fraction, b: Int, format: Format) {
@@ -82,10 +71,8 @@ proof fn steps_keep_order(x: Fraction, a: Int, y: Fraction, b: Int, format: Form
 
   claim is_steps(x.max(y), bits, max(a, b)) and format.stores(x.max(y), max(a, b))
 
-  exact.scaled_keeps_order(x, y, bits)
   scaling_keeps_order(a, b, x.scaled(bits).bottom * y.scaled(bits).bottom)
   prove x.is_at_most(y) == (a <= b)
-  steps_are_stored(x.max(y), format, max(a, b))
 }
 
 proof fn steps_multiply(a: Format, a_raw: Int, b: Format, b_raw: Int, format: Format) {
@@ -113,5 +100,4 @@ proof fn steps_divide(
   exact.scalings_divide(x, wide_bits, y, b.fraction_bits)
   steps = x.scaled(wide_bits).over(y.scaled(b.fraction_bits))
   equal_rounds_alike(Fraction { top: wide_raw, bottom: b_raw }, steps, raw)
-  equal_rounds_alike(steps, x.over(y).scaled(quotient.fraction_bits), raw)
 }
