@@ -74,11 +74,18 @@ pub fn Fixed.error_bound(self) -> Number {
 // as by an arithmetic shift, and the error bound grows by what they can be worth.
 pub fn Fixed.limited_to(self, word_limit: Word?) -> Fixed {
   claim result.exact == @exact
+  claim result.is_rounded_down(@stored())
+  claim result.format.spans(@format.lowest(), @format.highest())
+  claim result.format.adds_only_rounding_to(@format.bound(), @format.fraction_bits)
+  claim result.format.word_limit == word_limit
+  claim result.format.keeps_all_it_can_of(@format.fraction_bits)
+
+  // Every operation ends with this call. If its raw integer and the ends of its range were rounded
+  // down once from a full result, they still are.
   claim every full: Fraction {
     if @is_rounded_down(full) { result.is_rounded_down(full) }
   }
 
-  claim result.is_rounded_down(@stored())
   claim every full: Fraction {
     if @format.stores(full, @format.min_raw.value()) {
       result.format.stores(full, result.format.min_raw.value())
@@ -91,7 +98,7 @@ pub fn Fixed.limited_to(self, word_limit: Word?) -> Fixed {
     }
   }
 
-  claim result.format.spans(@format.lowest(), @format.highest())
+  // And its bound has at most one step for rounding, even if it was rounded before.
   claim every carried: Fraction {
     if @format.has_bound_within(carried, false) {
       result.format.adds_only_rounding_to(carried, @format.fraction_bits)
@@ -101,10 +108,6 @@ pub fn Fixed.limited_to(self, word_limit: Word?) -> Fixed {
   claim every carried: Fraction {
     if @format.has_bound_within(carried, true) { result.format.has_bound_within(carried, true) }
   }
-
-  claim result.format.adds_only_rounding_to(@format.bound(), @format.fraction_bits)
-  claim result.format.word_limit == word_limit
-  claim result.format.keeps_all_it_can_of(@format.fraction_bits)
 
   // A value whose range fits is left as it is.
   claim if @format.excess_bits(word_limit) == 0 {
