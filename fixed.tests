@@ -118,6 +118,21 @@ test "a quotient needs a word limit, unless its divisor is a power of two" {
   expect "{count(6, 0, 9).div(Fixed.constant(number("-4")))}" == "-1.5 ± 0 (raw -6, Q3.2)"
 }
 
+test "a power of two divides exactly, however it was worked out" {
+  two = Fixed.constant(number("2"))
+  four = each(two.add(two), count(4, 4, 4))
+  expect "{count(6, 0, 9, each(none, 16)).div(four)}" == "1.5 ± 0 (raw 6, UQ2.2)"
+}
+
+test "a quotient of two constants is exact if it ends" {
+  expect "{count(-9, -9, -9, each(none, 16)).div(count(6, 6, 6))}" == "-1.5 ± 0 (raw -3, Q2.1)"
+}
+
+test "zero over anything is still exactly zero, and leaves a sum alone" {
+  zero = count(0, 0, 0, each(none, 16)).div(count(3, 1, 7))
+  expect "{count(200, 0, 255).add(zero)}" == "200 ± 0 (raw 200, UQ8.0)"
+}
+
 test "a magnitude drops the sign bit, so the most negative value still fits" {
   expect "{count(-128, -128, 127, 8).abs()}" == "128 ± 0 (raw 128, UQ8.0)"
 }
