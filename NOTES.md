@@ -6,7 +6,7 @@ SPEC.md leaves these open. Each says what the package does today.
 - **How are low bits shed?** By rounding down, as an arithmetic shift does.
 - **What if a resolution isn't a power of two?** The input gets the largest power of two that's no coarser.
 - **What if two operands have different word limits?** The result has the larger one, as in C. An operand with no limit takes the other's.
-- **How many bits does a quotient or 0.1 get with no word limit?** None would be enough, and only a limit may drop bits, so it's refused.
+- **How many bits does an endless quotient or 0.1 get with no word limit?** None would be enough, and only a limit may drop bits, so it's refused.
 - **Should a filter that's stable on paper settle on one format?** A format depends only on its operands' formats, so it can't know that two of them are related. Many stable filters grow without end, and README.md says which.
 
 ## Rules that must always hold
@@ -26,6 +26,6 @@ SPEC.md leaves these open. Each says what the package does today.
 - A constant that's exact has the fewest bits that hold it, so 1024 is raw 1 with -10 fraction bits.
 - An operand that's exactly 0 whatever the inputs has no say in the fraction bits of a sum, a minimum or a maximum.
 - A divisor is refused if 0 is within its error bound of its range, even if it's never stored as 0.
-- With no word limit, a divisor's raw integer has to be 1 or -1 whatever the inputs, as it is for a power of two from `Fixed.constant`. One that's worked out, such as 2 + 2, may be refused.
+- A divisor that varies counts as leaving a remainder even if none of its values does, as with 6 over a count from 1 to 3. So does a dividend that varies, such as 3x over 3.
 - An error bound is rounded up to 2^-62 of a step. A Fixed prints it rounded up to three digits.
 - A number's text has no spaces, at most 5,000 digits on each side of a `/`, and an exponent from -5000 to 5000.

@@ -27,7 +27,7 @@ So the answer is a signed word with 10 integer bits, including its sign, and 6 f
 | `input.read(number)` | Returns a `Fixed`. It fails if the number is outside the range. |
 | `Fixed.constant(number, word_limit)` | Returns the number exactly, or else the nearest value that the word holds. |
 | `add`, `sub`, `mul`, `min`, `max`, `neg`, `abs`, `square` | Compute. They never fail. |
-| `div` | Divides, to as many bits as the word holds. It fails if the divisor's format allows 0, or if there's no word limit and the divisor isn't a constant power of two. |
+| `div` | Divides, to as many bits as the word holds, or as it needs if it's sure to come out even. It fails if the divisor's format allows 0, or if there's no word limit and it may not come out even. |
 | `times_power_of_two(n)` | Moves the binary point. |
 | `limited_to(word_limit)` | Changes the limit, as for a 32-bit accumulator or a 16-bit output. |
 | `raw`, `format`, `value()`, `error_bound()` | Give the raw integer (a `big.Integer`), its format, the number that it stands for, and its worst error. |
@@ -35,6 +35,8 @@ So the answer is a signed word with 10 integer bits, including its sign, and 6 f
 A format has `fraction_bits`, `bits()`, `is_signed()`, `min_raw`, `max_raw`, `min_value()`, `max_value()`, `step()` and `word_limit`.
 
 `word_limit` is optional, and with none, results grow as wide as they need. A result has the larger of its operands' limits. To get the same raw integers on a device, do each operation in full, as in a double-width register, and then round down to the result's fraction bits, as an arithmetic shift does. A quotient is rounded down too, and not toward 0 as C's `/` does.
+
+A quotient is sure to come out even if the divisor is a constant power of two, if the dividend is exactly 0, or if both are exact constants whose quotient's bits end, as 9/6's do. A constant here is anything whose range is one value, such as 2 + 2.
 
 Each operation takes its operands to be unrelated, so `x.sub(x)` has twice the range of `x`, and `x.square()` is tighter than `x.mul(x)`.
 
@@ -59,7 +61,7 @@ For any formula made of the calls above:
 - **Each raw integer is the full result, rounded down once** to the result's fraction bits. The full result is the operation done exactly, on its operands' stored values.
 - **An operation drops low bits only if its result's range then fills the word.** Otherwise a sum keeps the fraction bits of its finer operand, and a product those of both.
 - **That range is no wider than it has to be.** Each end is the result for some values in the operands' ranges.
-- **A bound is no more than the error that the operands carry in,** plus one step if the result is rounded, and less than 2^-62 of a step. A sum or a difference carries in both bounds, `min` and `max` the larger, and a product or a quotient the worst that the two ranges and bounds allow. A quotient counts as rounded unless the divisor's raw integer is always 1 or -1.
+- **A bound is no more than the error that the operands carry in,** plus one step if the result is rounded, and less than 2^-62 of a step. A sum or a difference carries in both bounds, `min` and `max` the larger, and a product or a quotient the worst that the two ranges and bounds allow. A quotient counts as rounded unless it's sure to come out even.
 - **The bound that a Fixed prints is never below `error_bound()`.** The proof stops at the Number that's printed. Turning it into digits is only tested.
 
 The two on ranges and bounds are about one operation, whose operands are taken to be unrelated. They don't stop a formula that uses a value twice from having a range or a bound that's far too large, as the filters above do. And `min` and `max` keep the bound of an operand that's never chosen.
@@ -74,5 +76,6 @@ These are about calls that return, and not one that runs out of memory. The pack
 ## What's only tested
 - That real readings reach the ends of a whole formula's range, if it uses each input once and has no `abs` or `square`.
 - That real readings come close to one operation's bound. Some do within 0.1%, or two steps more in a full word, for each of 75 pairs of small inputs, apart from `min` and `max` of ranges that don't overlap.
+- That a quotient that comes out even gets no more bits than it needs.
 - Which filters settle. The ones above are tested, and the rule about their coefficients isn't proved.
 - Reading and printing numbers and formats, and that a printed bound is at most 1% above the true one. Generated values' lines are read back by a separate reader.

@@ -206,15 +206,17 @@ DivisorMayBeZero is Shown {
   }
 }
 
-// The quotient gets as many fraction bits as the word has room for. So it needs a word limit,
-// unless the divisor is a constant power of two. Only the formats decide whether this fails.
+// The quotient gets as many fraction bits as the word has room for, so it needs a word limit. But
+// it only gets the bits that it needs if it's sure to come out even: if the divisor is a constant
+// power of two, the dividend is exactly 0, or both are exact constants whose quotient ends. Only
+// the formats decide whether this fails.
 pub fn Fixed.div(self, divisor: Fixed) -> Fixed fails DivisorMayBeZero | NeedsWordLimit {
   spec word_limit = @format.limit_with(divisor.format)
-  spec full_bits = @format.fraction_bits - divisor.format.fraction_bits
+  spec even_bits = @format.bits_to_divide_evenly(divisor.format)
+  spec full_bits = @format.fraction_bits + (even_bits else 0) - divisor.format.fraction_bits
   spec carried = @format.carried_by_quotient(divisor.format)
 
-  claim fails
-    == (divisor.format.may_be_zero() or word_limit is none and divisor.format.reach() != 1)
+  claim fails == (divisor.format.may_be_zero() or word_limit is none and even_bits is none)
   claim if succeeds {
     divisor.exact.top != 0 and result.exact == @exact.over(divisor.exact)
   }
@@ -225,28 +227,32 @@ pub fn Fixed.div(self, divisor: Fixed) -> Fixed fails DivisorMayBeZero | NeedsWo
   }
 
   claim if succeeds { result.format.is_range_of_quotient(@format, divisor.format) }
-  claim if succeeds and divisor.format.reach() != 1 {
-    result.format.has_bound_within(carried, true)
-  }
+  claim if succeeds and even_bits is none { result.format.has_bound_within(carried, true) }
 
-  claim if succeeds and divisor.format.reach() == 1 {
+  claim if succeeds and even_bits is not none {
     result.format.keeps_all_it_can_of(full_bits)
       and result.format.adds_only_rounding_to(carried, full_bits)
   }
 
-  claim if succeeds and divisor.format.reach() != 1 and @format.reach() != 0 {
+  claim if succeeds and even_bits is none and @format.reach() != 0 {
     result.format.fills_its_word()
   }
 
   if divisor.format.may_be_zero() { fail DivisorMayBeZero {} }
   limit = @format.limit_with(divisor.format)
+  bits = @format.bits_to_divide_evenly(divisor.format)
+  prove if bits is some(count) { divides_evenly(self, count, divisor) }
   quotient = if divisor.format.is_signed() {
     (a, b) = (@wide_negation(), divisor.wide_negation())
-    flipped = a.wide_quotient(b, limit)
+    proof if bits is some(count) {
+      multiples_ignore_signs(@raw.value(), count, divisor.raw.value())
+    }
+
+    flipped = a.wide_quotient(b, bits, limit)
     proof signs_cancel(@format, a.format, divisor.format, b.format, flipped.format)
     flipped
   } else {
-    @wide_quotient(divisor, limit)
+    @wide_quotient(divisor, bits, limit)
   }
 
   limited = quotient.limited_to(limit)

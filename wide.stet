@@ -84,11 +84,14 @@ fn Fixed.wide_square(self) -> Fixed {
   Fixed { ..@wide_product(self), format }
 }
 
-// A quotient may never end, so this gives the dividend enough bits that the quotient overfills the
-// word. Rounding down here and again at the word limit is the same as rounding down once.
-fn Fixed.wide_quotient(self, divisor: Fixed, word_limit: Word?) -> Fixed fails NeedsWordLimit {
+// `even_bits` is how many more bits the dividend needs to leave no remainder. If there's no such
+// count, it gets enough bits that the quotient overfills the word. Rounding down here and again at
+// the word limit is the same as rounding down once.
+fn Fixed.wide_quotient(self, divisor: Fixed, even_bits: Size?, word_limit: Word?) -> Fixed
+    fails NeedsWordLimit {
   proved require divisor.format.margin() > 0
-  claim fails == (word_limit is none and divisor.format.reach() != 1)
+  proved require if even_bits is some(bits) { divides_evenly(self, bits, divisor) }
+  claim fails == (word_limit is none and even_bits is none)
   claim if succeeds {
     divisor.exact.top > 0 and result.exact == @exact.over(divisor.exact)
   }
@@ -99,48 +102,47 @@ fn Fixed.wide_quotient(self, divisor: Fixed, word_limit: Word?) -> Fixed fails N
 
   claim if succeeds { result.format.is_range_of_quotient(@format, divisor.format) }
   claim if succeeds {
-    result.format.has_bound_within(
-      @format.carried_by_quotient(divisor.format),
-      divisor.format.reach() != 1,
-    )
+    result.format.has_bound_within(@format.carried_by_quotient(divisor.format), even_bits is none)
   }
 
-  claim if succeeds and divisor.format.reach() == 1 {
-    result.format.fraction_bits == @format.fraction_bits - divisor.format.fraction_bits
+  claim if succeeds and even_bits is some(bits) {
+    result.format.fraction_bits == @format.fraction_bits + bits - divisor.format.fraction_bits
   }
 
-  claim if succeeds and divisor.format.reach() != 1 and @format.reach() != 0 {
+  claim if succeeds and even_bits is none and @format.reach() != 0 {
     word_limit is some(word)
       and not formats.fits(result.format.min_raw.value(), result.format.max_raw.value(), word)
   }
 
-  if divisor.format.is_unit() { return @raw_quotient(divisor, @format.fraction_bits) }
+  if even_bits is some(bits) {
+    return @raw_quotient(divisor, to_exponent(@format.fraction_bits + bits), is_rounded: false)
+  }
+
   word = word_limit else fail NeedsWordLimit {}
   divisor_bits = divisor.format.max_raw.magnitude.bit_length()
-  quotient = @raw_quotient(divisor, to_exponent(@format.fraction_bits + word + divisor_bits))
+  fraction_bits = to_exponent(@format.fraction_bits + word + divisor_bits)
+  quotient = @raw_quotient(divisor, fraction_bits, is_rounded: true)
   proof quotient_overfills(@format, divisor.format, divisor_bits, word, quotient.format)
   quotient
 }
 
 // Divides the raw integers, once the dividend has been given this many fraction bits.
-fn Fixed.raw_quotient(self, divisor: Fixed, fraction_bits: Exponent) -> Fixed {
+fn Fixed.raw_quotient(self, divisor: Fixed, fraction_bits: Exponent, is_rounded: Bool) -> Fixed {
   proved require divisor.format.margin() > 0, fraction_bits >= @format.fraction_bits
+  proved require is_rounded or divides_evenly(self, fraction_bits - @format.fraction_bits, divisor)
   claim divisor.exact.top > 0 and result.exact == @exact.over(divisor.exact)
   claim divisor.stored().top > 0 and result.is_rounded_down(@stored().over(divisor.stored()))
   claim result.format.is_range_of_quotient(@format, divisor.format)
-  claim result.format.has_bound_within(
-    @format.carried_by_quotient(divisor.format),
-    divisor.format.reach() != 1,
-  )
-  claim result.format == @format.widened_to(fraction_bits).quotient(divisor.format)
+  claim result.format.has_bound_within(@format.carried_by_quotient(divisor.format), is_rounded)
+  claim result.format == @format.widened_to(fraction_bits).quotient(divisor.format, is_rounded)
 
   dividend = @widened_to(fraction_bits)
-  format = dividend.format.quotient(divisor.format)
+  format = dividend.format.quotient(divisor.format, is_rounded)
   raw = divide_down(dividend.raw, divisor.raw)
   proof quotient_is_in_range(dividend, divisor, format, raw.value())
-  proof quotient_is_near(dividend, divisor, format, raw.value())
+  proof quotient_is_near(dividend, divisor, format, raw.value(), is_rounded)
   proof quotient_range_is_tight(@format, dividend.format, divisor.format, format)
-  proof quotient_bound_is_tight(@format, dividend.format, divisor.format, format)
+  proof quotient_bound_is_tight(@format, dividend.format, divisor.format, format, is_rounded)
   proof steps_divide(
     divisor.format,
     divisor.raw.value(),

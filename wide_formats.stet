@@ -141,23 +141,64 @@ pub fn Format.may_be_zero(self) -> Bool {
   @least().mul_int(parts_per_step).compare(@error_parts) <= 0
 }
 
-// Whether the raw integer is never more than 1 in size, so that dividing by it leaves no remainder.
-internal fn Format.is_unit(self) -> Bool {
-  claim result == (@reach() == 1)
+// Whether the raw integer is the same whatever the inputs.
+internal fn Format.is_constant(self) -> Bool {
+  claim result == (@min_raw.value() == @max_raw.value())
 
-  @most().sub_int(1).is_zero()
+  @min_raw.compare(@max_raw) == 0
 }
 
-// The raw integers' quotient, rounded down.
-internal fn Format.quotient(self, divisor: Format) -> Format {
+// Returns how many more fraction bits a dividend needs for the division to leave no remainder,
+// whatever the inputs. It's none if the quotient may never end.
+internal fn Format.bits_to_divide_evenly(self, divisor: Format) -> Size? {
+  spec d = divisor.min_raw.value()
+
+  claim if result is some(bits) {
+    @is_zero() or divisor.is_constant() and d != 0 and @are_multiples(bits, d)
+  }
+
+  claim if @is_zero() or divisor.is_constant() and d.abs() == 1 { result == 0 }
+
+  // With a constant divisor, it's only none if 1 over that is endless, so it's no power of two. And
+  // if the dividend is an exact constant too, their quotient is endless.
+  claim if result is none and divisor.is_constant() and d != 0 {
+    whole(1).over(whole(d)).is_endless()
+  }
+
+  claim if result is none and divisor.is_constant() and d != 0 and @is_constant() and @is_exact() {
+    whole(@min_raw.value()).over(whole(d)).is_endless()
+  }
+
+  if @is_zero() { return 0 }
+  if not divisor.is_constant() { return none }
+
+  // Every raw integer is a multiple of this. A rounded constant only divides evenly by chance, and
+  // in so few bits that its bound would be rounded up by too much.
+  factor = if @is_constant() and @is_exact() { @min_raw } else { Integer.from_int(1) }
+  ratio = try Number.from_ratio(factor, divisor.min_raw)
+  places = try ratio.binary_places()
+  proof odd_quotient_is_whole(ratio.exact(), factor.value(), d, places)
+  proof every_raw_is_a_multiple(self, factor.value(), max(places, 0), d)
+  max(places, 0)
+}
+
+// Whether every raw integer is a multiple of `divisor`, once it has this many more bits.
+pub spec fn Format.are_multiples(self, bits: Int, divisor: Int) -> Bool {
+  every raw: Int {
+    if @holds(raw) and divisor != 0 { raw * power(2, bits) % divisor == 0 }
+  }
+}
+
+// The raw integers' quotient. If it's rounded down, that adds a step to the error.
+internal fn Format.quotient(self, divisor: Format, is_rounded: Bool) -> Format {
   proved require divisor.margin() > 0
   claim result.fraction_bits == @fraction_bits - divisor.fraction_bits
   claim holds_quotients(result, @min_raw.value(), divisor)
   claim holds_quotients(result, @max_raw.value(), divisor)
   claim is_corner_quotient(result.min_raw.value(), self, divisor)
   claim is_corner_quotient(result.max_raw.value(), self, divisor)
-  claim covers_quotient_error(result.error_parts.value(), self, divisor)
-  claim not covers_quotient_error(result.error_parts.value() - 1, self, divisor)
+  claim covers_quotient_error(result.error_parts.value(), self, divisor, is_rounded)
+  claim not covers_quotient_error(result.error_parts.value() - 1, self, divisor, is_rounded)
 
   (least, most) = (divisor.min_raw, divisor.max_raw)
   (low_a, low_b) = (divide_down(@min_raw, least), divide_down(@min_raw, most))
@@ -171,7 +212,7 @@ internal fn Format.quotient(self, divisor: Format) -> Format {
     min_raw: smaller(smaller(low_a, low_b), smaller(high_a, high_b)),
     max_raw: larger(larger(low_a, low_b), larger(high_a, high_b)),
     fraction_bits: to_exponent(@fraction_bits - divisor.fraction_bits),
-    error_parts: inherited.add_int(if divisor.is_unit() { 0 } else { parts_per_step }),
+    error_parts: inherited.add_int(if is_rounded { parts_per_step } else { 0 }),
   }
 }
 
@@ -199,8 +240,8 @@ pub spec fn is_corner_quotient(raw: Int, a: Format, b: Format) -> Bool {
 }
 
 // Whether `error` covers what a quotient inherits from its operands, and its own remainder.
-pub spec fn covers_quotient_error(error: Int, a: Format, b: Format) -> Bool {
-  inherited = error - if b.reach() == 1 { 0 } else { parts_per_step }
+pub spec fn covers_quotient_error(error: Int, a: Format, b: Format, is_rounded: Bool) -> Bool {
+  inherited = error - if is_rounded { parts_per_step } else { 0 }
   spread = b.min_raw.value() * a.error_parts.value() + a.reach() * b.error_parts.value()
   inherited >= 0 and inherited * (b.min_raw.value() * b.margin()) >= spread * parts_per_step
 }

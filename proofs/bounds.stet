@@ -166,16 +166,22 @@ proof fn product_bound_is_tight(a: Format, b: Format, format: Format) {
   bound_is_within(format, a.carried_by_product(b), worst, false)
 }
 
-proof fn quotient_bound_is_tight(a: Format, widened: Format, b: Format, format: Format) {
+proof fn quotient_bound_is_tight(
+  a: Format,
+  widened: Format,
+  b: Format,
+  format: Format,
+  is_rounded: Bool,
+) {
   spec m = widened.fraction_bits
   spec n = b.fraction_bits
 
   require m >= a.fraction_bits, format.fraction_bits == m - n, b.margin() > 0
   require widened.min_raw.value() == low_end(a, m), widened.max_raw.value() == high_end(a, m)
   require widened.error_parts.value() == error_at(a, m)
-  require not formats.covers_quotient_error(format.error_parts.value() - 1, widened, b)
+  require not formats.covers_quotient_error(format.error_parts.value() - 1, widened, b, is_rounded)
 
-  claim format.has_bound_within(a.carried_by_quotient(b), b.reach() != 1)
+  claim format.has_bound_within(a.carried_by_quotient(b), is_rounded)
 
   (x, y) = (exact.whole(widened.reach()), exact.whole(b.min_raw.value()))
   (e, f) = (parts(widened.error_parts.value()), parts(b.error_parts.value()))
@@ -200,5 +206,5 @@ proof fn quotient_bound_is_tight(a: Format, widened: Format, b: Format, format: 
   counts_divide(spread, m + n, s, below, 2 * n, t)
   worst = Fraction { top: y.top * e.top + x.top * f.top, bottom: b.min_raw.value() * b.margin() }
   exact.equals_is_transitive(spread.over(below).scaled(m - n), s.over(t), worst)
-  bound_is_within(format, spread.over(below), worst, b.reach() != 1)
+  bound_is_within(format, spread.over(below), worst, is_rounded)
 }

@@ -2,6 +2,11 @@
 
 part of fixed
 
+// Whether a's raw integer is a multiple of b's, once it has this many more bits.
+spec fn divides_evenly(a: Fixed, bits: Int, b: Fixed) -> Bool {
+  b.raw.value() != 0 and a.raw.value() * power(2, bits) % b.raw.value() == 0
+}
+
 proof fn quotient_is_in_range(a: Fixed, b: Fixed, format: Format, raw: Int) {
   require b.format.margin() > 0, is_floor(a.raw.value(), b.raw.value(), raw)
   require formats.holds_quotients(format, a.format.min_raw.value(), b.format)
@@ -64,11 +69,11 @@ proof fn errors_divide(
   mul_monotonic(margin * y.bottom, y.top * parts_per_step, error * b * x.bottom)
 }
 
-// Rounding a / b down to `raw` adds up to a step to the error, unless b is 1.
+// Rounding a / b down to `raw` adds up to a step to the error, unless there's no remainder.
 proof fn remainder_adds_error(z: Fraction, a: Int, b: Int, raw: Int, error: Int, added: Int) {
   spec off = (b * z.top - a * z.bottom) * parts_per_step
 
-  require b > 0, is_floor(a, b, raw), added == parts_per_step or added == 0 and b == 1
+  require b > 0, is_floor(a, b, raw), added == parts_per_step or added == 0 and a == raw * b
   require -(error * b * z.bottom) <= off <= error * b * z.bottom
 
   claim is_near(z, raw, error + added)
@@ -78,17 +83,18 @@ proof fn remainder_adds_error(z: Fraction, a: Int, b: Int, raw: Int, error: Int,
   scaling_keeps_order(gap(z, raw), (error + added) * z.bottom, b)
 }
 
-proof fn quotient_is_near(a: Fixed, b: Fixed, format: Format, raw: Int) {
+proof fn quotient_is_near(a: Fixed, b: Fixed, format: Format, raw: Int, is_rounded: Bool) {
   spec error = format.error_parts.value()
 
   require b.format.margin() > 0, is_floor(a.raw.value(), b.raw.value(), raw)
   require format.fraction_bits == a.format.fraction_bits - b.format.fraction_bits
-  require formats.covers_quotient_error(error, a.format, b.format)
+  require formats.covers_quotient_error(error, a.format, b.format, is_rounded)
+  require is_rounded or a.raw.value() % b.raw.value() == 0
 
   claim b.exact.top > 0 and is_near(a.exact.over(b.exact).scaled(format.fraction_bits), raw, error)
 
   margin_keeps_it_positive(b)
-  added = if b.format.reach() == 1 { 0 } else { parts_per_step }
+  added = if is_rounded { parts_per_step } else { 0 }
   steps = a.steps().over(b.steps())
   errors_divide(
     a.steps(),
@@ -143,4 +149,9 @@ proof fn signs_cancel(a: Format, minus_a: Format, b: Format, minus_b: Format, qu
 
   // That makes all four corners.
   prove minus_a.highest().over(minus_b.highest()) == a.lowest().over(b.lowest())
+}
+
+proof fn multiples_ignore_signs(a: Int, bits: Int, b: Int) {
+  require b != 0, a * power(2, bits) % b == 0
+  claim -a * power(2, bits) % -b == 0
 }

@@ -33,3 +33,37 @@ proof fn shifting_narrows(wide: Format, count: Int, low: Int, high: Int, word: I
 
   fit_after_shift(wide_low, wide_high, count, low, high, word)
 }
+
+// If top / bottom is odd after this many places, they leave no remainder, and none of them is
+// spare.
+proof fn odd_quotient_is_whole(ratio: Fraction, top: Int, bottom: Int, places: Int) {
+  require bottom != 0, ratio.top * bottom == top * ratio.bottom, ratio.scaled(places).is_odd()
+  claim top * power(2, places) % bottom == 0
+  claim if bottom.abs() == 1 { places <= 0 }
+
+  quotient = ratio.scaled(places).nearest() * power(2, -places)
+  prove top * power(2, places) * ratio.bottom == quotient * bottom * ratio.bottom
+  prove top * power(2, places) == quotient * bottom
+  multiples_leave_no_remainder(quotient, bottom)
+}
+
+proof fn multiples_leave_no_remainder(factor: Int, divisor: Int) {
+  require divisor != 0
+  claim factor * divisor % divisor == 0
+}
+
+proof fn every_raw_is_a_multiple(format: Format, factor: Int, bits: Int, divisor: Int) {
+  require divisor != 0, factor * power(2, bits) % divisor == 0
+  require factor == 1 or format.min_raw.value() == factor and format.max_raw.value() == factor
+  claim format.are_multiples(bits, divisor)
+
+  quotient = factor * power(2, bits) / divisor
+  prove every raw: Int {
+    if format.holds(raw) { raw * power(2, bits) % divisor == 0 }
+  } by {
+    if factor == 1 {
+      prove raw * power(2, bits) == raw * quotient * divisor
+      multiples_leave_no_remainder(raw * quotient, divisor)
+    }
+  }
+}
