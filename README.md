@@ -34,11 +34,16 @@ So the answer is a signed word with 10 integer bits, including its sign, and 6 f
 
 A format has `fraction_bits`, `bits()`, `is_signed()`, `min_raw`, `max_raw`, `min_value()`, `max_value()`, `step()` and `word_limit`.
 
-`word_limit` is optional, and with none, results grow as wide as they need. A result has the larger of its operands' limits. To get the same raw integers on a device, do each operation in full, as in a double-width register, and then round down to the result's fraction bits, as an arithmetic shift does. A quotient is rounded down too, and not toward 0 as C's `/` does.
+`word_limit` is optional, and with none, results grow as wide as they need. A result has the larger of its operands' limits.
 
 A quotient is sure to come out even if the divisor is a constant power of two, if the dividend is exactly 0, or if both are exact constants whose quotient's bits end, as 9/6's do. A constant here is anything whose range is one value, such as 2 + 2.
 
 Each operation takes its operands to be unrelated, so `x.sub(x)` has twice the range of `x`, and `x.square()` is tighter than `x.mul(x)`.
+
+## On a device
+To get the same raw integers, do each operation in full, and then round down to the result's fraction bits, as an arithmetic shift does. A quotient is rounded down too, and not toward 0 as C's `/` does.
+
+If both operands fit the word, a double-width register holds their product, or the shifted dividend. It may not hold their sum in full: UQ16.0 + UQ-1.17 takes 33 bits. So for `add`, `sub`, `min` and `max`, first shift both operands to the fraction bits of the coarser one, or of the result if that's finer. The answer is the same, and a sum then needs just two bits more than the word. For `sub`, negate before you shift, and for `min` and `max`, saturate a shift to the left.
 
 ## Loops and filters
 A format covers the samples so far, so a loop only has one format if that settles. A filter that's stable on paper may not. With `x` from -1 to 0.9999 in 16 bits, and `y` starting at 0:
@@ -77,5 +82,6 @@ These are about calls that return, and not one that runs out of memory. The pack
 - That real readings reach the ends of a whole formula's range, if it uses each input once and has no `abs` or `square`.
 - That real readings come close to one operation's bound. Some do within 0.1%, or two steps more in a full word, for each of 75 pairs of small inputs, apart from `min` and `max` of ranges that don't overlap.
 - That a quotient that comes out even gets no more bits than it needs.
+- That the steps for a device give the same raw integers, and fit its registers, in words of 2 to 16 bits.
 - Which filters settle. The ones above are tested, and the rule about their coefficients isn't proved.
 - Reading and printing numbers and formats, and that a printed bound is at most 1% above the true one. Generated values' lines are read back by a separate reader.
