@@ -64,7 +64,7 @@ For any formula made of the calls above:
 - **The exact answer is within `error_bound()` of `value()`.** That's the answer with no rounding at all, from the Numbers given as readings and constants.
 - **A result's format depends only on its operands' formats,** and so does whether a division is refused.
 - **Each raw integer is the full result, rounded down once** to the result's fraction bits. The full result is the operation done exactly, on its operands' stored values.
-- **An operation drops low bits only if its result's range then fills the word.** Otherwise a sum keeps the fraction bits of its finer operand, and a product those of both.
+- **An operation drops low bits only if its result's range then fills the word.** Otherwise a sum keeps the fraction bits of its finer operand, unless that's exactly 0, and a product those of both. The proof counts any range as filling a word of one bit.
 - **That range is no wider than it has to be.** Each end is the result for some values in the operands' ranges.
 - **A bound is no more than the error that the operands carry in,** plus one step if the result is rounded, and less than 2^-62 of a step. A sum or a difference carries in both bounds, `min` and `max` the larger, and a product or a quotient the worst that the two ranges and bounds allow. A quotient counts as rounded unless it's sure to come out even.
 - **The bound that a Fixed prints is never below `error_bound()`.** The proof stops at the Number that's printed. Turning it into digits is only tested.
@@ -81,7 +81,8 @@ These are about calls that return, and not one that runs out of memory. The pack
 ## What's only tested
 - That real readings reach the ends of a whole formula's range, if it uses each input once and has no `abs` or `square`.
 - That real readings come close to one operation's bound. Some do within 0.1%, or two steps more in a full word, for each of 75 pairs of small inputs, apart from `min` and `max` of ranges that don't overlap.
-- That a quotient that comes out even gets no more bits than it needs.
+- That a word of one bit drops no more than it has to.
+- That a quotient that comes out even, or an exact constant with a word limit, gets no more bits than it needs.
 - That the steps for a device give the same raw integers, and fit its registers, in words of 2 to 16 bits.
 - Which filters settle. The ones above are tested, and the rule about their coefficients isn't proved.
 - Reading and printing numbers and formats, and that a printed bound is at most 1% above the true one. Generated values' lines are read back by a separate reader.

@@ -22,6 +22,7 @@ test "no value that the word holds is nearer than the constant" {
     value = number("{top}/{bottom}")
     stored = Fixed.constant(value, word)
     expect stored.format.bits() <= word
+    expect top == 0 or not stored.format.is_exact() or stored.raw.magnitude.is_odd()
 
     wanted = value.to_float() else panic("it's small")
     gap = ((stored.value().to_float() else panic("it's small")) - wanted).abs()

@@ -217,6 +217,7 @@ pub fn Fixed.div(self, divisor: Fixed) -> Fixed fails DivisorMayBeZero | NeedsWo
   spec carried = @format.carried_by_quotient(divisor.format)
 
   claim fails == (divisor.format.may_be_zero() or word_limit is none and even_bits is none)
+  claim (fails DivisorMayBeZero {}) == divisor.format.may_be_zero()
   claim if succeeds {
     divisor.exact.top != 0 and result.exact == @exact.over(divisor.exact)
   }
@@ -236,6 +237,11 @@ pub fn Fixed.div(self, divisor: Fixed) -> Fixed fails DivisorMayBeZero | NeedsWo
 
   claim if succeeds and even_bits is none and @format.reach() != 0 {
     result.format.fills_its_word()
+  }
+
+  // A dividend that's always stored as 0 can't fill the word, but its step is still a small one.
+  claim if succeeds and even_bits is none and @format.reach() == 0 {
+    result.format.fraction_bits >= full_bits + (word_limit else 0)
   }
 
   if divisor.format.may_be_zero() { fail DivisorMayBeZero {} }

@@ -111,7 +111,11 @@ pub fn Number.compare(self, other: Number) -> Int {
 }
 
 Number is Equal {
-  fn equals(self, other: Number) -> Bool { @compare(other) == 0 }
+  fn equals(self, other: Number) -> Bool {
+    claim result == @exact().equals(other.exact())
+
+    @compare(other) == 0
+  }
 }
 
 // Returns this number times 2^exponent.
@@ -190,7 +194,11 @@ pub fn Number.round_to_digits(self, digits: Digits, rounding: Round) -> Number {
 }
 
 // Returns the top and the bottom, which is positive. They may have a common factor.
-pub fn Number.to_ratio(self) -> (Integer, Integer) { (@top, @bottom) }
+pub fn Number.to_ratio(self) -> (Integer, Integer) {
+  claim result.0.value() == @exact().top and result.1.value() == @exact().bottom
+
+  (@top, @bottom)
+}
 
 // Returns the nearest float, or none if the number is too large for one.
 pub fn Number.to_float(self) -> F64? { @top.divide_to_float(@bottom) }

@@ -109,6 +109,12 @@ fn Fixed.wide_quotient(self, divisor: Fixed, even_bits: Size?, word_limit: Word?
     result.format.fraction_bits == @format.fraction_bits + bits - divisor.format.fraction_bits
   }
 
+  claim if succeeds and even_bits is none and @format.reach() == 0 {
+    result.format.reach() == 0
+      and result.format.fraction_bits
+        >= @format.fraction_bits + (word_limit else 0) - divisor.format.fraction_bits
+  }
+
   claim if succeeds and even_bits is none and @format.reach() != 0 {
     word_limit is some(word)
       and not formats.fits(result.format.min_raw.value(), result.format.max_raw.value(), word)

@@ -62,6 +62,21 @@ test "both ends of a result's range are reached, and one more bit would overflow
   }
 }
 
+// The claims count any range as filling a word of one bit, so only this says that none goes to
+// waste.
+test "a word of one bit drops no more than it has to" {
+  operation = each(Operation.all)
+  one_bit = [(-1, -1), (-1, 0), (0, 0), (0, 1), (1, 1)]
+  for (a_low, a_high) in one_bit {
+    for (b_low, b_high) in ranges[..] + one_bit {
+      all = outcomes(operation, Input.whole(a_low, a_high, 1), Input.whole(b_low, b_high), 1)
+      format = (all.first() else continue).stored.format
+      finer = all.map(outcome => small(outcome.exact.raw(format.fraction_bits + 1)))
+      expect format.is_exact() or not is_within_word(finer, 1)
+    }
+  }
+}
+
 test "some readings come to more than half of the error bound" {
   operation = each(Operation.all)
   word: Word = each(6, 16)
