@@ -3,11 +3,13 @@
 SPEC.md leaves these open. Each says what the package does today.
 - **Does the word limit cover the sign, and may a word be unsigned?** It counts every bit. A format that can't be negative is unsigned and spends no bit on a sign, and any other is two's complement. So on a device with only signed words, an unsigned result that fills the word needs a limit one bit lower.
 - **Does the word limit cover the inside of one operation?** No, it covers each stored result. A product is formed in full, as in a double-width register, and then its low bits are dropped.
-- **How are low bits shed?** By rounding down, as an arithmetic shift does.
+- **How are low bits shed?** By rounding down, as an arithmetic shift does. So a long running total drifts down, and its format has to allow for that: a million readings from -1 to 1, added up in 16 bits, come to Q76.-60. Rounding to the nearest would cost a device one more addition.
 - **What if a resolution isn't a power of two?** The input gets the largest power of two that's no coarser.
-- **What if two operands have different word limits?** The result has the larger one, as in C. An operand with no limit takes the other's.
+- **What if two operands have different word limits?** The result has the larger one, as in C. An operand with no limit takes the other's, so a count up to a million, times an 8-bit 0.1, has only 8 bits. The alternative is for no limit to count as the larger, and then every constant would need one.
 - **How many bits does an endless quotient or 0.1 get with no word limit?** None would be enough, and only a limit may drop bits, so it's refused.
 - **Should a filter that's stable on paper settle on one format?** A format depends only on its operands' formats, so it can't know that two of them are related. Many stable filters grow without end, and README.md says which.
+- **Should `min` and `max` make a bound smaller?** They keep the larger bound and the finer step, even of an operand that's never chosen. So in 8 bits, the `max` of an exact count from 0 to 255 and -0.5 reports ± 0.5. And a reading of ± 0.5 is still refused as a divisor after a `max` with 0.25. Every such bound is true. Tighter ones would need each format to carry the exact answer's range as well.
+- **Should a formula that runs away be refused?** The operations can't fail, so it isn't. A loop that multiplies a value by itself doubles its time and memory on each pass after about 25, even in 16 bits with a clamp. Squaring the constant 0.5 panics on the 55th pass. The alternative is a limit on the binary point and the bound, which would let `add` and `mul` fail.
 
 ## Rules that must always hold
 1. If my inputs are inside their declared ranges, nothing overflows: each raw integer is inside its format's range, and that range fits the word.

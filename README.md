@@ -34,7 +34,7 @@ So the answer is a signed word with 10 integer bits, including its sign, and 6 f
 
 A format has `fraction_bits`, `bits()`, `is_signed()`, `min_raw`, `max_raw`, `min_value()`, `max_value()`, `step()` and `word_limit`.
 
-`word_limit` is optional, and with none, results grow as wide as they need. A result has the larger of its operands' limits.
+`word_limit` is optional, and with none, results grow as wide as they need. A result has the larger of its operands' limits, and an operand with none takes the other's. So to use a rounded constant in a formula with no limit, write `Fixed.constant(number("0.1"), 32).limited_to(none)`.
 
 A quotient is sure to come out even if the divisor is a constant power of two, if the dividend is exactly 0, or if both are exact constants whose quotient's bits end, as 9/6's do. A constant here is anything whose range is one value, such as 2 + 2.
 
@@ -56,7 +56,7 @@ A format covers the samples so far, so a loop only has one format if that settle
 
 What counts is the sizes of the coefficients that feed back, ignoring their signs, once for each time that one is written. They have to add up to less than 1, with room for rounding: `y = 255/256 y + x/256` doesn't settle in 8 bits. So write a first-order filter with `y` once. A stable second-order filter doesn't settle either, unless its two coefficients are that small, as 0.5 and -0.25 are. A clamp by `min` and `max` holds the range, but the error bound still grows.
 
-A loop that multiplies a value by itself can double the length of its range or error bound on each pass, and then runs out of memory after a few dozen.
+If a loop doesn't settle, each pass can take longer than the last. One that multiplies a value by itself can double the length of its range or error bound on each pass, and then runs out of memory after a few dozen.
 
 ## What's proved
 For any formula made of the calls above:
