@@ -250,10 +250,6 @@ pub fn Fixed.div(self, divisor: Fixed) -> Fixed fails DivisorMayBeZero | NeedsWo
   prove if bits is some(count) { divides_evenly(self, count, divisor) }
   quotient = if divisor.format.is_signed() {
     (a, b) = (@wide_negation(), divisor.wide_negation())
-    proof if bits is some(count) {
-      multiples_ignore_signs(@raw.value(), count, divisor.raw.value())
-    }
-
     flipped = a.wide_quotient(b, bits, limit)
     proof signs_cancel(@format, a.format, divisor.format, b.format, flipped.format)
     flipped

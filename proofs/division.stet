@@ -150,8 +150,3 @@ proof fn signs_cancel(a: Format, minus_a: Format, b: Format, minus_b: Format, qu
   // That makes all four corners.
   prove minus_a.highest().over(minus_b.highest()) == a.lowest().over(b.lowest())
 }
-
-proof fn multiples_ignore_signs(a: Int, bits: Int, b: Int) {
-  require b != 0, a * power(2, bits) % b == 0
-  claim -a * power(2, bits) % -b == 0
-}

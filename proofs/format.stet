@@ -42,28 +42,11 @@ proof fn odd_quotient_is_whole(ratio: Fraction, top: Int, bottom: Int, places: I
   claim if bottom.abs() == 1 { places <= 0 }
 
   quotient = ratio.scaled(places).nearest() * power(2, -places)
-  prove top * power(2, places) * ratio.bottom == quotient * bottom * ratio.bottom
   prove top * power(2, places) == quotient * bottom
-  multiples_leave_no_remainder(quotient, bottom)
-}
-
-proof fn multiples_leave_no_remainder(factor: Int, divisor: Int) {
-  require divisor != 0
-  claim factor * divisor % divisor == 0
 }
 
 proof fn every_raw_is_a_multiple(format: Format, factor: Int, bits: Int, divisor: Int) {
   require divisor != 0, factor * power(2, bits) % divisor == 0
   require factor == 1 or format.min_raw.value() == factor and format.max_raw.value() == factor
   claim format.are_multiples(bits, divisor)
-
-  quotient = factor * power(2, bits) / divisor
-  prove every raw: Int {
-    if format.holds(raw) { raw * power(2, bits) % divisor == 0 }
-  } by {
-    if factor == 1 {
-      prove raw * power(2, bits) == raw * quotient * divisor
-      multiples_leave_no_remainder(raw * quotient, divisor)
-    }
-  }
 }
