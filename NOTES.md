@@ -28,6 +28,6 @@ SPEC.md leaves these open. Each says what the package does today.
 - A constant that's exact has the fewest bits that hold it, so 1024 is raw 1 with -10 fraction bits.
 - An operand that's exactly 0 whatever the inputs has no say in the fraction bits of a sum, a minimum or a maximum.
 - A divisor is refused if 0 is within its error bound of its range, even if it's never stored as 0.
-- A divisor that varies counts as leaving a remainder even if none of its values does, as with 6 over a count from 1 to 3. So does a dividend that varies, such as 3x over 3.
+- A divisor that varies counts as leaving a remainder even if none of its values does, as with 6 over a count from 1 to 3. So does 3x over 3, since a format doesn't record that its values are multiples of 3.
 - An error bound is rounded up to 2^-62 of a step. A Fixed prints it rounded up to three digits.
 - A number's text has no spaces, at most 5,000 digits on each side of a `/`, and an exponent from -5000 to 5000.
