@@ -1,0 +1,64 @@
+// A filter's formula in whole numbers.
+
+must only panic explicitly
+
+import big { Integer }
+import ./integers { divide_down }
+import ./number { Number }
+
+// The five coefficients of y = b0 x + b1 x1 + b2 x2 - a1 y1 - a2 y2.
+pub data Coefficients<T> { b0: T, b1: T, b2: T, a1: T, a2: T }
+
+// The coefficients over one denominator: a0 y = b0 x + b1 x1 + b2 x2 - a1 y1 - a2 y2.
+pub type Recurrence {
+  pub readonly b0: Integer,
+  pub readonly b1: Integer,
+  pub readonly b2: Integer,
+  pub readonly a0: Integer,
+  pub readonly a1: Integer,
+  pub readonly a2: Integer,
+}
+
+// The last two samples and outputs.
+pub data Past { x1: Integer, x2: Integer, y1: Integer, y2: Integer }
+
+pub fn Past.at_rest() -> Past {
+  zero = Integer.from_int(0)
+  Past { x1: zero, x2: zero, y1: zero, y2: zero }
+}
+
+pub fn Past.after(self, x: Integer, y: Integer) -> Past { Past { x1: x, x2: @x1, y1: y, y2: @y1 } }
+
+pub fn Recurrence.new(numbers: Coefficients<Number>) -> Recurrence {
+  Coefficients { b0, b1, b2, a1, a2 } = numbers
+  a0 = b0.bottom.mul(b1.bottom).mul(b2.bottom).mul(a1.bottom).mul(a2.bottom)
+  Recurrence {
+    b0: top_over(b0, a0),
+    b1: top_over(b1, a0),
+    b2: top_over(b2, a0),
+    a0,
+    a1: top_over(a1, a0),
+    a2: top_over(a2, a0),
+  }
+}
+
+// Returns a number's top, once its bottom is this multiple of its own.
+fn top_over(number: Number, bottom: Integer) -> Integer {
+  number.top.mul(divide_down(bottom, number.bottom))
+}
+
+// Returns the right-hand side, which is a0 times the next output.
+pub fn Recurrence.sum(self, x: Integer, past: Past) -> Integer {
+  forward = @b0.mul(x).add(@b1.mul(past.x1)).add(@b2.mul(past.x2))
+  forward.sub(@a1.mul(past.y1)).sub(@a2.mul(past.y2))
+}
+
+// Whether both poles are inside the unit circle. This is Jury's test, which needs no roots.
+pub fn Recurrence.is_stable(self) -> Bool {
+  @a2.compare(@a0) < 0 and @a1.abs().compare(@a0.add(@a2)) < 0
+}
+
+// Whether raising a sample or a past output can only raise the next output.
+pub fn Recurrence.is_smoother(self) -> Bool {
+  @b0.sign() >= 0 and @b1.sign() >= 0 and @b2.sign() >= 0 and @a1.sign() <= 0 and @a2.sign() <= 0
+}
