@@ -1,0 +1,94 @@
+// How far a filter's output can go, from its impulse response.
+//
+// The true response never ends, and its terms get longer and longer. So this uses a rounded one
+// that stops, and measures what that leaves over: how far its terms are from obeying the feedback.
+// The output is then the samples weighted by those terms, plus past outputs weighted by what's left
+// over. That's true of any terms at all, and better ones only make the limits tighter.
+
+must only panic explicitly
+
+import big { Integer }
+import ./integers { divide_down, divide_up }
+import ./recurrence { Recurrence }
+import ./span { Span }
+
+// The terms are rounded to 2^-62 of the first, and they stop once they're down to 2^-40 of it.
+const impulse = 1 << 62
+const negligible_bits = 22
+
+// A double pole at 0.999 takes about 39,000 terms, and no pair of smaller poles takes more.
+const max_terms = 100_000
+
+// With no more than 1/256 left over, the limits are within 1% of the true ones.
+const leftover_share = 256
+
+// Each total is `scale` times the gain that it stands for.
+pub type Response { pub readonly recurrence: Recurrence, scale: Integer, totals: Totals }
+
+data Totals {
+  // The negative and the positive terms of the whole filter's response.
+  filter: Span,
+  // The same for the feedback alone.
+  feedback: Span,
+  leftover: Integer,
+}
+
+// Returns none if the response takes too long to die away.
+pub fn Response.of(recurrence: Recurrence) -> Response? {
+  terms = feedback_terms(recurrence)
+  totals = add_up(recurrence, terms)
+  scale = recurrence.a0.mul(term_at(terms, 0))
+  if totals.leftover.mul_int(leftover_share).compare(scale) >= 0 { return none }
+  Response { recurrence, scale, totals }
+}
+
+// Returns the rounded impulse response of the feedback alone.
+fn feedback_terms(recurrence: Recurrence) -> List<Integer> {
+  var last = Integer.from_int(impulse), before = Integer.from_int(0)
+  var terms: List<Integer> = [last]
+  while terms.size < max_terms and not (is_negligible(last) and is_negligible(before)) {
+    feedback = recurrence.a1.mul(last).add(recurrence.a2.mul(before))
+    before = last
+    last = divide_down(feedback.neg(), recurrence.a0)
+    terms.push(last)
+  }
+
+  terms
+}
+
+fn is_negligible(term: Integer) -> Bool { term.magnitude.bit_length() <= negligible_bits }
+
+// The response is 0 before its first term and after its last.
+fn term_at(terms: [Integer], at: Int) -> Integer {
+  if 0 <= at < terms.size { terms[at] } else { Integer.from_int(0) }
+}
+
+fn add_up(recurrence: Recurrence, terms: [Integer]) -> Totals {
+  var totals = Totals { filter: Span.zero(), feedback: Span.zero(), leftover: Integer.from_int(0) }
+
+  // Each term has an effect on the next two.
+  for at in 0..terms.size + 2 {
+    (now, last, before) = (term_at(terms, at), term_at(terms, at - 1), term_at(terms, at - 2))
+    forward = recurrence.b0.mul(now).add(recurrence.b1.mul(last)).add(recurrence.b2.mul(before))
+    missed = recurrence.a0.mul(now).add(recurrence.a1.mul(last)).add(recurrence.a2.mul(before))
+    totals = Totals {
+      filter: totals.filter.with_term(forward),
+      feedback: totals.feedback.with_term(now),
+      // The first term is the impulse itself.
+      leftover: if at == 0 { totals.leftover } else { totals.leftover.add(missed.abs()) },
+    }
+  }
+
+  totals
+}
+
+// Returns a range that the output never leaves, with its ends rounded outward. `samples` is the
+// range of x, and `noise` is that of anything else that's added to the recurrence's sum.
+pub fn Response.reach(self, samples: Span, noise: Span) -> Span {
+  direct = samples.weighted_by(@totals.filter).plus(noise.weighted_by(@totals.feedback))
+
+  // What's left over acts on past outputs, whose size is at most this.
+  most = divide_up(direct.most(), @scale.sub(@totals.leftover))
+  total = direct.plus(Span.within(@totals.leftover.mul(most)))
+  Span { low: divide_down(total.low, @scale), high: divide_up(total.high, @scale) }
+}

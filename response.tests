@@ -1,0 +1,41 @@
+import ./recurrence as recurrences
+
+fn span(low: Int, high: Int) -> Span {
+  Span.covering(Integer.from_int(low), Integer.from_int(high))
+}
+
+// The output's range for samples from low to high.
+fn reach(coefficients: Str, low: Int, high: Int) -> Text {
+  response = Response.of(recurrences.parse(coefficients)) else return "too slow"
+  range = response.reach(span(low, high), Span.zero())
+  "{range.low} to {range.high}"
+}
+
+test reach {
+  // With no feedback, nothing is left over.
+  "1 -2 4 0 0", -10, 1             => "-52 to 25"
+  "0 0 0 -0.9 0", -10, 10          => "0 to 0"
+  // 1, -1/2, 1/4 and so on add up to 4/3 and -2/3.
+  "1 0 0 0.5 0", 0, 1000           => "-667 to 1334"
+  "1 0 0 0 0.5", 0, 1000           => "-667 to 1334"
+  // The zero cancels the pole, which leaves a gain of 1/3.
+  "1/3 -0.333 0 -0.999 0", -10, 10 => "-4 to 4"
+  // A double pole at 0.999 has a gain of a million.
+  "1/3 0 0 -1.998 0.998001", -1, 1 => "-333334 to 333334"
+  "1/3 0 0 1.998 0.998001", -1, 1  => "-333334 to 333334"
+  "1/3 0 0 -0.9999 0", -1, 1       => "-3334 to 3334"
+  "1/3 0 0 -0.99999 0", -1, 1      => "too slow"
+}
+
+test "noise is weighted by the feedback alone" {
+  response = Response.of(recurrences.parse("7 7 7 0.5 0")) else panic("it's quick")
+  noise = Span.covering(response.recurrence.a0.mul_int(-100), Integer.from_int(0))
+  expect response.reach(Span.zero(), noise) == span(-134, 67)
+}
+
+test "poles up to 0.999 are followed until they're negligible" {
+  // The poles are 0.999 at some angle, whose cosine is this many hundredths.
+  hundredths = each(-100, -99, -50, 0, 71, 100)
+  terms = feedback_terms(recurrences.parse("1 0 0 {-1998 * hundredths}e-5 0.998001"))
+  expect terms.size < 39_000
+}

@@ -1,0 +1,44 @@
+// Ranges of whole numbers that include 0, as every signal of a filter does before it starts.
+
+must only panic explicitly
+
+import big { Integer }
+import ./integers { larger, smaller }
+
+pub data Span { low: Integer, high: Integer }
+
+pub fn Span.zero() -> Span { Span { low: Integer.from_int(0), high: Integer.from_int(0) } }
+
+// The range from low to high, widened to include 0.
+pub fn Span.covering(low: Integer, high: Integer) -> Span {
+  zero = Integer.from_int(0)
+  Span { low: smaller(low, zero), high: larger(high, zero) }
+}
+
+// The range of everything that's no larger than this size.
+pub fn Span.within(size: Integer) -> Span { Span.covering(size.neg(), size) }
+
+// Returns the largest size in the range, whatever its sign.
+pub fn Span.most(self) -> Integer { larger(@low.neg(), @high) }
+
+pub fn Span.plus(self, other: Span) -> Span {
+  Span { low: @low.add(other.low), high: @high.add(other.high) }
+}
+
+// Adds a term to the end that has its sign.
+pub fn Span.with_term(self, term: Integer) -> Span {
+  if term.negative {
+    Span { low: @low.add(term), high: @high }
+  } else {
+    Span { low: @low, high: @high.add(term) }
+  }
+}
+
+// Returns the range of a weighted sum of unrelated values in this range. `weights` has the total of
+// the negative weights, and that of the positive ones.
+pub fn Span.weighted_by(self, weights: Span) -> Span {
+  Span {
+    low: weights.high.mul(@low).add(weights.low.mul(@high)),
+    high: weights.high.mul(@high).add(weights.low.mul(@low)),
+  }
+}
