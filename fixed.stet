@@ -3,6 +3,7 @@
 
 pub module
 
+part accumulator
 part constant
 part input
 part wide
@@ -20,6 +21,8 @@ import ./exact
 import ./format as formats { is_at_most_ceiling, is_floor, is_near, is_shifted, parts_per_step }
 import ./integers { divide_down, larger }
 import ./number as numbers { to_exponent }
+import ./recurrence as recurrences
+import ./span { Span }
 
 pub type Format = formats.Format
 pub type Word = formats.Word
@@ -27,6 +30,7 @@ pub type Number = numbers.Number
 pub type NotANumber = numbers.NotANumber
 pub type Exponent = numbers.Exponent
 pub type Digits = numbers.Digits
+pub type Coefficients<T> = recurrences.Coefficients<T>
 
 // Only claims use this.
 pub type Fraction = exact.Fraction

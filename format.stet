@@ -9,6 +9,7 @@ import big { Integer, power }
 import ./exact { Fraction, whole }
 import ./integers { divide_down, divide_up, larger, smaller }
 import ./number { Exponent, Number, to_exponent }
+import ./span { Span }
 
 // An error bound is counted in these parts of a step, and rounded up to a whole part. Exact bounds
 // would get longer with each operation.
@@ -204,6 +205,9 @@ pub fn Format.bits(self) -> Size {
   furthest = larger(@min_raw.neg().sub_int(1), @max_raw)
   1 + furthest.magnitude.bit_length()
 }
+
+// Returns the range of the raw integers, widened to include 0.
+internal fn Format.span(self) -> Span { Span.covering(@min_raw, @max_raw) }
 
 // Returns the number that a raw integer stands for.
 pub fn Format.value_of(self, raw: Integer) -> Number {

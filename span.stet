@@ -21,6 +21,13 @@ pub fn Span.within(size: Integer) -> Span { Span.covering(size.neg(), size) }
 // Returns the largest size in the range, whatever its sign.
 pub fn Span.most(self) -> Integer { larger(@low.neg(), @high) }
 
+// Returns the fewest bits that hold the range in two's complement.
+pub fn Span.signed_bits(self) -> Size {
+  1 + larger(@low.neg().sub_int(1), @high).magnitude.bit_length()
+}
+
+pub fn Span.negated(self) -> Span { Span { low: @high.neg(), high: @low.neg() } }
+
 pub fn Span.plus(self, other: Span) -> Span {
   Span { low: @low.add(other.low), high: @high.add(other.high) }
 }

@@ -1,0 +1,49 @@
+// The register in which a device adds up a filter's five terms.
+
+part of fixed
+
+// It always has a sign, which `bits` includes.
+pub data Accumulator { bits: Size, fraction_bits: Exponent }
+
+// It prints as a format does.
+pub Accumulator is Shown {
+  fn text(self) -> Text { "Q{@bits - @fraction_bits}.{@fraction_bits}" }
+}
+
+// Returns the narrowest accumulator that holds any partial sum of the terms, taken as unrelated.
+fn Accumulator.holding(
+  stored: Coefficients<Fixed>,
+  samples: Format,
+  output: Format,
+) -> Accumulator {
+  fraction_bits = sum_fraction_bits(stored, samples.fraction_bits, output.fraction_bits)
+  forward = term_range(stored.b0, samples, fraction_bits)
+    .plus(term_range(stored.b1, samples, fraction_bits))
+    .plus(term_range(stored.b2, samples, fraction_bits))
+  feedback =
+    term_range(stored.a1, output, fraction_bits).plus(term_range(stored.a2, output, fraction_bits))
+  Accumulator { bits: forward.plus(feedback.negated()).signed_bits(), fraction_bits }
+}
+
+// Returns the fraction bits of the finest term whose coefficient isn't 0, given those of the
+// samples and the output. If there's no such term, the sum needs no more than the output has.
+fn sum_fraction_bits(stored: Coefficients<Fixed>, samples: Exponent, output: Exponent) -> Exponent {
+  var finest = finer_term(none, stored.b0, samples)
+  finest = finer_term(finest, stored.b1, samples)
+  finest = finer_term(finest, stored.b2, samples)
+  finest = finer_term(finest, stored.a1, output)
+  finest = finer_term(finest, stored.a2, output)
+  finest else output
+}
+
+fn finer_term(finest: Exponent?, coefficient: Fixed, fraction_bits: Exponent) -> Exponent? {
+  if coefficient.raw.is_zero() { return finest }
+  term = to_exponent(coefficient.format.fraction_bits + fraction_bits)
+  max(term, finest else term)
+}
+
+// Returns the range of a coefficient times a value or 0, in steps of 2^-fraction_bits.
+fn term_range(coefficient: Fixed, values: Format, fraction_bits: Exponent) -> Span {
+  added = max(fraction_bits - coefficient.format.fraction_bits - values.fraction_bits, 0)
+  values.span().weighted_by(Span.zero().with_term(coefficient.raw.shl(added)))
+}
