@@ -5,6 +5,8 @@ pub module
 
 part accumulator
 part constant
+part design
+part filter
 part input
 part wide
 part proofs/bounds
@@ -21,7 +23,8 @@ import ./exact
 import ./format as formats { is_at_most_ceiling, is_floor, is_near, is_shifted, parts_per_step }
 import ./integers { divide_down, larger }
 import ./number as numbers { to_exponent }
-import ./recurrence as recurrences
+import ./recurrence as recurrences { Recurrence }
+import ./response { Response }
 import ./span { Span }
 
 pub type Format = formats.Format

@@ -108,6 +108,15 @@ internal fn Format.whole(low: Int, high: Int) -> Format {
   }
 }
 
+// The format of a range of raw integers, with no error.
+internal fn Format.spanning(span: Span, fraction_bits: Exponent) -> Format {
+  Format { min_raw: span.low, max_raw: span.high, fraction_bits, error_parts: Integer.from_int(0) }
+}
+
+internal fn Format.with_error(self, error_parts: Integer) -> Format {
+  Format { ..self, error_parts }
+}
+
 // The format of one number, once it's rounded to the nearest step.
 internal fn Format.constant(value: Number, fraction_bits: Exponent) -> Format {
   claim result.fraction_bits == fraction_bits

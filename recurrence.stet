@@ -4,7 +4,8 @@ must only panic explicitly
 
 import big { Integer }
 import ./integers { divide_down }
-import ./number { Number }
+import ./number { Exponent, Number }
+import ./span { Span }
 
 // The five coefficients of y = b0 x + b1 x1 + b2 x2 - a1 y1 - a2 y2.
 pub data Coefficients<T> { b0: T, b1: T, b2: T, a1: T, a2: T }
@@ -47,6 +48,19 @@ fn top_over(number: Number, bottom: Integer) -> Integer {
   number.top.mul(divide_down(bottom, number.bottom))
 }
 
+// Returns the recurrence whose output is 2^exponent times this one's.
+pub fn Recurrence.scaled(self, exponent: Exponent) -> Recurrence {
+  (up, down) = (max(exponent, 0), max(-exponent, 0))
+  Recurrence {
+    b0: @b0.shl(up),
+    b1: @b1.shl(up),
+    b2: @b2.shl(up),
+    a0: @a0.shl(down),
+    a1: @a1.shl(down),
+    a2: @a2.shl(down),
+  }
+}
+
 // Returns the right-hand side, which is a0 times the next output.
 pub fn Recurrence.sum(self, x: Integer, past: Past) -> Integer {
   forward = @b0.mul(x).add(@b1.mul(past.x1)).add(@b2.mul(past.x2))
@@ -61,4 +75,34 @@ pub fn Recurrence.is_stable(self) -> Bool {
 // Whether raising a sample or a past output can only raise the next output.
 pub fn Recurrence.is_smoother(self) -> Bool {
   @b0.sign() >= 0 and @b1.sign() >= 0 and @b2.sign() >= 0 and @a1.sign() <= 0 and @a2.sign() <= 0
+}
+
+// Returns the samples' range times the gain for a steady input, rounded down. A smoother's output
+// stays in that even though it's rounded down too.
+pub fn Recurrence.steady_range(self, samples: Span) -> Span {
+  (forward, feedback) = (@b0.add(@b1).add(@b2), @a0.add(@a1).add(@a2))
+  Span {
+    low: divide_down(samples.low.mul(forward), feedback),
+    high: divide_down(samples.high.mul(forward), feedback),
+  }
+}
+
+// Returns the most by which this recurrence's two sides can differ, for whole numbers up to these
+// sizes that obey `other`, apart from losing up to `loss` from its sum.
+pub fn Recurrence.worst_miss(
+  self,
+  other: Recurrence,
+  x_most: Integer,
+  y_most: Integer,
+  loss: Integer,
+) -> Integer {
+  forward =
+    @gap(@b0, other, other.b0).add(@gap(@b1, other, other.b1)).add(@gap(@b2, other, other.b2))
+  feedback = @gap(@a1, other, other.a1).add(@gap(@a2, other, other.a2))
+  divide_down(forward.mul(x_most).add(feedback.mul(y_most)).add(loss.mul(@a0)), other.a0)
+}
+
+// Returns how far apart two recurrences' coefficients are, times both denominators.
+fn Recurrence.gap(self, mine: Integer, other: Recurrence, theirs: Integer) -> Integer {
+  mine.mul(other.a0).sub(theirs.mul(@a0)).abs()
 }

@@ -9,6 +9,7 @@ must only panic explicitly
 
 import big { Integer }
 import ./integers { divide_down, divide_up }
+import ./number { Exponent, Number }
 import ./recurrence { Recurrence }
 import ./span { Span }
 
@@ -80,6 +81,25 @@ fn add_up(recurrence: Recurrence, terms: [Integer]) -> Totals {
   }
 
   totals
+}
+
+// Returns the response of `recurrence.scaled(exponent)`, without adding up its terms again.
+pub fn Response.scaled(self, exponent: Exponent) -> Response {
+  (up, down) = (max(exponent, 0), max(-exponent, 0))
+  Response {
+    recurrence: @recurrence.scaled(exponent),
+    scale: @scale.shl(down),
+    totals: Totals {
+      filter: @totals.filter.shl(up),
+      feedback: @totals.feedback,
+      leftover: @totals.leftover.shl(down),
+    },
+  }
+}
+
+// Returns the largest size that samples in this range give the output, to within 1%.
+pub fn Response.worst_size(self, samples: Span) -> Number {
+  Number.from_ratio(samples.weighted_by(@totals.filter).most(), @scale) else never
 }
 
 // Returns a range that the output never leaves, with its ends rounded outward. `samples` is the

@@ -28,6 +28,8 @@ pub fn Span.signed_bits(self) -> Size {
 
 pub fn Span.negated(self) -> Span { Span { low: @high.neg(), high: @low.neg() } }
 
+pub fn Span.shl(self, count: Size) -> Span { Span { low: @low.shl(count), high: @high.shl(count) } }
+
 pub fn Span.plus(self, other: Span) -> Span {
   Span { low: @low.add(other.low), high: @high.add(other.high) }
 }

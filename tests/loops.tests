@@ -1,0 +1,74 @@
+// What the README says about loops that feed a result back in. Every filter here is stable.
+
+import fixed { Fixed, Input, Word, number }
+
+fn sample(word: Word = 16) -> Fixed {
+  input = Input(number("-1"), number("0.9999"), resolution: number("1/32768"), word_limit: 16)
+  input.read(number("0.37")).limited_to(word)
+}
+
+fn constant(value: Str, word: Word = 16) -> Fixed { Fixed.constant(number(value), word) }
+
+fn summary(y: Fixed) -> Text { "{y.format} ± {y.error_bound().round_to_digits(2, :up)}" }
+
+fn first_order(keep: Str, gain: Str, word: Word, samples: Int) -> Text {
+  (kept, added) = (constant(keep, word), sample(word).mul(constant(gain, word)))
+  var y = constant("0", word)
+  for _ in 0..samples { y = y.mul(kept).add(added) }
+  summary(y)
+}
+
+test first_order {
+  // It settles.
+  "7/8", "1/8", 16, 200       => "Q1.15 ± 0.00045"
+  "7/8", "1/8", 16, 1000      => "Q1.15 ± 0.00045"
+  // In so small a word, rounding down adds more to the range than the filter takes away.
+  "255/256", "1/256", 8, 200  => "Q2.6 ± 1.6"
+  "255/256", "1/256", 8, 1000 => "Q14.-6 ± 9800"
+}
+
+// The same filter as the one that keeps 7/8, with y written twice.
+fn toward_sample(y: Fixed) -> Fixed { y.add(sample().sub(y).times_power_of_two(-3)) }
+
+fn with_y_twice(samples: Int) -> Text {
+  var y = constant("0")
+  for _ in 0..samples { y = toward_sample(y) }
+  summary(y)
+}
+
+test with_y_twice {
+  50  => "Q10.6 ± 0.67"
+  200 => "Q35.-19 ± 150000000"
+}
+
+fn clamped(samples: Int) -> Text {
+  var y = constant("0")
+  for _ in 0..samples { y = toward_sample(y).max(constant("-1")).min(constant("1")) }
+  summary(y)
+}
+
+// A clamp holds the range, but not the error bound.
+test clamped {
+  50  => "Q2.14 ± 0.12"
+  200 => "Q2.14 ± 5600000"
+}
+
+fn second_order(first: Str, second: Str, gain: Str, samples: Int) -> Text {
+  var y = constant("0"), before = constant("0")
+  for _ in 0..samples {
+    feedback = y.mul(constant(first)).add(before.mul(constant(second)))
+    before = y
+    y = feedback.add(sample().mul(constant(gain)))
+  }
+
+  summary(y)
+}
+
+test second_order {
+  // Both poles are at 0.75, but the sizes of the feedback's coefficients add up to more than 1.
+  "1.5", "-0.5625", "0.0625", 20 => "Q15.1 ± 17"
+  "1.5", "-0.5625", "0.0625", 50 => "Q40.-24 ± 2400000000"
+  // These add up to less than 1, so it settles.
+  "0.5", "-0.25", "0.25", 200    => "Q1.15 ± 0.0002"
+  "0.5", "-0.25", "0.25", 1000   => "Q1.15 ± 0.0002"
+}
