@@ -11,6 +11,47 @@ pub type Filter {
   // The format of every output.
   pub readonly format: Format,
   pub readonly accumulator: Accumulator,
+  // The stored coefficients, for raw samples and raw outputs.
+  recurrence: Recurrence,
+  past: Past,
+  // The filter with no rounding at all. It's never worked out.
+  pub readonly exact: ProofOnly<OnPaper>,
+}
+
+// A filter's coefficients, and its last two samples and outputs.
+pub spec data OnPaper {
+  b0: Fraction,
+  b1: Fraction,
+  b2: Fraction,
+  a1: Fraction,
+  a2: Fraction,
+  x1: Fraction,
+  x2: Fraction,
+  y1: Fraction,
+  y2: Fraction,
+}
+
+pub spec fn OnPaper.at_rest(given: Coefficients<Number>) -> OnPaper {
+  zero = exact.whole(0)
+  OnPaper {
+    b0: given.b0.exact(),
+    b1: given.b1.exact(),
+    b2: given.b2.exact(),
+    a1: given.a1.exact(),
+    a2: given.a2.exact(),
+    x1: zero,
+    x2: zero,
+    y1: zero,
+    y2: zero,
+  }
+}
+
+pub spec fn OnPaper.output(self, x: Fraction) -> Fraction {
+  @b0.times(x).plus(@b1.times(@x1)).plus(@b2.times(@x2)).minus(@a1.times(@y1)).minus(@a2.times(@y2))
+}
+
+pub spec fn OnPaper.after(self, x: Fraction, y: Fraction) -> OnPaper {
+  OnPaper { ..self, x1: x, x2: @x1, y1: y, y2: @y1 }
 }
 
 // If several apply, it's the first.
@@ -43,8 +84,40 @@ pub fn Filter.new(
     sample_format,
     format,
     accumulator: Accumulator.holding(design.coefficients, sample_format, format),
+    recurrence: chosen.stored.recurrence,
+    past: Past.at_rest(),
+    exact: proof_only(OnPaper.at_rest(coefficients)),
   }
 }
 
 // Returns how far any output can be from its exact answer.
 pub fn Filter.error_bound(self) -> Number { @format.error_bound() }
+
+pub data WrongFormat { sample: Format, declared: Format }
+
+// Two formats can differ and have the same name, so this gives all of each.
+WrongFormat is Shown {
+  fn text(self) -> Text {
+    "the sample is {in_full(@sample)}, but the filter was declared for {in_full(@declared)}"
+  }
+}
+
+fn in_full(format: Format) -> Text {
+  limit = if format.word_limit is some(word) { "a limit of {word} bits" } else { "no limit" }
+  bound = format.error_bound().round_to_digits(3, :up)
+  "{format} (raw {format.min_raw} to {format.max_raw}, ± {bound}, {limit})"
+}
+
+// Takes the next sample, and returns the next output: the whole sum of stored values, rounded down
+// once. A sample of any other format than the declared one is refused, and changes nothing.
+pub fn Filter.feed(edit self, sample: Fixed) -> Fixed fails WrongFormat {
+  if sample.format != @sample_format {
+    fail WrongFormat { sample: sample.format, declared: @sample_format }
+  }
+
+  raw = divide_down(@recurrence.sum(sample.raw, @past), @recurrence.a0)
+  output = Fixed { raw, format: @format, exact: proof_only(@exact.output(sample.exact)) }
+  @past = @past.after(sample.raw, raw)
+  @exact = proof_only(@exact.after(sample.exact, output.exact))
+  output
+}

@@ -23,7 +23,7 @@ import ./exact
 import ./format as formats { is_at_most_ceiling, is_floor, is_near, is_shifted, parts_per_step }
 import ./integers { divide_down, larger }
 import ./number as numbers { to_exponent }
-import ./recurrence as recurrences { Recurrence }
+import ./recurrence as recurrences { Past, Recurrence }
 import ./response { Response }
 import ./span { Span }
 

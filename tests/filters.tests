@@ -1,6 +1,7 @@
 // Declared filters, as a user meets them.
 
-import fixed { Coefficients, Filter, Format, Input, Word, number }
+import big { Integer }
+import fixed { Coefficients, Filter, Fixed, Format, Input, Word, WrongFormat, number }
 
 pub const low_pass = "0.020083 0.040167 0.020083 -1.561018 0.641352"
 const smoother = "1/8 0 0 -7/8 0"
@@ -82,4 +83,114 @@ test "a refusal gives the first reason that applies" {
 
   // It's too slow as well.
   expect declare("1 0 0 -0.999999 0", audio().format) fails :unstable_once_stored
+}
+
+// Feeds the filter one sample this many times, and returns the last output's raw integer.
+fn last_raw(edit filter: Filter, sample: Fixed, times: Int) -> Text {
+  for _ in 1..times { _ = filter.feed(sample) }
+  output = filter.feed(sample)
+  expect output.format == filter.format
+  "{output.raw}"
+}
+
+fn raws(edit filter: Filter, sample: Fixed, times: Int) -> Text {
+  var outputs = List<Text>()
+  for _ in 0..times { outputs.push(last_raw(edit filter, sample, 1)) }
+  outputs.join(" ")
+}
+
+test "a low-pass keeps its format for a million samples" {
+  set_time_limit(120s)
+  var filter = declare(low_pass, audio().format)
+  (declared, half) = (filter.format, audio().read(number("0.5")))
+  expect raws(edit filter, half, 6) == "164 749 1722 2865 4026 5105"
+  expect last_raw(edit filter, half, 1000 - 6) == "8189"
+  expect last_raw(edit filter, half, 1_000_000 - 1000) == "8189" and filter.format == declared
+}
+
+test "the worst readings for a low-pass stay inside its range" {
+  (along, against, expected) = each(("0.9999", "-1", 17902), ("-1", "0.9999", -17916))
+  var filter = declare(low_pass, audio().format)
+  Coefficients { b0, b1, b2, a1, a2 } = filter.coefficients
+  [f0, f1, f2, g1, g2] = [b0, b1, b2, a1, a2].map(
+    stored => stored.value().to_float() else panic("it's small")
+  ) else panic("there are five")
+  var response: List<F64> = [f0, f1 - g1 * f0]
+  response.push(f2 - g1 * response[1] - g2 * f0)
+  for at in 3..300 {
+    response.push(-g1 * response[at - 1] - g2 * response[at - 2])
+  }
+
+  var last = Integer.from_int(0)
+  for term in response.reversed() {
+    last = filter.feed(audio().read(number(if term > 0.0 { along } else { against }))).raw
+  }
+
+  expect last.to_int() == expected
+  expect filter.format.min_raw.compare(last) <= 0 and last.compare(filter.format.max_raw) <= 0
+}
+
+test "one filter feeds another, which refuses any other sample and is none the worse" {
+  var first = declare(low_pass, audio().format)
+  var second = declare(low_pass, first.format)
+  half = audio().read(number("0.5"))
+  for expected in [3, 26, 106, 290] {
+    expect second.feed(first.feed(half)).raw.to_int() == expected
+  }
+
+  expect second.feed(half) fails WrongFormat { .. }
+  expect second.feed(first.feed(half)).raw.to_int() == 615
+}
+
+test "a sample is refused if only its range, its bound or its limit differs" {
+  var filter = declare(smoother, counts().format)
+  other = each(
+    Input.whole(0, 4094, word_limit: 16),
+    Input(number("0"), number("4095"), resolution: number("1"), word_limit: 16),
+    Input.whole(0, 4095),
+  )
+  expect "{other.format}" == "{filter.sample_format}"
+  expect filter.feed(other.read(number("7"))) fails WrongFormat { .. }
+}
+
+test "a refused sample's message shows how the formats differ" {
+  var filter = declare(smoother, counts().format)
+  message = "{filter.feed(Input.whole(0, 4000).read(number("7")))}" catch problem { "{problem}" }
+  expect message
+    == "the sample is UQ12.0 (raw 0 to 4000, ± 0, no limit), but the filter was "
+      + "declared for UQ12.0 (raw 0 to 4095, ± 0, a limit of 16 bits)"
+}
+
+test "a smoother settles at the ends of its range" {
+  var filter = declare(smoother, counts().format)
+  full = counts().read(number("4095"))
+  expect raws(edit filter, full, 3) == "8190 15356 21626"
+  expect last_raw(edit filter, full, 297) == "65513"
+
+  filter = declare(smoother, audio().format)
+  lowest = audio().read(number("-1"))
+  expect raws(edit filter, lowest, 2) == "-4096 -7680"
+  expect last_raw(edit filter, lowest, 298) == "-32768"
+}
+
+test "a filter takes the offset out of counts" {
+  var filter = declare("1 -1 0 -0.995 0", counts().format)
+  full = counts().read(number("4095"))
+  expect "{filter.format}" == "Q14.2" and raws(edit filter, full, 3) == "16380 16298 16216"
+  expect last_raw(edit filter, full, 2997) == "0"
+}
+
+test "with no feedback, the sum is only rounded if the word needs it" {
+  (word, expected) = each((16, [4095, 8191, 4099]), (12, [1023, 2047, 1024]))
+  var filter = declare("1/4 1/2 1/4 0 0", counts().format, Word(word))
+  for at, reading in ["4095", "1", "2"] {
+    expect filter.feed(counts().read(number(reading))).raw.to_int() == expected[at]
+  }
+}
+
+test "an output is an ordinary value with the filter's limit" {
+  var filter = declare(smoother, counts().format)
+  output = filter.feed(counts().read(number("4095")))
+  expect "{output}" == "511.875 ± 0.5 (raw 8190, UQ12.4)"
+  expect "{output.mul(Fixed.constant(number("3")))}" == "1535.5 ± 1.69 (raw 6142, UQ14.2)"
 }
