@@ -35,6 +35,13 @@ pub fn divide_up(dividend: Integer, divisor: Integer) -> Integer {
   divide_down(dividend.neg(), divisor).neg()
 }
 
+// Returns a multiple of both numbers. It's the least one if either divides the other, as powers of
+// two or of ten do.
+pub fn common_multiple(a: Integer, b: Integer) -> Integer {
+  (most, least) = (larger(a, b), smaller(a, b))
+  if divide_down(most, least).mul(least).compare(most) == 0 { most } else { a.mul(b) }
+}
+
 // Returns how many times 2 divides a number. Nat's own `trailing_zeros` has no claims.
 pub fn trailing_zeros(number: Nat) -> Size {
   proved require number.value() > 0

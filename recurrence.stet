@@ -3,7 +3,7 @@
 must only panic explicitly
 
 import big { Integer }
-import ./integers { divide_down }
+import ./integers { common_multiple, divide_down }
 import ./number { Exponent, Number }
 import ./span { Span }
 
@@ -32,7 +32,8 @@ pub fn Past.after(self, x: Integer, y: Integer) -> Past { Past { x1: x, x2: @x1,
 
 pub fn Recurrence.new(numbers: Coefficients<Number>) -> Recurrence {
   Coefficients { b0, b1, b2, a1, a2 } = numbers
-  a0 = b0.bottom.mul(b1.bottom).mul(b2.bottom).mul(a1.bottom).mul(a2.bottom)
+  forward = common_multiple(common_multiple(b0.bottom, b1.bottom), b2.bottom)
+  a0 = common_multiple(forward, common_multiple(a1.bottom, a2.bottom))
   Recurrence {
     b0: top_over(b0, a0),
     b1: top_over(b1, a0),

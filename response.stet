@@ -18,7 +18,7 @@ const impulse = 1 << 62
 const negligible_bits = 22
 
 // A double pole at 0.999 takes about 39,000 terms, and no pair of smaller poles takes more.
-const max_terms = 100_000
+const max_terms = 60_000
 
 // With no more than 1/256 left over, the limits are within 1% of the true ones.
 const leftover_share = 256
@@ -45,12 +45,16 @@ pub fn Response.of(recurrence: Recurrence) -> Response? {
 
 // Returns the rounded impulse response of the feedback alone.
 fn feedback_terms(recurrence: Recurrence) -> List<Integer> {
+  // The terms are too coarse to show a long coefficient's low bits, which would only cost time.
+  spare = max(recurrence.a0.magnitude.bit_length() - 128, 0)
+  (a0, a1, a2) = (recurrence.a0.shr(spare), recurrence.a1.shr(spare), recurrence.a2.shr(spare))
+
   var last = Integer.from_int(impulse), before = Integer.from_int(0)
   var terms: List<Integer> = [last]
   while terms.size < max_terms and not (is_negligible(last) and is_negligible(before)) {
-    feedback = recurrence.a1.mul(last).add(recurrence.a2.mul(before))
+    feedback = a1.mul(last).add(a2.mul(before))
     before = last
-    last = divide_down(feedback.neg(), recurrence.a0)
+    last = divide_down(feedback.neg(), a0)
     terms.push(last)
   }
 

@@ -194,3 +194,9 @@ test "an output is an ordinary value with the filter's limit" {
   expect "{output}" == "511.875 ± 0.5 (raw 8190, UQ12.4)"
   expect "{output.mul(Fixed.constant(number("3")))}" == "1535.5 ± 1.69 (raw 6142, UQ14.2)"
 }
+
+test "a slow filter with the longest coefficients is still declared" {
+  zeros = "0".repeat(4990)
+  filter = declare("1e-6 0 0 -1.998{zeros}1 0.998001{zeros}1", audio().format, 64)
+  expect "{filter.format}" == "Q2.62"
+}
