@@ -36,6 +36,8 @@ data Totals {
 
 // Returns none if the response takes too long to die away.
 pub fn Response.of(recurrence: Recurrence) -> Response? {
+  proved require recurrence.is_stable()  // Otherwise each term would be longer than the last.
+
   terms = feedback_terms(recurrence)
   totals = add_up(recurrence, terms)
   scale = recurrence.a0.mul(term_at(terms, 0))

@@ -6,7 +6,9 @@ fn span(low: Int, high: Int) -> Span {
 
 // The output's range for samples from low to high.
 fn reach(coefficients: Str, low: Int, high: Int) -> Text {
-  response = Response.of(recurrences.parse(coefficients)) else return "too slow"
+  recurrence = recurrences.parse(coefficients)
+  if not recurrence.is_stable() { return "unstable" }
+  response = Response.of(recurrence) else return "too slow"
   range = response.reach(span(low, high), Span.zero())
   "{range.low} to {range.high}"
 }
