@@ -38,6 +38,9 @@ pub fn divide_up(dividend: Integer, divisor: Integer) -> Integer {
 // Returns a multiple of both numbers. It's the least one if either divides the other, as powers of
 // two or of ten do.
 pub fn common_multiple(a: Integer, b: Integer) -> Integer {
+  proved require a.value() > 0, b.value() > 0
+  claim result.value() > 0 and result.value() % a.value() == 0 and result.value() % b.value() == 0
+
   (most, least) = (larger(a, b), smaller(a, b))
   if divide_down(most, least).mul(least).compare(most) == 0 { most } else { a.mul(b) }
 }

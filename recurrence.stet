@@ -1,8 +1,11 @@
 // A filter's formula in whole numbers.
 
+part proofs/recurrence
+
 must only panic explicitly
 
-import big { Integer }
+import big { Integer, power }
+import ./exact { Fraction }
 import ./integers { common_multiple, divide_down }
 import ./number { Exponent, Number }
 import ./span { Span }
@@ -19,9 +22,32 @@ pub type Recurrence {
   pub readonly a1: Integer,
   pub readonly a2: Integer,
 }
+  claim @a0.value() > 0
+
+// The number that one of the coefficients stands for.
+pub spec fn Recurrence.number(self, coefficient: Integer) -> Fraction {
+  Fraction { top: coefficient.value(), bottom: @a0.value() }
+}
 
 // The last two samples and outputs.
 pub data Past { x1: Integer, x2: Integer, y1: Integer, y2: Integer }
+
+// The same, for claims.
+pub spec data State { x1: Int = 0, x2: Int = 0, y1: Int = 0, y2: Int = 0 }
+
+pub spec fn State.after(self, x: Int, y: Int) -> State { State { x1: x, x2: @x1, y1: y, y2: @y1 } }
+
+pub spec fn State.times(self, factor: Int) -> State {
+  State { x1: @x1 * factor, x2: @x2 * factor, y1: @y1 * factor, y2: @y2 * factor }
+}
+
+pub spec fn State.is_within(self, samples: Span, outputs: Span) -> Bool {
+  samples.holds(@x1) and samples.holds(@x2) and outputs.holds(@y1) and outputs.holds(@y2)
+}
+
+pub spec fn Past.state(self) -> State {
+  State { x1: @x1.value(), x2: @x2.value(), y1: @y1.value(), y2: @y2.value() }
+}
 
 pub fn Past.at_rest() -> Past {
   zero = Integer.from_int(0)
@@ -31,6 +57,12 @@ pub fn Past.at_rest() -> Past {
 pub fn Past.after(self, x: Integer, y: Integer) -> Past { Past { x1: x, x2: @x1, y1: y, y2: @y1 } }
 
 pub fn Recurrence.new(numbers: Coefficients<Number>) -> Recurrence {
+  claim numbers.b0.exact().equals(result.number(result.b0))
+  claim numbers.b1.exact().equals(result.number(result.b1))
+  claim numbers.b2.exact().equals(result.number(result.b2))
+  claim numbers.a1.exact().equals(result.number(result.a1))
+  claim numbers.a2.exact().equals(result.number(result.a2))
+
   Coefficients { b0, b1, b2, a1, a2 } = numbers
   forward = common_multiple(common_multiple(b0.bottom, b1.bottom), b2.bottom)
   a0 = common_multiple(forward, common_multiple(a1.bottom, a2.bottom))
@@ -46,11 +78,16 @@ pub fn Recurrence.new(numbers: Coefficients<Number>) -> Recurrence {
 
 // Returns a number's top, once its bottom is this multiple of its own.
 fn top_over(number: Number, bottom: Integer) -> Integer {
+  proved require bottom.value() % number.exact().bottom == 0
+  claim number.exact().top * bottom.value() == result.value() * number.exact().bottom
+
   number.top.mul(divide_down(bottom, number.bottom))
 }
 
 // Returns the recurrence whose output is 2^exponent times this one's.
 pub fn Recurrence.scaled(self, exponent: Exponent) -> Recurrence {
+  claim result.is_multiple_of(self, power(2, exponent), power(2, -exponent))
+
   (up, down) = (max(exponent, 0), max(-exponent, 0))
   Recurrence {
     b0: @b0.shl(up),
@@ -62,8 +99,30 @@ pub fn Recurrence.scaled(self, exponent: Exponent) -> Recurrence {
   }
 }
 
+// Whether each b is `up` times the other's, and each a is `down` times the other's.
+pub spec fn Recurrence.is_multiple_of(self, other: Recurrence, up: Int, down: Int) -> Bool {
+  @b0.value() == other.b0.value() * up
+    and @b1.value() == other.b1.value() * up
+    and @b2.value() == other.b2.value() * up
+    and @a0.value() == other.a0.value() * down
+    and @a1.value() == other.a1.value() * down
+    and @a2.value() == other.a2.value() * down
+}
+
+pub spec fn Recurrence.right_side(self, x: Int, past: State) -> Int {
+  forward = @b0.value() * x + @b1.value() * past.x1 + @b2.value() * past.x2
+  forward - @a1.value() * past.y1 - @a2.value() * past.y2
+}
+
+// How far the right-hand side is above the left, if the next output is y.
+pub spec fn Recurrence.miss(self, x: Int, past: State, y: Int) -> Int {
+  @right_side(x, past) - @a0.value() * y
+}
+
 // Returns the right-hand side, which is a0 times the next output.
 pub fn Recurrence.sum(self, x: Integer, past: Past) -> Integer {
+  claim result.value() == @right_side(x.value(), past.state())
+
   forward = @b0.mul(x).add(@b1.mul(past.x1)).add(@b2.mul(past.x2))
   forward.sub(@a1.mul(past.y1)).sub(@a2.mul(past.y2))
 }
@@ -78,14 +137,51 @@ pub fn Recurrence.is_smoother(self) -> Bool {
   @b0.sign() >= 0 and @b1.sign() >= 0 and @b2.sign() >= 0 and @a1.sign() <= 0 and @a2.sign() <= 0
 }
 
+// Whether it's a smoother whose output is in range when all its values are at either end.
+pub spec fn Recurrence.is_steady(self, samples: Span, outputs: Span) -> Bool {
+  (x_low, x_high) = (samples.low.value(), samples.high.value())
+  (low, high) = (outputs.low.value(), outputs.high.value())
+  @b0.value() >= 0
+    and @b1.value() >= 0
+    and @b2.value() >= 0
+    and @a1.value() <= 0
+    and @a2.value() <= 0
+    and @miss(x_low, State { x1: x_low, x2: x_low, y1: low, y2: low }, low) >= 0
+    and @miss(x_high, State { x1: x_high, x2: x_high, y1: high, y2: high }, high) < @a0.value()
+}
+
 // Returns the samples' range times the gain for a steady input, rounded down. A smoother's output
 // stays in that even though it's rounded down too.
 pub fn Recurrence.steady_range(self, samples: Span) -> Span {
+  proved require @is_smoother(), @is_stable()
+  claim @is_steady(samples, result)
+
   (forward, feedback) = (@b0.add(@b1).add(@b2), @a0.add(@a1).add(@a2))
-  Span {
-    low: divide_down(samples.low.mul(forward), feedback),
-    high: divide_down(samples.high.mul(forward), feedback),
-  }
+  Span(
+    divide_down(samples.low.mul(forward), feedback),
+    divide_down(samples.high.mul(forward), feedback),
+  )
+}
+
+// Whether `bound` is at least what the differences in the coefficients and the loss can add up to,
+// rounded down.
+pub spec fn Recurrence.is_miss_bound(
+  self,
+  bound: Int,
+  other: Recurrence,
+  x_most: Int,
+  y_most: Int,
+  loss: Int,
+) -> Bool {
+  forward = @lead(@b0, other, other.b0).abs()
+    + @lead(@b1, other, other.b1).abs()
+    + @lead(@b2, other, other.b2).abs()
+  feedback = @lead(@a1, other, other.a1).abs() + @lead(@a2, other, other.a2).abs()
+  forward * x_most + feedback * y_most + loss * @a0.value() < (bound + 1) * other.a0.value()
+}
+
+pub spec fn Recurrence.lead(self, mine: Integer, other: Recurrence, theirs: Integer) -> Int {
+  mine.value() * other.a0.value() - theirs.value() * @a0.value()
 }
 
 // Returns the most by which this recurrence's two sides can differ, for whole numbers up to these
@@ -97,6 +193,8 @@ pub fn Recurrence.worst_miss(
   y_most: Integer,
   loss: Integer,
 ) -> Integer {
+  claim @is_miss_bound(result.value(), other, x_most.value(), y_most.value(), loss.value())
+
   forward =
     @gap(@b0, other, other.b0).add(@gap(@b1, other, other.b1)).add(@gap(@b2, other, other.b2))
   feedback = @gap(@a1, other, other.a1).add(@gap(@a2, other, other.a2))
@@ -105,5 +203,7 @@ pub fn Recurrence.worst_miss(
 
 // Returns how far apart two recurrences' coefficients are, times both denominators.
 fn Recurrence.gap(self, mine: Integer, other: Recurrence, theirs: Integer) -> Integer {
+  claim result.value() == @lead(mine, other, theirs).abs()
+
   mine.mul(other.a0).sub(theirs.mul(@a0)).abs()
 }

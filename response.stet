@@ -116,5 +116,5 @@ pub fn Response.reach(self, samples: Span, noise: Span) -> Span {
   // What's left over acts on past outputs, whose size is at most this.
   most = divide_up(direct.most(), @scale.sub(@totals.leftover))
   total = direct.plus(Span.within(@totals.leftover.mul(most)))
-  Span { low: divide_down(total.low, @scale), high: divide_up(total.high, @scale) }
+  Span(divide_down(total.low, @scale), divide_up(total.high, @scale))
 }

@@ -2,10 +2,19 @@
 
 must only panic explicitly
 
-import big { Integer }
+import big { Integer, power }
 import ./integers { larger, smaller }
 
-pub data Span { low: Integer, high: Integer }
+pub type Span { pub readonly low: Integer, pub readonly high: Integer }
+  claim @low.value() <= 0 <= @high.value()
+
+pub spec fn Span.holds(self, value: Int) -> Bool { @low.value() <= value <= @high.value() }
+
+pub fn Span.new(low: Integer, high: Integer) -> Span {
+  proved require low.value() <= 0 <= high.value()
+
+  Span { low, high }
+}
 
 pub fn Span.zero() -> Span { Span { low: Integer.from_int(0), high: Integer.from_int(0) } }
 
@@ -23,6 +32,10 @@ pub fn Span.most(self) -> Integer { larger(@low.neg(), @high) }
 
 // Returns the fewest bits that hold the range in two's complement.
 pub fn Span.signed_bits(self) -> Size {
+  claim result >= 1
+    and -power(2, result - 1) <= @low.value()
+    and @high.value() < power(2, result - 1)
+
   1 + larger(@low.neg().sub_int(1), @high).magnitude.bit_length()
 }
 

@@ -1,0 +1,73 @@
+// What one sample does to a recurrence.
+
+part of recurrence
+
+pub proof fn smoother_stays_in_range(
+  recurrence: Recurrence,
+  samples: Span,
+  outputs: Span,
+  x: Int,
+  past: State,
+  y: Int,
+) {
+  require recurrence.is_steady(samples, outputs), samples.holds(x), past.is_within(samples, outputs)
+  require 0 <= recurrence.miss(x, past, y) < recurrence.a0.value()
+  claim outputs.holds(y)
+
+  (x_low, x_high) = (samples.low.value(), samples.high.value())
+  (low, high) = (outputs.low.value(), outputs.high.value())
+  order_is_kept(x_low, x, x_high, recurrence.b0.value())
+  order_is_kept(x_low, past.x1, x_high, recurrence.b1.value())
+  order_is_kept(x_low, past.x2, x_high, recurrence.b2.value())
+  order_is_kept(low, past.y1, high, -recurrence.a1.value())
+  order_is_kept(low, past.y2, high, -recurrence.a2.value())
+}
+
+proof fn order_is_kept(low: Int, value: Int, high: Int, factor: Int) {
+  require low <= value <= high, factor >= 0
+  claim low * factor <= value * factor <= high * factor
+}
+
+pub proof fn product_is_bounded(factor: Int, value: Int, most: Int) {
+  require -most <= value <= most
+  claim -(factor.abs() * most) <= factor * value <= factor.abs() * most
+}
+
+// Values that obey the stored recurrence, but for a loss, nearly obey the given one.
+pub proof fn miss_is_bounded(
+  given: Recurrence,
+  stored: Recurrence,
+  bound: Int,
+  x_most: Int,
+  y_most: Int,
+  loss: Int,
+  x: Int,
+  past: State,
+  y: Int,
+) {
+  require given.is_miss_bound(bound, stored, x_most, y_most, loss)
+  require x.abs() <= x_most, past.x1.abs() <= x_most, past.x2.abs() <= x_most
+  require past.y1.abs() <= y_most, past.y2.abs() <= y_most, 0 <= stored.miss(x, past, y) <= loss
+  claim -bound <= given.miss(x, past, y) <= bound
+
+  b0 = given.lead(given.b0, stored, stored.b0)
+  b1 = given.lead(given.b1, stored, stored.b1)
+  b2 = given.lead(given.b2, stored, stored.b2)
+  a1 = given.lead(given.a1, stored, stored.a1)
+  a2 = given.lead(given.a2, stored, stored.a2)
+  lost = stored.miss(x, past, y)
+  prove given.miss(x, past, y) * stored.a0.value()
+    == b0 * x + b1 * past.x1 + b2 * past.x2 - a1 * past.y1 - a2 * past.y2 + lost * given.a0.value()
+  product_is_bounded(b0, x, x_most)
+  product_is_bounded(b1, past.x1, x_most)
+  product_is_bounded(b2, past.x2, x_most)
+  product_is_bounded(a1, past.y1, y_most)
+  product_is_bounded(a2, past.y2, y_most)
+  order_is_kept(0, lost, loss, given.a0.value())
+  factor_cancels(given.miss(x, past, y), bound, stored.a0.value())
+}
+
+proof fn factor_cancels(value: Int, bound: Int, factor: Int) {
+  require factor > 0, -((bound + 1) * factor) < value * factor < (bound + 1) * factor
+  claim -bound <= value <= bound
+}
