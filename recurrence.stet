@@ -54,7 +54,9 @@ pub fn Past.at_rest() -> Past {
   Past { x1: zero, x2: zero, y1: zero, y2: zero }
 }
 
-pub fn Past.after(self, x: Integer, y: Integer) -> Past { Past { x1: x, x2: @x1, y1: y, y2: @y1 } }
+pub fn Past.after(take self, x: Integer, y: Integer) -> Past {
+  Past { x1: x, x2: @x1, y1: y, y2: @y1 }
+}
 
 pub fn Recurrence.new(numbers: Coefficients<Number>) -> Recurrence {
   claim numbers.b0.exact().equals(result.number(result.b0))
@@ -87,6 +89,7 @@ fn top_over(number: Number, bottom: Integer) -> Integer {
 // Returns the recurrence whose output is 2^exponent times this one's.
 pub fn Recurrence.scaled(self, exponent: Exponent) -> Recurrence {
   claim result.is_multiple_of(self, power(2, exponent), power(2, -exponent))
+  claim if @passes_jury() { result.passes_jury() }
 
   (up, down) = (max(exponent, 0), max(-exponent, 0))
   Recurrence {
@@ -127,8 +130,14 @@ pub fn Recurrence.sum(self, x: Integer, past: Past) -> Integer {
   forward.sub(@a1.mul(past.y1)).sub(@a2.mul(past.y2))
 }
 
+pub spec fn Recurrence.passes_jury(self) -> Bool {
+  @a2.value().abs() < @a0.value() and @a1.value().abs() < @a0.value() + @a2.value()
+}
+
 // Whether both poles are inside the unit circle. This is Jury's test, which needs no roots.
 pub fn Recurrence.is_stable(self) -> Bool {
+  claim result == @passes_jury()
+
   @a2.compare(@a0) < 0 and @a1.abs().compare(@a0.add(@a2)) < 0
 }
 
@@ -153,7 +162,7 @@ pub spec fn Recurrence.is_steady(self, samples: Span, outputs: Span) -> Bool {
 // Returns the samples' range times the gain for a steady input, rounded down. A smoother's output
 // stays in that even though it's rounded down too.
 pub fn Recurrence.steady_range(self, samples: Span) -> Span {
-  proved require @is_smoother(), @is_stable()
+  proved require @is_smoother(), @passes_jury()
   claim @is_steady(samples, result)
 
   (forward, feedback) = (@b0.add(@b1).add(@b2), @a0.add(@a1).add(@a2))

@@ -5,12 +5,14 @@
 // The output is then the samples weighted by those terms, plus past outputs weighted by what's left
 // over. That's true of any terms at all, and better ones only make the limits tighter.
 
+part proofs/response
+
 must only panic explicitly
 
-import big { Integer }
+import big { Integer, power }
 import ./integers { divide_down, divide_up }
 import ./number { Exponent, Number }
-import ./recurrence { Recurrence }
+import ./recurrence as recurrences { Recurrence, State }
 import ./span { Span }
 
 // The terms are rounded to 2^-62 of the first, and they stop once they're down to 2^-40 of it.
@@ -24,7 +26,16 @@ const max_terms = 60_000
 const leftover_share = 256
 
 // Each total is `scale` times the gain that it stands for.
-pub type Response { pub readonly recurrence: Recurrence, scale: Integer, totals: Totals }
+pub type Response {
+  pub readonly recurrence: Recurrence,
+  scale: Integer,
+  totals: Totals,
+  terms: ProofOnly<List<Integer>>,
+}
+  claim @recurrence.passes_jury()
+  claim @scale.value() == @recurrence.a0.value() * term(@terms, 0)
+  claim @totals.sums() == sums_from(@recurrence, @terms, 0)
+  claim 0 <= @totals.leftover.value() < @scale.value()
 
 data Totals {
   // The negative and the positive terms of the whole filter's response.
@@ -36,13 +47,14 @@ data Totals {
 
 // Returns none if the response takes too long to die away.
 pub fn Response.of(recurrence: Recurrence) -> Response? {
-  proved require recurrence.is_stable()  // Otherwise each term would be longer than the last.
+  proved require recurrence.passes_jury()  // Otherwise each term would be longer than the last.
+  claim if result is some(response) { response.recurrence == recurrence }
 
   terms = feedback_terms(recurrence)
   totals = add_up(recurrence, terms)
   scale = recurrence.a0.mul(term_at(terms, 0))
   if totals.leftover.mul_int(leftover_share).compare(scale) >= 0 { return none }
-  Response { recurrence, scale, totals }
+  Response { recurrence, scale, totals, terms: proof_only(terms) }
 }
 
 // Returns the rounded impulse response of the feedback alone.
@@ -50,6 +62,7 @@ fn feedback_terms(recurrence: Recurrence) -> List<Integer> {
   // The terms are too coarse to show a long coefficient's low bits, which would only cost time.
   spare = max(recurrence.a0.magnitude.bit_length() - 128, 0)
   (a0, a1, a2) = (recurrence.a0.shr(spare), recurrence.a1.shr(spare), recurrence.a2.shr(spare))
+  proof big.power_of_two_is_monotonic(spare, max(recurrence.a0.magnitude.bit_length() - 1, 0))
 
   var last = Integer.from_int(impulse), before = Integer.from_int(0)
   var terms: List<Integer> = [last]
@@ -67,14 +80,20 @@ fn is_negligible(term: Integer) -> Bool { term.magnitude.bit_length() <= negligi
 
 // The response is 0 before its first term and after its last.
 fn term_at(terms: [Integer], at: Int) -> Integer {
+  claim result.value() == term(terms, at)
+
   if 0 <= at < terms.size { terms[at] } else { Integer.from_int(0) }
 }
 
 fn add_up(recurrence: Recurrence, terms: [Integer]) -> Totals {
+  claim result.sums() == sums_from(recurrence, terms, 0)
+
   var totals = Totals { filter: Span.zero(), feedback: Span.zero(), leftover: Integer.from_int(0) }
 
   // Each term has an effect on the next two.
-  for at in 0..terms.size + 2 {
+  for at in reverse 0..terms.size + 2 {
+    invariant totals.sums() == sums_from(recurrence, terms, at)
+
     (now, last, before) = (term_at(terms, at), term_at(terms, at - 1), term_at(terms, at - 2))
     forward = recurrence.b0.mul(now).add(recurrence.b1.mul(last)).add(recurrence.b2.mul(before))
     missed = recurrence.a0.mul(now).add(recurrence.a1.mul(last)).add(recurrence.a2.mul(before))
@@ -91,9 +110,14 @@ fn add_up(recurrence: Recurrence, terms: [Integer]) -> Totals {
 
 // Returns the response of `recurrence.scaled(exponent)`, without adding up its terms again.
 pub fn Response.scaled(self, exponent: Exponent) -> Response {
+  claim result.recurrence.is_multiple_of(@recurrence, power(2, exponent), power(2, -exponent))
+
   (up, down) = (max(exponent, 0), max(-exponent, 0))
+  recurrence = @recurrence.scaled(exponent)
+  proof sums_scale(@recurrence, recurrence, @terms, 0, power(2, exponent), power(2, -exponent))
   Response {
-    recurrence: @recurrence.scaled(exponent),
+    recurrence,
+    terms: @terms,
     scale: @scale.shl(down),
     totals: Totals {
       filter: @totals.filter.shl(up),
@@ -111,10 +135,14 @@ pub fn Response.worst_size(self, samples: Span) -> Number {
 // Returns a range that the output never leaves, with its ends rounded outward. `samples` is the
 // range of x, and `noise` is that of anything else that's added to the recurrence's sum.
 pub fn Response.reach(self, samples: Span, noise: Span) -> Span {
+  claim @keeps(Limits.of(samples, noise, result))
+
   direct = samples.weighted_by(@totals.filter).plus(noise.weighted_by(@totals.feedback))
 
   // What's left over acts on past outputs, whose size is at most this.
   most = divide_up(direct.most(), @scale.sub(@totals.leftover))
   total = direct.plus(Span.within(@totals.leftover.mul(most)))
-  Span(divide_down(total.low, @scale), divide_up(total.high, @scale))
+  outputs = Span(divide_down(total.low, @scale), divide_up(total.high, @scale))
+  proof reach_is_kept(self, Limits.of(samples, noise, outputs), most.value())
+  outputs
 }

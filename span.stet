@@ -48,7 +48,7 @@ pub fn Span.plus(self, other: Span) -> Span {
 }
 
 // Adds a term to the end that has its sign.
-pub fn Span.with_term(self, term: Integer) -> Span {
+pub fn Span.with_term(take self, term: Integer) -> Span {
   if term.negative {
     Span { low: @low.add(term), high: @high }
   } else {

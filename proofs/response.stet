@@ -1,0 +1,367 @@
+// Why the output never leaves a Response's reach.
+//
+// Multiply the recurrence, as it stood k samples ago, by the response's term k, and add those up
+// for the latest samples. What's still owed by the samples before them is a weighted sum of the
+// four past values: `owed`. A past is safe if, at every depth, that's within what the remaining
+// terms can add up to. Each sample moves every depth one term along, so a safe past stays safe.
+
+part of response
+
+// The ranges of the samples, the noise and the outputs.
+pub spec data Limits {
+  x_low: Int,
+  x_high: Int,
+  noise_low: Int,
+  noise_high: Int,
+  y_low: Int,
+  y_high: Int,
+}
+
+pub spec fn Limits.of(samples: Span, noise: Span, outputs: Span) -> Limits {
+  Limits {
+    x_low: samples.low.value(),
+    x_high: samples.high.value(),
+    noise_low: noise.low.value(),
+    noise_high: noise.high.value(),
+    y_low: outputs.low.value(),
+    y_high: outputs.high.value(),
+  }
+}
+
+pub spec fn Limits.times(self, factor: Int) -> Limits {
+  Limits {
+    x_low: @x_low * factor,
+    x_high: @x_high * factor,
+    noise_low: @noise_low * factor,
+    noise_high: @noise_high * factor,
+    y_low: @y_low * factor,
+    y_high: @y_high * factor,
+  }
+}
+
+spec fn Limits.include_zero(self) -> Bool {
+  @x_low <= 0 <= @x_high and @noise_low <= 0 <= @noise_high and @y_low <= 0 <= @y_high
+}
+
+spec fn Limits.y_most(self) -> Int { max(-@y_low, @y_high) }
+
+// Totals, for claims.
+spec data Sums {
+  filter_low: Int = 0,
+  filter_high: Int = 0,
+  feedback_low: Int = 0,
+  feedback_high: Int = 0,
+  leftover: Int = 0,
+}
+
+spec fn Totals.sums(self) -> Sums {
+  Sums {
+    filter_low: @filter.low.value(),
+    filter_high: @filter.high.value(),
+    feedback_low: @feedback.low.value(),
+    feedback_high: @feedback.high.value(),
+    leftover: @leftover.value(),
+  }
+}
+
+spec fn Sums.with_terms(self, filter: Int, feedback: Int, missed: Int) -> Sums {
+  Sums {
+    filter_low: @filter_low + min(filter, 0),
+    filter_high: @filter_high + max(filter, 0),
+    feedback_low: @feedback_low + min(feedback, 0),
+    feedback_high: @feedback_high + max(feedback, 0),
+    leftover: @leftover + missed.abs(),
+  }
+}
+
+spec fn Sums.lowest(self, limits: Limits, y_most: Int) -> Int {
+  @filter_high * limits.x_low
+    + @filter_low * limits.x_high
+    + @feedback_high * limits.noise_low
+    + @feedback_low * limits.noise_high
+    - @leftover * y_most
+}
+
+spec fn Sums.highest(self, limits: Limits, y_most: Int) -> Int {
+  @filter_high * limits.x_high
+    + @filter_low * limits.x_low
+    + @feedback_high * limits.noise_high
+    + @feedback_low * limits.noise_low
+    + @leftover * y_most
+}
+
+// Whether these terms can add up to this much.
+spec fn Sums.allow(self, limits: Limits, total: Int) -> Bool {
+  opaque
+  @lowest(limits, limits.y_most()) <= total <= @highest(limits, limits.y_most())
+}
+
+spec fn term(terms: [Integer], at: Int) -> Int {
+  if 0 <= at < terms.size { terms[at].value() } else { 0 }
+}
+
+spec fn filter_term(r: Recurrence, terms: [Integer], at: Int) -> Int {
+  r.b0.value() * term(terms, at)
+    + r.b1.value() * term(terms, at - 1)
+    + r.b2.value() * term(terms, at - 2)
+}
+
+spec fn missed_term(r: Recurrence, terms: [Integer], at: Int) -> Int {
+  if at == 0 { return 0 }
+  r.a0.value() * term(terms, at)
+    + r.a1.value() * term(terms, at - 1)
+    + r.a2.value() * term(terms, at - 2)
+}
+
+spec fn sums_from(r: Recurrence, terms: [Integer], at: Int) -> Sums {
+  decreases terms.size + 2 - at
+  claim result.filter_low <= 0 <= result.filter_high
+    and result.feedback_low <= 0 <= result.feedback_high
+    and result.leftover >= 0
+
+  if at >= terms.size + 2 { return Sums {} }
+  sums_from(r, terms, at + 1)
+    .with_terms(filter_term(r, terms, at), term(terms, at), missed_term(r, terms, at))
+}
+
+spec fn owed(r: Recurrence, terms: [Integer], depth: Int, past: State) -> Int {
+  (last, before) = (term(terms, depth - 1), term(terms, depth - 2))
+  last * r.right_side(0, past) + before * (r.b2.value() * past.x1 - r.a2.value() * past.y1)
+}
+
+spec fn Response.is_safe_at(self, depth: Int, past: State, limits: Limits) -> Bool {
+  opaque
+  sums_from(@recurrence, @terms, depth).allow(limits, owed(@recurrence, @terms, depth, past))
+}
+
+pub spec fn Response.is_safe(self, past: State, limits: Limits) -> Bool {
+  opaque
+  every depth in 1..=@terms.size + 2 { @is_safe_at(depth, past, limits) }
+}
+
+// Whether all the terms together can't take the output past its limits.
+pub spec fn Response.keeps(self, limits: Limits) -> Bool {
+  opaque
+  limits.include_zero()
+    and @scale.value() * limits.y_low <= @totals.sums().lowest(limits, limits.y_most())
+    and @totals.sums().highest(limits, limits.y_most()) <= @scale.value() * limits.y_high
+}
+
+proof fn reach_is_kept(response: Response, limits: Limits, most: Int) {
+  spec sums = response.totals.sums()
+  spec scale = response.scale.value()
+
+  require limits.include_zero()
+  require max(-sums.lowest(limits, 0), sums.highest(limits, 0)) <= most * (scale - sums.leftover)
+  require limits.y_low * scale <= sums.lowest(limits, most) < (limits.y_low + 1) * scale
+  require (limits.y_high - 1) * scale < sums.highest(limits, most) <= limits.y_high * scale
+
+  claim response.keeps(limits)
+
+  prove limits.y_most() <= most
+  mul_monotonic(limits.y_most(), most, sums.leftover)
+}
+
+proof fn sums_scale(
+  r: Recurrence,
+  scaled: Recurrence,
+  terms: [Integer],
+  at: Int,
+  up: Int,
+  down: Int,
+) {
+  spec sums = sums_from(r, terms, at)
+
+  require up > 0, down > 0, scaled.is_multiple_of(r, up, down)
+  decreases terms.size + 2 - at
+
+  claim sums_from(scaled, terms, at) == Sums {
+    ..sums,
+    filter_low: sums.filter_low * up,
+    filter_high: sums.filter_high * up,
+    leftover: sums.leftover * down,
+  }
+
+  if at < terms.size + 2 {
+    sums_scale(r, scaled, terms, at + 1, up, down)
+    prove filter_term(scaled, terms, at) == filter_term(r, terms, at) * up
+    prove missed_term(scaled, terms, at) == missed_term(r, terms, at) * down
+    sign_is_kept(filter_term(r, terms, at), up)
+    sign_is_kept(missed_term(r, terms, at), down)
+  }
+}
+
+proof fn sign_is_kept(value: Int, factor: Int) {
+  require factor > 0
+  claim min(value * factor, 0) == min(value, 0) * factor
+    and max(value * factor, 0) == max(value, 0) * factor
+  claim (value * factor).abs() == value.abs() * factor
+}
+
+pub proof fn rest_is_safe(response: Response, limits: Limits) {
+  require response.keeps(limits)
+  claim response.is_safe(State {}, limits)
+
+  prove every depth in 1..=response.terms.size + 2 {
+    response.is_safe_at(depth, State {}, limits)
+  } by {
+    zero_is_allowed(sums_from(response.recurrence, response.terms, depth), limits)
+  }
+}
+
+proof fn zero_is_allowed(sums: Sums, limits: Limits) {
+  require limits.include_zero(), sums.leftover >= 0
+  require sums.filter_low <= 0 <= sums.filter_high, sums.feedback_low <= 0 <= sums.feedback_high
+  claim sums.allow(limits, 0)
+}
+
+proof fn weighted_value_is_bounded(weight: Int, low: Int, value: Int, high: Int) {
+  require low <= value <= high
+  claim max(weight, 0) * low + min(weight, 0) * high
+    <= weight * value
+    <= max(weight, 0) * high + min(weight, 0) * low
+}
+
+proof fn terms_are_allowed(
+  sums: Sums,
+  limits: Limits,
+  total: Int,
+  filter: Int,
+  x: Int,
+  feedback: Int,
+  noise: Int,
+  missed: Int,
+  y: Int,
+) {
+  require sums.allow(limits, total),
+    limits.x_low <= x <= limits.x_high,
+    limits.noise_low <= noise <= limits.noise_high
+  require y.abs() <= limits.y_most()
+  claim sums.with_terms(filter, feedback, missed)
+    .allow(limits, total + filter * x + feedback * noise - missed * y)
+
+  weighted_value_is_bounded(filter, limits.x_low, x, limits.x_high)
+  weighted_value_is_bounded(feedback, limits.noise_low, noise, limits.noise_high)
+  recurrences.product_is_bounded(missed, y, limits.y_most())
+}
+
+// The noise is whatever has to be added to the right-hand side to make it a0 y.
+pub spec fn Response.allows(self, limits: Limits, x: Int, past: State, y: Int) -> Bool {
+  limits.x_low <= x <= limits.x_high
+    and limits.noise_low <= -@recurrence.miss(x, past, y) <= limits.noise_high
+}
+
+proof fn output_is_in_limits(response: Response, limits: Limits, x: Int, past: State, y: Int) {
+  require response.keeps(limits),
+    response.is_safe_at(1, past, limits),
+    response.allows(limits, x, past, y)
+  claim limits.y_low <= y <= limits.y_high
+
+  (r, terms) = (response.recurrence, response.terms)
+  noise = -r.miss(x, past, y)
+  total = owed(r, terms, 1, past) + filter_term(r, terms, 0) * x + term(terms, 0) * noise
+  terms_are_allowed(
+    sums_from(r, terms, 1),
+    limits,
+    owed(r, terms, 1, past),
+    filter_term(r, terms, 0),
+    x,
+    term(terms, 0),
+    noise,
+    0,
+    0,
+  )
+  prove total == response.scale.value() * y
+  prove response.totals.sums().allow(limits, total)
+  prove response.scale.value() * limits.y_low <= total <= response.scale.value() * limits.y_high
+}
+
+proof fn depth_stays_safe(
+  response: Response,
+  limits: Limits,
+  depth: Int,
+  x: Int,
+  past: State,
+  y: Int,
+) {
+  require 1 <= depth <= response.terms.size + 2, response.is_safe(past, limits)
+  require response.allows(limits, x, past, y), limits.y_low <= y <= limits.y_high
+  claim response.is_safe_at(depth, past.after(x, y), limits)
+
+  (r, terms) = (response.recurrence, response.terms)
+  if depth < terms.size + 2 {
+    (filter, feedback, missed) =
+      (filter_term(r, terms, depth), term(terms, depth), missed_term(r, terms, depth))
+    (noise, deeper) = (-r.miss(x, past, y), owed(r, terms, depth + 1, past))
+    prove response.is_safe_at(depth + 1, past, limits)
+    prove owed(r, terms, depth, past.after(x, y))
+      == deeper + filter * x + feedback * noise - missed * y
+    terms_are_allowed(
+      sums_from(r, terms, depth + 1),
+      limits,
+      deeper,
+      filter,
+      x,
+      feedback,
+      noise,
+      missed,
+      y,
+    )
+  } else {
+    prove owed(r, terms, depth, past.after(x, y)) == 0
+  }
+}
+
+pub proof fn past_stays_safe(response: Response, limits: Limits, x: Int, past: State, y: Int) {
+  require response.keeps(limits),
+    response.is_safe(past, limits),
+    response.allows(limits, x, past, y)
+  claim limits.y_low <= y <= limits.y_high and response.is_safe(past.after(x, y), limits)
+
+  output_is_in_limits(response, limits, x, past, y)
+  prove every depth in 1..=response.terms.size + 2 {
+    response.is_safe_at(depth, past.after(x, y), limits)
+  } by {
+    depth_stays_safe(response, limits, depth, x, past, y)
+  }
+}
+
+proof fn ends_scale(sums: Sums, limits: Limits, factor: Int) {
+  spec scaled = limits.times(factor)
+
+  require factor > 0
+
+  claim sums.lowest(scaled, scaled.y_most()) == sums.lowest(limits, limits.y_most()) * factor
+  claim sums.highest(scaled, scaled.y_most()) == sums.highest(limits, limits.y_most()) * factor
+
+  prove scaled.y_most() == limits.y_most() * factor
+}
+
+proof fn depth_scales(response: Response, limits: Limits, depth: Int, past: State, factor: Int) {
+  require factor > 0, response.is_safe_at(depth, past, limits)
+  claim response.is_safe_at(depth, past.times(factor), limits.times(factor))
+
+  sums = sums_from(response.recurrence, response.terms, depth)
+  total = owed(response.recurrence, response.terms, depth, past)
+  prove owed(response.recurrence, response.terms, depth, past.times(factor)) == total * factor
+  ends_scale(sums, limits, factor)
+  mul_monotonic(sums.lowest(limits, limits.y_most()), total, factor)
+  mul_monotonic(total, sums.highest(limits, limits.y_most()), factor)
+}
+
+// Everything may be counted in smaller units, which is how fractions get a common denominator.
+pub proof fn safety_scales(response: Response, limits: Limits, past: State, factor: Int) {
+  require factor > 0, response.keeps(limits), response.is_safe(past, limits)
+  claim response.keeps(limits.times(factor))
+    and response.is_safe(past.times(factor), limits.times(factor))
+
+  (sums, scale) = (response.totals.sums(), response.scale.value())
+  ends_scale(sums, limits, factor)
+  mul_monotonic(scale * limits.y_low, sums.lowest(limits, limits.y_most()), factor)
+  mul_monotonic(sums.highest(limits, limits.y_most()), scale * limits.y_high, factor)
+  prove every depth in 1..=response.terms.size + 2 {
+    response.is_safe_at(depth, past.times(factor), limits.times(factor))
+  } by {
+    depth_scales(response, limits, depth, past, factor)
+  }
+}
