@@ -15,43 +15,8 @@ pub type Filter {
   recurrence: Recurrence,
   past: Past,
   // The filter with no rounding at all. It's never worked out.
-  pub readonly exact: ProofOnly<OnPaper>,
-}
-
-// A filter's coefficients, and its last two samples and outputs.
-pub spec data OnPaper {
-  b0: Fraction,
-  b1: Fraction,
-  b2: Fraction,
-  a1: Fraction,
-  a2: Fraction,
-  x1: Fraction,
-  x2: Fraction,
-  y1: Fraction,
-  y2: Fraction,
-}
-
-pub spec fn OnPaper.at_rest(given: Coefficients<Number>) -> OnPaper {
-  zero = exact.whole(0)
-  OnPaper {
-    b0: given.b0.exact(),
-    b1: given.b1.exact(),
-    b2: given.b2.exact(),
-    a1: given.a1.exact(),
-    a2: given.a2.exact(),
-    x1: zero,
-    x2: zero,
-    y1: zero,
-    y2: zero,
-  }
-}
-
-pub spec fn OnPaper.output(self, x: Fraction) -> Fraction {
-  @b0.times(x).plus(@b1.times(@x1)).plus(@b2.times(@x2)).minus(@a1.times(@y1)).minus(@a2.times(@y2))
-}
-
-pub spec fn OnPaper.after(self, x: Fraction, y: Fraction) -> OnPaper {
-  OnPaper { ..self, x1: x, x2: @x1, y1: y, y2: @y1 }
+  pub readonly given: ProofOnly<Formula>,
+  pub readonly exact_past: ProofOnly<History>,
 }
 
 // If several apply, it's the first.
@@ -86,7 +51,8 @@ pub fn Filter.new(
     accumulator: Accumulator.holding(design.coefficients, sample_format, format),
     recurrence: chosen.stored.recurrence,
     past: Past.at_rest(),
-    exact: proof_only(OnPaper.at_rest(coefficients)),
+    given: proof_only(Formula.given(coefficients)),
+    exact_past: proof_only(History.at_rest()),
   }
 }
 
@@ -116,8 +82,13 @@ pub fn Filter.feed(edit self, sample: Fixed) -> Fixed fails WrongFormat {
   }
 
   raw = divide_down(@recurrence.sum(sample.raw, @past), @recurrence.a0)
-  output = Fixed { raw, format: @format, exact: proof_only(@exact.output(sample.exact)) }
+  output = Fixed {
+    raw,
+    format: @format,
+    exact: proof_only(@given.output(sample.exact, @exact_past)),
+  }
+
   @past = @past.after(sample.raw, raw)
-  @exact = proof_only(@exact.after(sample.exact, output.exact))
+  @exact_past = proof_only(@exact_past.after(sample.exact, output.exact))
   output
 }

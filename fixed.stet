@@ -7,11 +7,13 @@ part accumulator
 part constant
 part design
 part filter
+part formula
 part input
 part wide
 part proofs/bounds
 part proofs/constants
 part proofs/division
+part proofs/formula
 part proofs/operations
 part proofs/ranges
 part proofs/rounding
@@ -23,7 +25,7 @@ import ./exact
 import ./format as formats { is_at_most_ceiling, is_floor, is_near, is_shifted, parts_per_step }
 import ./integers { divide_down, larger }
 import ./number as numbers { to_exponent }
-import ./recurrence as recurrences { Past, Recurrence }
+import ./recurrence as recurrences { Past, Recurrence, State }
 import ./response { Response }
 import ./span { Span }
 

@@ -1,0 +1,43 @@
+// A filter as it's written on paper. Only claims use this.
+
+part of fixed
+
+pub spec data Formula { b0: Fraction, b1: Fraction, b2: Fraction, a1: Fraction, a2: Fraction }
+
+// The last two samples and outputs.
+pub spec data History { x1: Fraction, x2: Fraction, y1: Fraction, y2: Fraction }
+
+pub spec fn Formula.given(numbers: Coefficients<Number>) -> Formula {
+  Formula {
+    b0: numbers.b0.exact(),
+    b1: numbers.b1.exact(),
+    b2: numbers.b2.exact(),
+    a1: numbers.a1.exact(),
+    a2: numbers.a2.exact(),
+  }
+}
+
+pub spec fn Formula.stored(values: Coefficients<Fixed>) -> Formula {
+  Formula {
+    b0: values.b0.stored(),
+    b1: values.b1.stored(),
+    b2: values.b2.stored(),
+    a1: values.a1.stored(),
+    a2: values.a2.stored(),
+  }
+}
+
+pub spec fn Formula.output(self, x: Fraction, past: History) -> Fraction {
+  opaque
+  forward = @b0.times(x).plus(@b1.times(past.x1)).plus(@b2.times(past.x2))
+  forward.minus(@a1.times(past.y1)).minus(@a2.times(past.y2))
+}
+
+pub spec fn History.at_rest() -> History {
+  zero = exact.whole(0)
+  History { x1: zero, x2: zero, y1: zero, y2: zero }
+}
+
+pub spec fn History.after(self, x: Fraction, y: Fraction) -> History {
+  History { x1: x, x2: @x1, y1: y, y2: @y1 }
+}
