@@ -28,6 +28,8 @@ fn Accumulator.holding(
 // Returns the fraction bits of the finest term whose coefficient isn't 0, given those of the
 // samples and the output. If there's no such term, the sum needs no more than the output has.
 fn sum_fraction_bits(stored: Coefficients<Fixed>, samples: Exponent, output: Exponent) -> Exponent {
+  claim has_no_finer_term(stored, samples, output, result)
+
   var finest = finer_term(none, stored.b0, samples)
   finest = finer_term(finest, stored.b1, samples)
   finest = finer_term(finest, stored.b2, samples)

@@ -4,25 +4,64 @@ part of fixed
 
 // What's known about a filter before its output has a binary point.
 type Design {
+  formula: ProofOnly<Formula>,
   coefficients: Coefficients<Fixed>,
   samples: Format,
   // The responses of the coefficients as they're given, and as they're stored.
   given: Response,
   stored: Response,
 }
+  claim stands_for(@given.recurrence, @formula, 0)
+  claim stands_for(@stored.recurrence, Formula.stored(@coefficients), 0)
 
-// The same, in steps of the samples and of an output with this many fraction bits.
+// A design whose output has this many fraction bits. The rest is counted in raw integers.
 type Candidate {
+  design: Design,
   fraction_bits: Exponent,
-  samples: Format,
   given: Response,
   stored: Response,
+  samples: Span,
+  range: Span,
   // The most that rounding takes from the stored recurrence's sum, which is a step or nothing.
   loss: Integer,
+  // The most by which the stored values can miss obeying the given recurrence.
+  missed: Integer,
+  // The range of the output's error, in parts of a step.
+  errors: Span,
 }
+  claim stands_for(
+    @given.recurrence,
+    @design.formula,
+    @fraction_bits - @design.samples.fraction_bits,
+  )
+  claim stands_for(
+    @stored.recurrence,
+    Formula.stored(@design.coefficients),
+    @fraction_bits - @design.samples.fraction_bits,
+  )
+  claim @samples.low.value() == @range_limits().x_low
+    and @samples.high.value() == @range_limits().x_high
+  claim @loss.value() == @stored.recurrence.a0.value()
+    or @loss.value() == 0
+      and has_no_finer_term(
+        @design.coefficients, @design.samples.fraction_bits, @fraction_bits, @fraction_bits,
+      )
+  claim @stored.recurrence.is_steady(@samples, @range) or @stored.keeps(@range_limits())
+  claim @given.recurrence.is_miss_bound(
+    @missed.value(),
+    @stored.recurrence,
+    @samples.size(),
+    @range.size(),
+    @loss.value(),
+  )
+  claim @given.keeps(@error_limits())
 
 fn Design.new(numbers: Coefficients<Number>, samples: Format, word: Word) -> Design
     fails BadFilter {
+  claim if succeeds {
+    result.formula == Formula.given(numbers) and result.samples == samples
+  }
+
   coefficients = Coefficients {
     b0: store(numbers.b0, word),
     b1: store(numbers.b1, word),
@@ -32,9 +71,12 @@ fn Design.new(numbers: Coefficients<Number>, samples: Format, word: Word) -> Des
   }
 
   (given, stored) = (Recurrence(numbers), Recurrence(stored_values(coefficients)))
+  proof new_recurrence_stands_for(given, Formula.given(numbers))
+  proof new_recurrence_stands_for(stored, Formula.stored(coefficients))
   if not given.is_stable() { fail :unstable }
   if not stored.is_stable() { fail :unstable_once_stored }
   Design {
+    formula: proof_only(Formula.given(numbers)),
     coefficients,
     samples,
     given: Response.of(given) else fail :too_slow,
@@ -47,6 +89,8 @@ fn store(coefficient: Number, word: Word) -> Fixed {
 }
 
 fn stored_values(stored: Coefficients<Fixed>) -> Coefficients<Number> {
+  claim Formula.given(result) == Formula.stored(stored)
+
   Coefficients {
     b0: stored.b0.value(),
     b1: stored.b1.value(),
@@ -58,12 +102,17 @@ fn stored_values(stored: Coefficients<Fixed>) -> Coefficients<Number> {
 
 // Returns the candidate with the most fraction bits whose range fits the word.
 fn Design.finest_that_fits(self, word: Word) -> Candidate? {
+  claim if result is some(chosen) {
+    identical(chosen.design, self)
+      and formats.fits(chosen.range.low.value(), chosen.range.high.value(), word)
+  }
+
   // By the last of these the samples move the output by a mere part of a step, so if its range
   // still doesn't fit, that's down to rounding, which takes as many steps at any binary point.
   finest = @finest_to_try(word)
   for fewer in 0..=word + 64 {
     candidate = @at(to_exponent(finest - fewer))
-    if candidate.range().excess_bits(word) == 0 { return candidate }
+    if candidate.format().excess_bits(word) == 0 { return candidate }
   }
 
   none
@@ -85,29 +134,37 @@ fn Design.finest_to_try(self, word: Word) -> Exponent {
 }
 
 fn Design.at(self, fraction_bits: Exponent) -> Candidate {
+  claim identical(result.design, self)
+
   exponent = to_exponent(fraction_bits - @samples.fraction_bits)
-  stored = @stored.scaled(exponent)
+  (given, stored, samples) = (@given.scaled(exponent), @stored.scaled(exponent), @samples.span())
   sum_bits = sum_fraction_bits(@coefficients, @samples.fraction_bits, fraction_bits)
   loss = if sum_bits == fraction_bits { Integer.from_int(0) } else { stored.recurrence.a0 }
-  Candidate { fraction_bits, samples: @samples, given: @given.scaled(exponent), stored, loss }
-}
-
-// Returns the output's range, as a format with no error and no limit.
-fn Candidate.range(self) -> Format {
-  span = if @stored.recurrence.is_smoother() {
-    @stored.recurrence.steady_range(@samples.span())
+  range = if stored.recurrence.is_smoother() {
+    stored.recurrence.steady_range(samples)
   } else {
-    @stored.reach(@samples.span(), Span.covering(@loss.neg(), Integer.from_int(0)))
+    stored.reach(samples, Span(loss.neg(), Integer.from_int(0)))
   }
 
-  Format.spanning(span, @fraction_bits)
+  // The output's error obeys the given recurrence. What drives it is the samples' error, and how
+  // far the stored values are from obeying that recurrence themselves.
+  missed = given.recurrence.worst_miss(stored.recurrence, samples.most(), range.most(), loss)
+  errors =
+    given.reach(Span.within(@samples.error_parts), Span.within(missed.mul_int(parts_per_step)))
+
+  proof recurrence_scales(@given.recurrence, given.recurrence, @formula, exponent)
+  proof recurrence_scales(
+    @stored.recurrence,
+    stored.recurrence,
+    Formula.stored(@coefficients),
+    exponent,
+  )
+  Candidate { design: self, fraction_bits, given, stored, samples, range, loss, missed, errors }
 }
 
-// The output's error obeys the given recurrence. What drives it is the samples' error, and how far
-// the stored values are from obeying that recurrence themselves.
-fn Candidate.error_parts(self, range: Span) -> Integer {
-  missed = @given.recurrence.worst_miss(@stored.recurrence, @samples.most(), range.most(), @loss)
-  errors =
-    @given.reach(Span.within(@samples.error_parts), Span.within(missed.mul_int(parts_per_step)))
-  errors.most()
+// Returns the output's format, with no word limit yet.
+fn Candidate.format(self) -> Format {
+  claim @describes(result)
+
+  Format.spanning(@range, @fraction_bits, @errors)
 }

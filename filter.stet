@@ -11,12 +11,24 @@ pub type Filter {
   // The format of every output.
   pub readonly format: Format,
   pub readonly accumulator: Accumulator,
-  // The stored coefficients, for raw samples and raw outputs.
-  recurrence: Recurrence,
+  chosen: Candidate,
   past: Past,
-  // The filter with no rounding at all. It's never worked out.
-  pub readonly given: ProofOnly<Formula>,
+  // The filter with no rounding at all, and how far that is from `past`. They're never worked out.
   pub readonly exact_past: ProofOnly<History>,
+  errors: ProofOnly<Errors>,
+}
+  claim identical(@coefficients, @chosen.design.coefficients)
+    and @sample_format == @chosen.design.samples
+  claim @chosen.describes(@format)
+  claim @chosen.stays_in_range(@past.state())
+  claim @chosen.stays_near(@exact_past, @past.state(), @errors)
+
+// The coefficients as they were given, for claims.
+pub spec fn Filter.given(self) -> Formula { @chosen.design.formula }
+
+// The last two samples and outputs as they're stored, for claims.
+pub spec fn Filter.stored_past(self) -> History {
+  History.stored(@past.state(), @sample_format, @format)
 }
 
 // If several apply, it's the first.
@@ -40,19 +52,31 @@ pub fn Filter.new(
   sample_format: Format,
   word_limit: Word,
 ) -> Filter fails BadFilter {
+  claim if succeeds {
+    result.given() == Formula.given(coefficients)
+      and result.sample_format == sample_format
+      and result.format.word_limit == word_limit
+  }
+
+  // It starts at rest.
+  claim if succeeds {
+    result.exact_past == History.at_rest() and result.stored_past().is_zero()
+  }
+
   design = Design(coefficients, sample_format, word_limit)
   chosen = design.finest_that_fits(word_limit) else fail :does_not_fit
-  range = chosen.range()
-  format = range.with_error(chosen.error_parts(range.span())).limited_to(word_limit)
+  format = chosen.format().limited_to(word_limit)
+  proof rest_stays_in_range(chosen)
+  proof rest_stays_near(chosen)
   Filter {
     coefficients: design.coefficients,
     sample_format,
     format,
     accumulator: Accumulator.holding(design.coefficients, sample_format, format),
-    recurrence: chosen.stored.recurrence,
+    chosen,
     past: Past.at_rest(),
-    given: proof_only(Formula.given(coefficients)),
     exact_past: proof_only(History.at_rest()),
+    errors: proof_only(Errors {}),
   }
 }
 
@@ -77,18 +101,48 @@ fn in_full(format: Format) -> Text {
 // Takes the next sample, and returns the next output: the whole sum of stored values, rounded down
 // once. A sample of any other format than the declared one is refused, and changes nothing.
 pub fn Filter.feed(edit self, sample: Fixed) -> Fixed fails WrongFormat {
+  spec before = old self
+
+  claim fails == (sample.format != @sample_format)
+  claim if fails { identical(self, before) }
+
+  // What the filter reported never changes, and every output has that format.
+  claim @format == before.format and @sample_format == before.sample_format
+  claim @accumulator == before.accumulator and identical(@coefficients, before.coefficients)
+  claim if succeeds { result.format == @format }
+
+  // The exact answer comes from the given coefficients and the exact samples.
+  claim @given() == before.given()
+  claim if succeeds {
+    result.exact == @given().output(sample.exact, before.exact_past)
+      and @exact_past == before.exact_past.after(sample.exact, result.exact)
+  }
+
+  // The raw integer comes from the stored ones.
+  claim if succeeds {
+    result.is_rounded_down(
+      Formula.stored(@coefficients).output(sample.stored(), before.stored_past())
+    ) and @stored_past() == before.stored_past().after(sample.stored(), result.stored())
+  }
+
   if sample.format != @sample_format {
     fail WrongFormat { sample: sample.format, declared: @sample_format }
   }
 
-  raw = divide_down(@recurrence.sum(sample.raw, @past), @recurrence.a0)
+  recurrence = @chosen.stored.recurrence
+  raw = divide_down(recurrence.sum(sample.raw, @past), recurrence.a0)
+  spec past = @past.state()
+  proof output_is_rounded_down(@chosen, @format, sample.raw.value(), past, raw.value())
+  proof output_is_in_range(@chosen, sample.raw.value(), past, raw.value())
+  proof output_is_near(@chosen, @exact_past, past, @errors, sample, raw.value())
   output = Fixed {
     raw,
     format: @format,
-    exact: proof_only(@given.output(sample.exact, @exact_past)),
+    exact: proof_only(@given().output(sample.exact, @exact_past)),
   }
 
   @past = @past.after(sample.raw, raw)
   @exact_past = proof_only(@exact_past.after(sample.exact, output.exact))
+  @errors = proof_only(@chosen.errors_after(@errors, sample, past, raw.value()))
   output
 }

@@ -13,6 +13,7 @@ part wide
 part proofs/bounds
 part proofs/constants
 part proofs/division
+part proofs/filter
 part proofs/formula
 part proofs/operations
 part proofs/ranges
@@ -26,7 +27,7 @@ import ./format as formats { is_at_most_ceiling, is_floor, is_near, is_shifted, 
 import ./integers { divide_down, larger }
 import ./number as numbers { to_exponent }
 import ./recurrence as recurrences { Past, Recurrence, State }
-import ./response { Response }
+import ./response as responses { Limits, Response }
 import ./span { Span }
 
 pub type Format = formats.Format

@@ -108,13 +108,9 @@ internal fn Format.whole(low: Int, high: Int) -> Format {
   }
 }
 
-// The format of a range of raw integers, with no error.
-internal fn Format.spanning(span: Span, fraction_bits: Exponent) -> Format {
-  Format { min_raw: span.low, max_raw: span.high, fraction_bits, error_parts: Integer.from_int(0) }
-}
-
-internal fn Format.with_error(self, error_parts: Integer) -> Format {
-  Format { ..self, error_parts }
+// The format of a range of raw integers, whose errors in parts of a step are in another range.
+internal fn Format.spanning(range: Span, fraction_bits: Exponent, errors: Span) -> Format {
+  Format { min_raw: range.low, max_raw: range.high, fraction_bits, error_parts: errors.most() }
 }
 
 // The format of one number, once it's rounded to the nearest step.

@@ -41,3 +41,7 @@ pub spec fn History.at_rest() -> History {
 pub spec fn History.after(self, x: Fraction, y: Fraction) -> History {
   History { x1: x, x2: @x1, y1: y, y2: @y1 }
 }
+
+pub spec fn History.is_zero(self) -> Bool {
+  @x1.top == 0 and @x2.top == 0 and @y1.top == 0 and @y2.top == 0
+}

@@ -202,6 +202,8 @@ pub fn Recurrence.worst_miss(
   y_most: Integer,
   loss: Integer,
 ) -> Integer {
+  proved require x_most.value() >= 0, y_most.value() >= 0, loss.value() >= 0
+  claim result.value() >= 0
   claim @is_miss_bound(result.value(), other, x_most.value(), y_most.value(), loss.value())
 
   forward =

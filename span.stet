@@ -10,6 +10,8 @@ pub type Span { pub readonly low: Integer, pub readonly high: Integer }
 
 pub spec fn Span.holds(self, value: Int) -> Bool { @low.value() <= value <= @high.value() }
 
+pub spec fn Span.size(self) -> Int { max(-@low.value(), @high.value()) }
+
 pub fn Span.new(low: Integer, high: Integer) -> Span {
   proved require low.value() <= 0 <= high.value()
 

@@ -65,6 +65,14 @@ proof fn ratios_add(x: Fraction, s: Int, y: Fraction, t: Int, bits: Int, bottom:
   claim is_ratio(x.plus(y), bits, s + t, bottom) and is_ratio(x.minus(y), bits, s - t, bottom)
 }
 
+proof fn new_recurrence_stands_for(r: Recurrence, formula: Formula) {
+  require formula.b0.equals(r.number(r.b0)),
+    formula.b1.equals(r.number(r.b1)),
+    formula.b2.equals(r.number(r.b2))
+  require formula.a1.equals(r.number(r.a1)), formula.a2.equals(r.number(r.a2))
+  claim stands_for(r, formula, 0)
+}
+
 proof fn recurrence_scales(r: Recurrence, scaled: Recurrence, formula: Formula, exponent: Int) {
   require stands_for(r, formula, 0),
     scaled.is_multiple_of(r, power(2, exponent), power(2, -exponent))
