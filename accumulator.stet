@@ -5,6 +5,16 @@ part of fixed
 // It always has a sign, which `bits` includes.
 pub data Accumulator { bits: Size, fraction_bits: Exponent }
 
+// Whether a number is a whole count of the accumulator's steps, and its bits hold that count.
+pub spec fn Accumulator.holds(self, sum: Fraction) -> Bool {
+  opaque
+  steps = sum.scaled(@fraction_bits)
+  raw = steps.nearest()
+  steps.equals(exact.whole(raw))
+    and @bits >= 1
+    and -power(2, @bits - 1) <= raw < power(2, @bits - 1)
+}
+
 // It prints as a format does.
 pub Accumulator is Shown {
   fn text(self) -> Text { "Q{@bits - @fraction_bits}.{@fraction_bits}" }
@@ -16,6 +26,8 @@ fn Accumulator.holding(
   samples: Format,
   output: Format,
 ) -> Accumulator {
+  claim result.has_room_for(stored, samples, output)
+
   fraction_bits = sum_fraction_bits(stored, samples.fraction_bits, output.fraction_bits)
   forward = term_range(stored.b0, samples, fraction_bits)
     .plus(term_range(stored.b1, samples, fraction_bits))
@@ -46,6 +58,9 @@ fn finer_term(finest: Exponent?, coefficient: Fixed, fraction_bits: Exponent) ->
 
 // Returns the range of a coefficient times a value or 0, in steps of 2^-fraction_bits.
 fn term_range(coefficient: Fixed, values: Format, fraction_bits: Exponent) -> Span {
+  claim result.low.value() == lowest_term(weight(coefficient, values, fraction_bits), values)
+  claim result.high.value() == highest_term(weight(coefficient, values, fraction_bits), values)
+
   added = max(fraction_bits - coefficient.format.fraction_bits - values.fraction_bits, 0)
   values.span().weighted_by(Span.zero().with_term(coefficient.raw.shl(added)))
 }

@@ -20,6 +20,7 @@ pub type Filter {
   claim identical(@coefficients, @chosen.design.coefficients)
     and @sample_format == @chosen.design.samples
   claim @chosen.describes(@format)
+  claim @accumulator.has_room_for(@coefficients, @sample_format, @format)
   claim @chosen.stays_in_range(@past.state())
   claim @chosen.stays_near(@exact_past, @past.state(), @errors)
 
@@ -29,6 +30,13 @@ pub spec fn Filter.given(self) -> Formula { @chosen.design.formula }
 // The last two samples and outputs as they're stored, for claims.
 pub spec fn Filter.stored_past(self) -> History {
   History.stored(@past.state(), @sample_format, @format)
+}
+
+// The sum of some of the next output's terms, for claims.
+pub spec fn Filter.partial_sum(self, sample: Fixed, is_added: Coefficients<Bool>) -> Fraction {
+  x = sample.format.number(if is_added.b0 { sample.raw.value() } else { 0 })
+  past = History.stored(@past.state().only(is_added), @sample_format, @format)
+  Formula.stored(@coefficients).output(x, past)
 }
 
 // If several apply, it's the first.
@@ -81,7 +89,11 @@ pub fn Filter.new(
 }
 
 // Returns how far any output can be from its exact answer.
-pub fn Filter.error_bound(self) -> Number { @format.error_bound() }
+pub fn Filter.error_bound(self) -> Number {
+  claim result.exact() == @format.bound()
+
+  @format.error_bound()
+}
 
 pub data WrongFormat { sample: Format, declared: Format }
 

@@ -10,6 +10,7 @@ part filter
 part formula
 part input
 part wide
+part proofs/accumulator
 part proofs/bounds
 part proofs/constants
 part proofs/division

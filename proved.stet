@@ -1,7 +1,7 @@
 // The package's rules, in terms of what its users see. This file is only here for its proofs.
 
 import big
-import ./fixed { Fixed, Number, Word }
+import ./fixed { Coefficients, Filter, Fixed, Number, Word }
 import ./format { fits, parts_per_step }
 
 // The raw integer fits the bits that its format reports, and those fit the word.
@@ -50,6 +50,19 @@ pub proof fn no_value_is_nearer_than_a_constant(value: Number, word: Word, other
   if Fixed.constant(value, word) returns constant {
     fixed.full_constant_is_nearest(given, constant, other, word)
   }
+}
+
+// Whatever a filter has been fed, its accumulator holds any of the next output's terms added up,
+// and loses none of their bits. So a device may add them in any order.
+pub proof fn the_accumulator_never_overflows(
+  filter: Filter,
+  sample: Fixed,
+  is_added: Coefficients<Bool>,
+) {
+  require sample.format == filter.sample_format
+  claim filter.accumulator.holds(filter.partial_sum(sample, is_added))
+
+  fixed.partial_sum_is_held(filter, sample, is_added)
 }
 
 // The rest say that other values in the same formats give a result in the same format. In each, c

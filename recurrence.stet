@@ -41,6 +41,16 @@ pub spec fn State.times(self, factor: Int) -> State {
   State { x1: @x1 * factor, x2: @x2 * factor, y1: @y1 * factor, y2: @y2 * factor }
 }
 
+// The same, with 0 for each value whose term is left out of a sum.
+pub spec fn State.only(self, is_added: Coefficients<Bool>) -> State {
+  State {
+    x1: if is_added.b1 { @x1 } else { 0 },
+    x2: if is_added.b2 { @x2 } else { 0 },
+    y1: if is_added.a1 { @y1 } else { 0 },
+    y2: if is_added.a2 { @y2 } else { 0 },
+  }
+}
+
 pub spec fn State.is_within(self, samples: Span, outputs: Span) -> Bool {
   samples.holds(@x1) and samples.holds(@x2) and outputs.holds(@y1) and outputs.holds(@y2)
 }

@@ -1,0 +1,104 @@
+// Why no partial sum of a filter's terms overflows its accumulator.
+
+part of fixed
+
+// The least and the greatest that a weight times a raw integer or 0 can be.
+spec fn lowest_term(weight: Int, values: Format) -> Int {
+  min(weight * min(values.min_raw.value(), 0), weight * max(values.max_raw.value(), 0))
+}
+
+spec fn highest_term(weight: Int, values: Format) -> Int {
+  max(weight * min(values.min_raw.value(), 0), weight * max(values.max_raw.value(), 0))
+}
+
+// Whether it has every term's fraction bits, and room for them all at their extremes.
+spec fn Accumulator.has_room_for(
+  self,
+  stored: Coefficients<Fixed>,
+  samples: Format,
+  output: Format,
+) -> Bool {
+  opaque
+  b0 = weight(stored.b0, samples, @fraction_bits)
+  b1 = weight(stored.b1, samples, @fraction_bits)
+  b2 = weight(stored.b2, samples, @fraction_bits)
+  a1 = weight(stored.a1, output, @fraction_bits)
+  a2 = weight(stored.a2, output, @fraction_bits)
+  lowest = lowest_term(b0, samples)
+    + lowest_term(b1, samples)
+    + lowest_term(b2, samples)
+    - highest_term(a1, output)
+    - highest_term(a2, output)
+  highest = highest_term(b0, samples)
+    + highest_term(b1, samples)
+    + highest_term(b2, samples)
+    - lowest_term(a1, output)
+    - lowest_term(a2, output)
+  has_no_finer_term(stored, samples.fraction_bits, output.fraction_bits, @fraction_bits)
+    and @bits >= 1
+    and -power(2, @bits - 1) <= lowest
+    and highest < power(2, @bits - 1)
+}
+
+spec fn is_held_or_zero(values: Format, raw: Int) -> Bool {
+  min(values.min_raw.value(), 0) <= raw <= max(values.max_raw.value(), 0)
+}
+
+proof fn term_is_between(weight: Int, values: Format, raw: Int) {
+  require is_held_or_zero(values, raw)
+  claim lowest_term(weight, values) <= weight * raw <= highest_term(weight, values)
+
+  product_is_between(min(values.min_raw.value(), 0), raw, max(values.max_raw.value(), 0), weight)
+}
+
+proof fn whole_ratio_is_held(accumulator: Accumulator, sum: Fraction, raw: Int) {
+  require is_ratio(sum, accumulator.fraction_bits, raw, 1), accumulator.bits >= 1
+  require -power(2, accumulator.bits - 1) <= raw < power(2, accumulator.bits - 1)
+  claim accumulator.holds(sum)
+
+  steps = sum.scaled(accumulator.fraction_bits)
+  prove steps.top == raw * steps.bottom
+  exact.nearest_is_unique(steps, raw)
+}
+
+proof fn any_sum_is_held(
+  accumulator: Accumulator,
+  stored: Coefficients<Fixed>,
+  samples: Format,
+  output: Format,
+  x: Int,
+  past: State,
+) {
+  spec sum = Formula.stored(stored).output(samples.number(x), History.stored(past, samples, output))
+
+  require accumulator.has_room_for(stored, samples, output), is_held_or_zero(samples, x)
+  require is_held_or_zero(samples, past.x1), is_held_or_zero(samples, past.x2)
+  require is_held_or_zero(output, past.y1), is_held_or_zero(output, past.y2)
+
+  claim accumulator.holds(sum)
+
+  bits = accumulator.fraction_bits
+  unfold accumulator.has_room_for(stored, samples, output)
+  term_is_between(weight(stored.b0, samples, bits), samples, x)
+  term_is_between(weight(stored.b1, samples, bits), samples, past.x1)
+  term_is_between(weight(stored.b2, samples, bits), samples, past.x2)
+  term_is_between(weight(stored.a1, output, bits), output, past.y1)
+  term_is_between(weight(stored.a2, output, bits), output, past.y2)
+  sum_is_whole(stored, samples, output, bits, x, past)
+  whole_ratio_is_held(accumulator, sum, whole_sum(stored, samples, output, bits, x, past))
+}
+
+internal proof fn partial_sum_is_held(filter: Filter, sample: Fixed, is_added: Coefficients<Bool>) {
+  require sample.format == filter.sample_format
+  claim filter.accumulator.holds(filter.partial_sum(sample, is_added))
+
+  unfold filter.chosen.stays_in_range(filter.past.state())
+  any_sum_is_held(
+    filter.accumulator,
+    filter.coefficients,
+    filter.sample_format,
+    filter.format,
+    if is_added.b0 { sample.raw.value() } else { 0 },
+    filter.past.state().only(is_added),
+  )
+}
