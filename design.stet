@@ -62,6 +62,10 @@ fn Design.new(numbers: Coefficients<Number>, samples: Format, word: Word) -> Des
     result.formula == Formula.given(numbers) and result.samples == samples
   }
 
+  claim if succeeds { are_constants(result.coefficients, numbers, word) }
+  claim (fails :unstable) == not Formula.given(numbers).is_stable()
+  claim if succeeds { Formula.stored(result.coefficients).is_stable() }
+
   coefficients = Coefficients {
     b0: store(numbers.b0, word),
     b1: store(numbers.b1, word),
@@ -84,7 +88,31 @@ fn Design.new(numbers: Coefficients<Number>, samples: Format, word: Word) -> Des
   }
 }
 
+// Whether a value is a number's nearest step, and is only rounded if the word has no room for more.
+pub spec fn is_constant(stored: Fixed, number: Number, word: Word) -> Bool {
+  opaque
+  stored.exact == number.exact()
+    and stored.format.word_limit == word
+    and stored.format.is_nearest_to(number.exact())
+    and (stored.format.is_exact()
+      or not fits_when_rounded(number.exact(), stored.format.fraction_bits + 1, word))
+}
+
+pub spec fn are_constants(
+  stored: Coefficients<Fixed>,
+  numbers: Coefficients<Number>,
+  word: Word,
+) -> Bool {
+  is_constant(stored.b0, numbers.b0, word)
+    and is_constant(stored.b1, numbers.b1, word)
+    and is_constant(stored.b2, numbers.b2, word)
+    and is_constant(stored.a1, numbers.a1, word)
+    and is_constant(stored.a2, numbers.a2, word)
+}
+
 fn store(coefficient: Number, word: Word) -> Fixed {
+  claim is_constant(result, coefficient, word)
+
   Fixed.constant(coefficient, word) catch _ { never }
 }
 

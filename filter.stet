@@ -66,6 +66,10 @@ pub fn Filter.new(
       and result.format.word_limit == word_limit
   }
 
+  claim if succeeds { are_constants(result.coefficients, coefficients, word_limit) }
+  claim (fails :unstable) == not Formula.given(coefficients).is_stable()
+  claim if succeeds { Formula.stored(result.coefficients).is_stable() }
+
   // It starts at rest.
   claim if succeeds {
     result.exact_past == History.at_rest() and result.stored_past().is_zero()

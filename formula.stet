@@ -27,6 +27,12 @@ pub spec fn Formula.stored(values: Coefficients<Fixed>) -> Formula {
   }
 }
 
+// Whether both poles are inside the unit circle, by Jury's test.
+pub spec fn Formula.is_stable(self) -> Bool {
+  one = exact.whole(1)
+  not one.is_at_most(@a2.abs()) and not one.plus(@a2).is_at_most(@a1.abs())
+}
+
 pub spec fn Formula.output(self, x: Fraction, past: History) -> Fraction {
   opaque
   forward = @b0.times(x).plus(@b1.times(past.x1)).plus(@b2.times(past.x2))

@@ -71,6 +71,24 @@ proof fn new_recurrence_stands_for(r: Recurrence, formula: Formula) {
     formula.b2.equals(r.number(r.b2))
   require formula.a1.equals(r.number(r.a1)), formula.a2.equals(r.number(r.a2))
   claim stands_for(r, formula, 0)
+  claim formula.is_stable() == r.passes_jury()
+
+  one = exact.whole(1)
+  order_is_shared(one, r.a0.value(), formula.a2.abs(), r.a2.value().abs(), r.a0.value())
+  order_is_shared(
+    one.plus(formula.a2),
+    r.a0.value() + r.a2.value(),
+    formula.a1.abs(),
+    r.a1.value().abs(),
+    r.a0.value(),
+  )
+}
+
+proof fn order_is_shared(x: Fraction, s: Int, y: Fraction, t: Int, bottom: Int) {
+  require bottom > 0, x.top * bottom == s * x.bottom, y.top * bottom == t * y.bottom
+  claim x.is_at_most(y) == (s <= t)
+
+  scaling_keeps_order(s, t, x.bottom * y.bottom)
 }
 
 proof fn recurrence_scales(r: Recurrence, scaled: Recurrence, formula: Formula, exponent: Int) {
