@@ -30,6 +30,7 @@ So the answer is a signed word with 10 integer bits, including its sign, and 6 f
 | `div` | Divides, to as many bits as the word holds, or as it needs if it's sure to come out even. It fails if the divisor's format allows 0, or if there's no word limit and it may not come out even. |
 | `times_power_of_two(n)` | Moves the binary point. |
 | `limited_to(word_limit)` | Changes the limit, as for a 32-bit accumulator or a 16-bit output. |
+| `Filter(coefficients, sample_format, word_limit)`, `filter.feed(sample)` | Declare and run a filter that keeps one format. See Filters. |
 | `raw`, `format`, `value()`, `error_bound()` | Give the raw integer (a `big.Integer`), its format, the number that it stands for, and its worst error. |
 
 A format has `fraction_bits`, `bits()`, `is_signed()`, `min_raw`, `max_raw`, `min_value()`, `max_value()`, `step()` and `word_limit`.
@@ -45,8 +46,79 @@ To get the same raw integers, do each operation in full, and then round down to 
 
 If both operands fit the word, a double-width register holds their product, or the shifted dividend. It may not hold their sum in full: UQ16.0 + UQ-1.17 takes 33 bits. So for `add`, `sub`, `min` and `max`, first shift both operands to the fraction bits of the coarser one, or of the result if that's finer. The answer is the same, and a sum then needs just two bits more than the word. For `sub`, negate before you shift, and for `min` and `max`, saturate a shift to the left.
 
-## Loops and filters
-A format covers the samples so far, so a loop only has one format if that settles. A filter that's stable on paper may not. With `x` from -1 to 0.9999 in 16 bits, and `y` starting at 0:
+## Filters
+A `Filter` is `y = b0 x + b1 x1 + b2 x2 - a1 y1 - a2 y2`, where `x1`, `x2`, `y1` and `y2` are the last two samples and outputs, all 0 at the start. Its output has one format and one bound however long it runs, and it reports them before any sample.
+
+```stet
+import local/fixed { Coefficients, Filter, Input, number }
+
+fn main() {
+  audio = Input(number("-1"), number("0.9999"), resolution: number("1/32768"), word_limit: 16)
+  low_pass = Coefficients {
+    b0: number("0.020083"),
+    b1: number("0.040167"),
+    b2: number("0.020083"),
+    a1: number("-1.561018"),
+    a2: number("0.641352"),
+  }
+
+  var filter = Filter(low_pass, audio.format, word_limit: 16)
+  Console.print("{filter.format}")                  // Q2.14
+  Console.print("{filter.accumulator}")             // Q3.36
+  Console.print("{filter.coefficients.a1.raw}")     // -25576
+  Console.print("{filter.coefficients.a1.format}")  // Q2.14
+
+  output = filter.feed(audio.read(number("0.5")))
+  Console.print("{output}")  // 0.010009765625 ± 0.00119 (raw 164, Q2.14)
+}
+```
+Each coefficient is stored as a constant is under the word limit. Each output is the whole sum of stored values, rounded down once. It's an ordinary `Fixed`, so you can compute with it, or feed it to a filter that's declared on `filter.format`. `feed` fails with `WrongFormat`, and changes nothing, unless the sample's format has the declared range, binary point, bound and limit.
+
+### From declaration to device
+The accumulator has the fraction bits of the finest term whose coefficient isn't 0, and the fewest `bits`, with a sign, that hold any partial sum of the terms. Here that's 39 bits, with 36 `fraction_bits`. Shift each term left to those, add them up in any order, and shift right to the output's.
+
+| Term | Stored coefficient | Times | Fraction bits | Shift left |
+|-|-|-|-|-|
+| `b0 x` | 42117, UQ-5.21 | Q1.15 | 36 | 0 |
+| `b1 x1` | 42118, UQ-4.20 | Q1.15 | 35 | 1 |
+| `b2 x2` | 42117, UQ-5.21 | Q1.15 | 36 | 0 |
+| `a1 y1` | -25576, Q2.14 | Q2.14 | 28 | 8 |
+| `a2 y2` | 42032, UQ0.16 | Q2.14 | 30 | 6 |
+
+```c
+int16_t low_pass(int16_t x) {
+  static int16_t x1, x2, y1, y2;
+  int64_t sum = 42117LL * x + 42118LL * x1 * 2 + 42117LL * x2
+    + 25576LL * y1 * 256 - 42032LL * y2 * 64;
+  int16_t y = sum >> (36 - 14);  // An arithmetic shift, which rounds down.
+  x2 = x1; x1 = x; y2 = y1; y1 = y;
+  return y;
+}
+```
+
+### Its range and bound
+The range covers all that the stored coefficients can reach, from samples in their range or 0, allowing for a step lost to rounding on every sample. Each end may go further by 1% of the range's width, or one step. But if no b is negative and no a is positive, as in a smoother, it's just the samples' range, widened to include 0, times the stored gain for a steady input, rounded down.
+
+The output gets as many fraction bits as let its range fit the word. With no feedback it gets no more than the whole sum has, and if those fit there's no rounding to allow for. An output that's always 0 may have any binary point.
+
+`filter.error_bound()` is at most 1% above these two added, where a worst gain is the sum of the sizes of an impulse response, with the coefficients as given:
+- The samples' bound, times the filter's worst gain.
+- What one sample can lose, times the worst gain of the feedback alone. That loss is a step, plus each coefficient's error times the largest size that it multiplies.
+
+### Refusals
+A declaration fails with the first of these cases of `BadFilter` that applies.
+
+| Case | Why |
+|-|-|
+| `:unstable` | As given, a pole is on or outside the unit circle. |
+| `:unstable_once_stored` | One is once the coefficients are stored. |
+| `:too_slow` | A pole's size is above 0.999, and the impulse response hasn't died away after 60,000 samples. |
+| `:does_not_fit` | No binary point lets the range fit the word. |
+
+If a pole's size, given or stored, is above 0.999, the range and bound may be looser, or the filter may be refused as too slow. They're still true. A single pole at 0.9999 is accepted, and one at 0.99999 isn't. Declaring takes a tenth of a second or less, or seconds if the coefficients have tens of thousands of digits.
+
+## Loops
+A format covers the samples so far, so a loop only has one format if that settles. A filter that's stable on paper may not, if it's written as a loop and not declared. With `x` from -1 to 0.9999 in 16 bits, and `y` starting at 0:
 
 | Filter | Format of `y` |
 |-|-|
@@ -59,7 +131,7 @@ What counts is the sizes of the coefficients that feed back, ignoring their sign
 If a loop doesn't settle, each pass can take longer than the last. One that multiplies a value by itself can double the length of its range or error bound on each pass, and then runs out of memory after a few dozen.
 
 ## What's proved
-For any formula made of the calls above:
+For any formula made of the operations above:
 - **Nothing overflows.** Each raw integer is inside its format's range and fits its `bits()`, and those fit the word limit.
 - **The exact answer is within `error_bound()` of `value()`.** That's the answer with no rounding at all, from the Numbers given as readings and constants.
 - **A result's format depends only on its operands' formats,** and so does whether a division is refused.
@@ -69,10 +141,20 @@ For any formula made of the calls above:
 - **A bound is no more than the error that the operands carry in,** plus one step if the result is rounded, and less than 2^-62 of a step. A sum or a difference carries in both bounds, `min` and `max` the larger, and a product or a quotient the worst that the two ranges and bounds allow. A quotient counts as rounded unless it's sure to come out even.
 - **The bound that a Fixed prints is never below `error_bound()`.** The proof stops at the Number that's printed. Turning it into digits is only tested.
 
-The two on ranges and bounds are about one operation, whose operands are taken to be unrelated. They don't stop a formula that uses a value twice from having a range or a bound that's far too large, as the filters above do. And `min` and `max` keep the bound of an operand that's never chosen.
+The two on ranges and bounds are about one operation, whose operands are taken to be unrelated. They don't stop a formula that uses a value twice from having a range or a bound that's far too large, as the loops above do. And `min` and `max` keep the bound of an operand that's never chosen.
+
+For a `Filter`, after any number of samples:
+- **Every output has the format and bound that the filter reported,** and the first two rules above hold for it: it doesn't overflow, and its exact answer is within its bound. That answer comes from the given coefficients and the samples' exact answers.
+- **Each output is the whole sum of stored values, rounded down once.**
+- **The accumulator holds any partial sum of the terms,** and loses none of their bits.
+- **A sample is refused exactly when its format isn't the declared one,** and that changes nothing.
+- **Each coefficient is stored as the nearest step,** and is only rounded if one more fraction bit wouldn't fit.
+- **It's refused as unstable exactly when the given coefficients fail Jury's test,** which is |a2| < 1 and |a1| < 1 + a2. The stored coefficients of an accepted filter pass it too.
+
+Those don't say that a filter is ever accepted, or that its range, bound and accumulator are small. That's only tested.
 
 For what goes in:
-- **A declaration is accepted exactly when it makes sense and fits its word.** Its step is the coarsest power of two that meets its resolution.
+- **An input's declaration is accepted exactly when it makes sense and fits its word.** Its step is the coarsest power of two that meets its resolution.
 - **A reading is accepted exactly when it's in range,** and whole if its input asks for that. It's stored as the nearest step.
 - **A constant is only refused if its bits never end and there's no word limit.** With no limit it's exact. With one, no value that the word holds is nearer, and it's only rounded if one more fraction bit wouldn't fit. Its bound is its real error, rounded up to 2^-62 of a step.
 
@@ -84,5 +166,7 @@ These are about calls that return, and not one that runs out of memory. The pack
 - That a word of one bit drops no more than it has to.
 - That a quotient that comes out even, or an exact constant with a word limit, gets no more bits than it needs.
 - That the steps for a device give the same raw integers, and fit its registers, in words of 2 to 16 bits.
-- Which filters settle. The ones above are tested, and the rule about their coefficients isn't proved.
+- That a `Filter` has the range, fraction bits and accumulator that Filters describes, with a bound no larger than it says, and is refused only for the first reason that applies. Generated filters in words of 1 to 36 bits are compared with a plain model, which finds their poles too.
+- That a filter with poles up to 0.999 is never too slow, and that the steps for a device give the low-pass's raw integers.
+- Which loops settle. The ones above are tested, and the rule about their coefficients isn't proved.
 - Reading and printing numbers and formats, and that a printed bound is at most 1% above the true one. Generated values' lines are read back by a separate reader.

@@ -74,6 +74,7 @@ test on_audio {
   "0.01 0 0 -1.9375 0.98828125", 8  => "no binary point lets the filter's range fit the word"
   "0.01 0 0 -1.9375 0.98828125", 16 => "Q4.12"
   "1e-4 0 0 -0.9999 0", 32          => "Q2.30"
+  "1e-5 0 0 -0.99999 0", 32         => "the filter is too slow to work out its range: a pole's size is above 0.999"
   "1e-6 0 0 -0.999999 0", 32        => "the filter is too slow to work out its range: a pole's size is above 0.999"
 }
 
@@ -199,4 +200,21 @@ test "a slow filter with the longest coefficients is still declared" {
   zeros = "0".repeat(4990)
   filter = declare("1e-6 0 0 -1.998{zeros}1 0.998001{zeros}1", audio().format, 64)
   expect "{filter.format}" == "Q2.62"
+}
+
+type AudioRaw = i16 where it <= 32764
+
+test "the README's code for a device gives the low-pass's raw integers" (samples: List<AudioRaw>) {
+  var filter = declare(low_pass, audio().format)
+  var x1 = 0, x2 = 0, y1 = 0, y2 = 0
+  for sample in samples {
+    x = Int(sample)
+    sum = 42117 * x + 42118 * x1 * 2 + 42117 * x2 + 25576 * y1 * 256 - 42032 * y2 * 64
+    y = sum >> (36 - 14)
+    expect filter.feed(audio().read(number("{x}/32768"))).raw.to_int() == y
+    x2 = x1
+    x1 = x
+    y2 = y1
+    y1 = y
+  }
 }

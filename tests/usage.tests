@@ -1,6 +1,6 @@
 // The package as a user meets it.
 
-import fixed { Fixed, Input, number }
+import fixed { Coefficients, Filter, Fixed, Input, number }
 
 test "the example in the README" {
   thermometer = Input(number("-40"), number("125"), resolution: number("0.1"), word_limit: 16)
@@ -10,6 +10,24 @@ test "the example in the README" {
 
   expect "{celsius}" == "21.6875 ± 0.0313 (raw 347, Q8.4)"
   expect "{fahrenheit}" == "71.03125 ± 0.0734 (raw 4546, Q10.6)"
+}
+
+test "the filter in the README" {
+  audio = Input(number("-1"), number("0.9999"), resolution: number("1/32768"), word_limit: 16)
+  low_pass = Coefficients {
+    b0: number("0.020083"),
+    b1: number("0.040167"),
+    b2: number("0.020083"),
+    a1: number("-1.561018"),
+    a2: number("0.641352"),
+  }
+
+  var filter = Filter(low_pass, audio.format, word_limit: 16)
+  expect "{filter.format} {filter.accumulator}" == "Q2.14 Q3.36"
+  expect "{filter.coefficients.a1.raw} {filter.coefficients.a1.format}" == "-25576 Q2.14"
+
+  output = filter.feed(audio.read(number("0.5")))
+  expect "{output}" == "0.010009765625 ± 0.00119 (raw 164, Q2.14)"
 }
 
 test "a first-order filter that uses its output once settles on a format and an error bound" {
