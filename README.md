@@ -115,7 +115,7 @@ A declaration fails with the first of these cases of `BadFilter` that applies.
 | `:too_slow` | A pole's size is above 0.999, and the impulse response hasn't died away after 60,000 samples. |
 | `:does_not_fit` | No binary point lets the range fit the word. |
 
-If a pole's size, given or stored, is above 0.999, the range and bound may be looser, or the filter may be refused as too slow. They're still true. A single pole at 0.9999 is accepted, and one at 0.99999 isn't. Declaring takes a tenth of a second or less, or seconds if the coefficients have tens of thousands of digits.
+If a pole's size, given or stored, is above 0.999, the range and bound may be looser, or the filter may be refused as too slow. They're still true. A single pole at 0.9999 is accepted, and one at 0.99999 isn't. Declaring takes under a tenth of a second, or seconds if the coefficients or the word run to tens of thousands of digits.
 
 ## Loops
 A format covers the samples so far, so a loop only has one format if that settles. A filter that's stable on paper may not, if it's written as a loop and not declared. With `x` from -1 to 0.9999 in 16 bits, and `y` starting at 0:

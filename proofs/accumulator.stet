@@ -47,18 +47,12 @@ spec fn is_held_or_zero(values: Format, raw: Int) -> Bool {
 proof fn term_is_between(weight: Int, values: Format, raw: Int) {
   require is_held_or_zero(values, raw)
   claim lowest_term(weight, values) <= weight * raw <= highest_term(weight, values)
-
-  product_is_between(min(values.min_raw.value(), 0), raw, max(values.max_raw.value(), 0), weight)
 }
 
 proof fn whole_ratio_is_held(accumulator: Accumulator, sum: Fraction, raw: Int) {
   require is_ratio(sum, accumulator.fraction_bits, raw, 1), accumulator.bits >= 1
   require -power(2, accumulator.bits - 1) <= raw < power(2, accumulator.bits - 1)
   claim accumulator.holds(sum)
-
-  steps = sum.scaled(accumulator.fraction_bits)
-  prove steps.top == raw * steps.bottom
-  exact.nearest_is_unique(steps, raw)
 }
 
 proof fn any_sum_is_held(
@@ -78,7 +72,6 @@ proof fn any_sum_is_held(
   claim accumulator.holds(sum)
 
   bits = accumulator.fraction_bits
-  unfold accumulator.has_room_for(stored, samples, output)
   term_is_between(weight(stored.b0, samples, bits), samples, x)
   term_is_between(weight(stored.b1, samples, bits), samples, past.x1)
   term_is_between(weight(stored.b2, samples, bits), samples, past.x2)

@@ -160,7 +160,6 @@ proof fn rest_stays_near(chosen: Candidate) {
   claim chosen.stays_near(History.at_rest(), State {}, Errors {})
 
   responses.rest_is_safe(chosen.given, chosen.error_limits())
-  prove chosen.error_limits().times(1) == chosen.error_limits()
 }
 
 proof fn errors_expand(
@@ -246,8 +245,6 @@ proof fn ratio_is_near(x: Fraction, bits: Int, raw: Int, error: Int, bottom: Int
 
   claim is_near(x.scaled(bits), raw, errors.size())
 
-  mul_monotonic(errors.high.value(), errors.size(), bottom)
-  mul_monotonic(-errors.size(), errors.low.value(), bottom)
   equal_is_as_near(
     Fraction { top: raw * unit + error, bottom: unit },
     x.scaled(bits),
@@ -267,7 +264,6 @@ proof fn sample_is_ratio(sample: Fixed, factor: Int) {
   claim error.abs() <= sample.error() * bottom
 
   most = sample.error() * sample.steps().bottom
-  mul_monotonic(gap(sample.steps(), sample.raw.value()), most, factor)
   mul_monotonic(-most, gap(sample.steps(), sample.raw.value()), factor)
 }
 
@@ -297,8 +293,9 @@ proof fn output_is_near(
   common = errors.times(steps.bottom)
   x_error = gap(steps, x) * errors.bottom
   y_error = r.right_side(x_error, common.tops) + r.miss(x, past, y) * parts_per_step * common.bottom
-  prove errors.bottom > 0
   errors_expand(chosen, exact_past, past, errors, steps.bottom)
+
+  // The coefficients' denominator goes in too, so that dividing by it leaves no remainder.
   errors_expand(chosen, exact_past, past, common, a0)
   sample_is_ratio(sample, errors.bottom * a0)
   errors_follow_the_recurrence(

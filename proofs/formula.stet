@@ -49,10 +49,6 @@ proof fn ratio_reduces(x: Fraction, bits: Int, top: Int, bottom: Int, factor: In
   claim is_ratio(x, bits, top, bottom)
 }
 
-proof fn raw_is_ratio(format: Format, raw: Int) {
-  claim is_ratio(format.number(raw), format.fraction_bits, raw, 1)
-}
-
 proof fn ratios_multiply(x: Fraction, m: Int, s: Int, p: Int, y: Fraction, n: Int, t: Int, q: Int) {
   require is_ratio(x, m, s, p), is_ratio(y, n, t, q)
   claim is_ratio(x.times(y), m + n, s * t, p * q)
@@ -87,8 +83,6 @@ proof fn new_recurrence_stands_for(r: Recurrence, formula: Formula) {
 proof fn order_is_shared(x: Fraction, s: Int, y: Fraction, t: Int, bottom: Int) {
   require bottom > 0, x.top * bottom == s * x.bottom, y.top * bottom == t * y.bottom
   claim x.is_at_most(y) == (s <= t)
-
-  scaling_keeps_order(s, t, x.bottom * y.bottom)
 }
 
 proof fn recurrence_scales(r: Recurrence, scaled: Recurrence, formula: Formula, exponent: Int) {
@@ -186,11 +180,6 @@ proof fn stored_sum_is_the_formula(
     r.a0.value(),
   )
 
-  raw_is_ratio(samples, x)
-  raw_is_ratio(samples, past.x1)
-  raw_is_ratio(samples, past.x2)
-  raw_is_ratio(output, past.y1)
-  raw_is_ratio(output, past.y2)
   sum_is_the_formula(
     r,
     formula,
@@ -261,7 +250,6 @@ proof fn term_is_whole(coefficient: Fixed, values: Format, raw: Int, bits: Int) 
 
   (own_bits, shifted) = (bits - values.fraction_bits, weight(coefficient, values, bits))
   widening_keeps_number(coefficient.format, coefficient.raw.value(), own_bits)
-  raw_is_ratio(values, raw)
   ratios_multiply(
     coefficient.stored(),
     own_bits,

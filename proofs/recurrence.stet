@@ -63,7 +63,6 @@ pub proof fn miss_is_bounded(
   product_is_bounded(b2, past.x2, x_most)
   product_is_bounded(a1, past.y1, y_most)
   product_is_bounded(a2, past.y2, y_most)
-  order_is_kept(0, lost, loss, given.a0.value())
   factor_cancels(given.miss(x, past, y), bound, stored.a0.value())
 }
 

@@ -159,7 +159,6 @@ proof fn reach_is_kept(response: Response, limits: Limits, most: Int) {
   claim response.keeps(limits)
 
   prove limits.y_most() <= most
-  mul_monotonic(limits.y_most(), most, sums.leftover)
 }
 
 proof fn sums_scale(
@@ -271,6 +270,8 @@ proof fn output_is_in_limits(response: Response, limits: Limits, x: Int, past: S
     0,
     0,
   )
+
+  // The first term's share, and what the past owes, make up the output.
   prove total == response.scale.value() * y
   prove response.totals.sums().allow(limits, total)
   prove response.scale.value() * limits.y_low <= total <= response.scale.value() * limits.y_high
@@ -294,6 +295,8 @@ proof fn depth_stays_safe(
       (filter_term(r, terms, depth), term(terms, depth), missed_term(r, terms, depth))
     (noise, deeper) = (-r.miss(x, past, y), owed(r, terms, depth + 1, past))
     prove response.is_safe_at(depth + 1, past, limits)
+
+    // What's owed now is what was owed one term deeper, and this term's share of the new sample.
     prove owed(r, terms, depth, past.after(x, y))
       == deeper + filter * x + feedback * noise - missed * y
     terms_are_allowed(
@@ -307,8 +310,6 @@ proof fn depth_stays_safe(
       missed,
       y,
     )
-  } else {
-    prove owed(r, terms, depth, past.after(x, y)) == 0
   }
 }
 
