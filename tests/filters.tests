@@ -218,3 +218,21 @@ test "the README's code for a device gives the low-pass's raw integers" (samples
     y1 = y
   }
 }
+
+test "a range allows for a whole step of rounding, even where less can be lost" {
+  reading = counts().read(number("7"))
+  expect "{declare("1 -1 0 0 0", counts().format, 8).format}" == "Q14.-6"
+  expect "{reading.sub(reading).limited_to(8).format}" == "Q13.-5"
+  expect declare("0 0 0 -1.9375 0.98828125", audio().format, 8) fails :does_not_fit
+}
+
+test "an output that's always 0 is still declared" {
+  var filter = declare("0 0 0 0 0", counts().format)
+  expect "{filter.feed(counts().read(number("7")))}" == "0 ± 0 (raw 0, UQ1.0)"
+  expect "{filter.accumulator}" == "Q1.0"
+
+  // These samples are all stored as 0, but their exact answers aren't.
+  faint = Input(number("-0.1"), number("0.1"), resolution: number("1"))
+  filter = declare("1 -2 0 0 0", faint.format)
+  expect "{filter.feed(faint.read(number("0.1")))}" == "0 ± 1.5 (raw 0, UQ1.0)"
+}
