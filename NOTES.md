@@ -1,21 +1,22 @@
 # Notes
 ## Open questions
-- **Should a filter allow for rounding that can't happen?** Its range allows for a whole step lost on every sample, as the ticket says, and each end is then rounded outward. With no feedback that can cost a bit that ordinary operations keep: on counts in 8 bits, 1, -1, 0, 0, 0 is Q14.-6, and `x.sub(x1)` is Q13.-5. And a filter whose output is always 0 can still be refused as not fitting.
+None.
 
 ## Rules that must always hold
 1. If my inputs are inside their declared ranges, nothing overflows: each raw integer is inside its format's range, and that range fits the word.
 2. The exact answer to my formula is never further from the stored value than the reported error bound.
 3. A result's format depends only on its operands' formats, so one run tells me where the binary point goes in every run.
-4. Low bits are dropped only when the word limit requires it, and no more of them than it requires. For a filter, that goes by the range that README.md gives it.
+4. Low bits are dropped only when the word limit requires it, and no more of them than it requires. That holds for a filter with no feedback too, whose range is just its least and greatest whole sum, rounded as an output is. With feedback, it goes by the range that README.md gives the filter.
 5. An input outside its declared range is refused, and one inside it is accepted.
-6. Each raw integer is the full result rounded down once, so my device can match it bit for bit.
+6. Each raw integer is the full result rounded down once, so my device can match it bit for bit. If I ask a filter for the nearest step, each output is rounded once to that instead, so it's within half a step of the whole sum of stored values.
 7. An input is accepted if it fits its word, and its step is no coarser than its resolution.
 8. A constant is exact if its word can hold it, and otherwise the nearest value that the word holds.
 9. The error bound that's printed is never below the true one.
 10. Every output of a filter has the format and bound that it reported before its first sample, however long it runs. Rules 1, 2 and 6 hold for those outputs too.
-11. A filter's accumulator never overflows, in whatever order my device adds the terms.
+11. A filter's accumulator never overflows, in whatever order my device adds the terms, and the half step if it rounds to the nearest.
 12. A filter refuses a sample of any other format, and that changes nothing.
 13. A filter's time and memory per sample don't grow.
+14. If every b is 0, or the samples are always stored as 0, a filter's range is just 0, and it always fits.
 
 ## Other rules
 - The word limit counts the sign. So on a device with only signed words, an unsigned result that fills the word needs a limit one bit lower.
@@ -34,4 +35,5 @@
 - Two formats are the same only if their ranges, binary points, bounds and word limits all are. So a filter can refuse a sample whose format prints as its own does.
 - A filter's poles are those of its feedback, even if a zero cancels one.
 - A filter that's too slow is refused after the two kinds of unstable, and before one that doesn't fit.
+- A filter whose range is just 0 is still refused if it's unstable or too slow, and with feedback its bound still allows for rounding.
 - If all five coefficients are 0, the accumulator has one bit, and the output's binary point.
