@@ -97,7 +97,10 @@ int16_t low_pass(int16_t x) {
 ```
 
 ### Its range and bound
-The range covers all that the stored coefficients can reach, from samples in their range or 0, allowing for a step lost to rounding on every sample. Each end may go further by 1% of the range's width, or one step. But if no b is negative and no a is positive, as in a smoother, it's just the samples' range, widened to include 0, times the stored gain for a steady input, rounded down.
+The range covers all that the stored coefficients can reach, from samples in their range or 0, allowing for a step lost to rounding on every sample. Each end may go further by 1% of the range's width, or one step. But three kinds of filter need no such allowance:
+- With no feedback, the range is just the least and the greatest whole sum, rounded as an output is.
+- If no b is negative and no a is positive, as in a smoother, it's just the samples' range, widened to include 0, times the stored gain for a steady input, rounded as an output is.
+- If every b is 0, or the samples are always stored as 0, it's just 0, and it always fits.
 
 The output gets as many fraction bits as let its range fit the word. With no feedback it gets no more than the whole sum has, and if those fit there's no rounding to allow for. An output that's always 0 may have any binary point.
 

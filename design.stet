@@ -168,7 +168,7 @@ fn Design.at(self, fraction_bits: Exponent) -> Candidate {
   (given, stored, samples) = (@given.scaled(exponent), @stored.scaled(exponent), @samples.span())
   sum_bits = sum_fraction_bits(@coefficients, @samples.fraction_bits, fraction_bits)
   loss = if sum_bits == fraction_bits { Integer.from_int(0) } else { stored.recurrence.a0 }
-  range = if stored.recurrence.is_smoother() {
+  range = if stored.recurrence.has_steady_range(samples) {
     stored.recurrence.steady_range(samples)
   } else {
     stored.reach(samples, Span(loss.neg(), Integer.from_int(0)))

@@ -156,30 +156,50 @@ pub fn Recurrence.is_smoother(self) -> Bool {
   @b0.sign() >= 0 and @b1.sign() >= 0 and @b2.sign() >= 0 and @a1.sign() <= 0 and @a2.sign() <= 0
 }
 
-// Whether it's a smoother whose output is in range when all its values are at either end.
-pub spec fn Recurrence.is_steady(self, samples: Span, outputs: Span) -> Bool {
-  (x_low, x_high) = (samples.low.value(), samples.high.value())
-  (low, high) = (outputs.low.value(), outputs.high.value())
-  @b0.value() >= 0
-    and @b1.value() >= 0
-    and @b2.value() >= 0
-    and @a1.value() <= 0
-    and @a2.value() <= 0
-    and @miss(x_low, State { x1: x_low, x2: x_low, y1: low, y2: low }, low) >= 0
-    and @miss(x_high, State { x1: x_high, x2: x_high, y1: high, y2: high }, high) < @a0.value()
+pub fn Recurrence.has_feedback(self) -> Bool { not (@a1.is_zero() and @a2.is_zero()) }
+
+// Returns the range of b0 x + b1 x1 + b2 x2.
+pub fn Recurrence.forward_range(self, samples: Span) -> Span {
+  claim result.low.value() == @least_forward(samples)
+  claim result.high.value() == @greatest_forward(samples)
+
+  samples.weighted_by(Span.zero().with_term(@b0).with_term(@b1).with_term(@b2))
 }
 
-// Returns the samples' range times the gain for a steady input, rounded down. A smoother's output
-// stays in that even though it's rounded down too.
+pub spec fn Recurrence.least_forward(self, samples: Span) -> Int {
+  (b0, b1, b2) = (@b0.value(), @b1.value(), @b2.value())
+  b0 * samples.worst_for(b0) + b1 * samples.worst_for(b1) + b2 * samples.worst_for(b2)
+}
+
+pub spec fn Recurrence.greatest_forward(self, samples: Span) -> Int {
+  (b0, b1, b2) = (@b0.value(), @b1.value(), @b2.value())
+  b0 * samples.best_for(b0) + b1 * samples.best_for(b1) + b2 * samples.best_for(b2)
+}
+
+// Whether `steady_range` is the output's range, with no allowance for rounding. It is for a
+// smoother, with no feedback, and if the samples never move the output from 0.
+pub fn Recurrence.has_steady_range(self, samples: Span) -> Bool {
+  @is_smoother() or not @has_feedback() or @forward_range(samples).most().is_zero()
+}
+
+// Whether the output is in range when the samples' terms and the past outputs are at either end,
+// and those are the furthest that it goes.
+pub spec fn Recurrence.is_steady(self, samples: Span, outputs: Span) -> Bool {
+  (low, high) = (outputs.low.value(), outputs.high.value())
+  feedback = @a0.value() + @a1.value() + @a2.value()
+  (@a1.value() <= 0 and @a2.value() <= 0 or outputs.size() == 0)
+    and @least_forward(samples) - feedback * low >= 0
+    and @greatest_forward(samples) - feedback * high < @a0.value()
+}
+
+// Returns where the output would settle if the samples' terms stayed at either end of their range,
+// rounded down. The output stays in that even though it's rounded down too.
 pub fn Recurrence.steady_range(self, samples: Span) -> Span {
-  proved require @is_smoother(), @passes_jury()
+  proved require @has_steady_range(samples), @passes_jury()
   claim @is_steady(samples, result)
 
-  (forward, feedback) = (@b0.add(@b1).add(@b2), @a0.add(@a1).add(@a2))
-  Span(
-    divide_down(samples.low.mul(forward), feedback),
-    divide_down(samples.high.mul(forward), feedback),
-  )
+  (forward, feedback) = (@forward_range(samples), @a0.add(@a1).add(@a2))
+  Span(divide_down(forward.low, feedback), divide_down(forward.high, feedback))
 }
 
 // Whether `bound` is at least what the differences in the coefficients and the loss can add up to,

@@ -12,6 +12,15 @@ pub spec fn Span.holds(self, value: Int) -> Bool { @low.value() <= value <= @hig
 
 pub spec fn Span.size(self) -> Int { max(-@low.value(), @high.value()) }
 
+// The value that makes a term with this weight least, and the one that makes it greatest.
+pub spec fn Span.worst_for(self, weight: Int) -> Int {
+  if weight < 0 { @high.value() } else { @low.value() }
+}
+
+pub spec fn Span.best_for(self, weight: Int) -> Int {
+  if weight < 0 { @low.value() } else { @high.value() }
+}
+
 pub fn Span.new(low: Integer, high: Integer) -> Span {
   proved require low.value() <= 0 <= high.value()
 

@@ -91,7 +91,7 @@ proof fn output_is_in_range(chosen: Candidate, x: Int, past: State, y: Int) {
   claim chosen.given.recurrence.miss(x, past, y).abs() <= chosen.missed.value()
 
   if r.is_steady(chosen.samples, chosen.range) {
-    recurrences.smoother_stays_in_range(r, chosen.samples, chosen.range, x, past, y)
+    recurrences.output_stays_steady(r, chosen.samples, chosen.range, x, past, y)
   } else {
     responses.past_stays_safe(chosen.stored, chosen.range_limits(), x, past, y)
   }

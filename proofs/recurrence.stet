@@ -2,7 +2,7 @@
 
 part of recurrence
 
-pub proof fn smoother_stays_in_range(
+pub proof fn output_stays_steady(
   recurrence: Recurrence,
   samples: Span,
   outputs: Span,
@@ -14,18 +14,16 @@ pub proof fn smoother_stays_in_range(
   require 0 <= recurrence.miss(x, past, y) < recurrence.a0.value()
   claim outputs.holds(y)
 
-  (x_low, x_high) = (samples.low.value(), samples.high.value())
-  (low, high) = (outputs.low.value(), outputs.high.value())
-  order_is_kept(x_low, x, x_high, recurrence.b0.value())
-  order_is_kept(x_low, past.x1, x_high, recurrence.b1.value())
-  order_is_kept(x_low, past.x2, x_high, recurrence.b2.value())
-  order_is_kept(low, past.y1, high, -recurrence.a1.value())
-  order_is_kept(low, past.y2, high, -recurrence.a2.value())
+  term_is_in_range(recurrence.b0.value(), samples, x)
+  term_is_in_range(recurrence.b1.value(), samples, past.x1)
+  term_is_in_range(recurrence.b2.value(), samples, past.x2)
+  term_is_in_range(-recurrence.a1.value(), outputs, past.y1)
+  term_is_in_range(-recurrence.a2.value(), outputs, past.y2)
 }
 
-proof fn order_is_kept(low: Int, value: Int, high: Int, factor: Int) {
-  require low <= value <= high, factor >= 0
-  claim low * factor <= value * factor <= high * factor
+proof fn term_is_in_range(weight: Int, values: Span, value: Int) {
+  require values.holds(value)
+  claim weight * values.worst_for(weight) <= weight * value <= weight * values.best_for(weight)
 }
 
 pub proof fn product_is_bounded(factor: Int, value: Int, most: Int) {

@@ -156,29 +156,55 @@ fn gains(forward: [F64], feedback: [F64]) -> Gains {
   gains
 }
 
-// Returns the ends that a range has to cover, in steps, if the filter isn't a smoother.
+// Returns the ends that a range has to cover, in steps, if it allows for rounding.
 fn Declared.needed_range(self, fraction_bits: Int) -> (F64, F64) {
   stored = @stored().map(each => float(each.value()))
   (filter, feedback) = (gains(stored[..3], stored[3..]), gains([1.0], stored[3..]))
   steps = F64(2).powi(fraction_bits)
   low = min(float(@samples().min_value()), 0.0) * steps
   high = max(float(@samples().max_value()), 0.0) * steps
-  lost = if (@sum_bits(fraction_bits) else fraction_bits) <= fraction_bits { 0.0 } else { 1.0 }
   (
-    low * filter.up - high * filter.down - lost * feedback.up,
-    high * filter.up - low * filter.down + lost * feedback.down,
+    low * filter.up - high * filter.down - feedback.up,
+    high * filter.up - low * filter.down + feedback.down,
   )
 }
 
-// Returns a smoother's range, in steps.
-fn Declared.steady_range(self, fraction_bits: Int) -> (F64, F64) {
-  stored = @stored().map(each => Ratio.of(each.value()))
-  gain = total(stored[..3]).div(total(stored[3..]).add(ratio(1)))
-  [low, high] = [@samples().min_value(), @samples().max_value()].map(
-    end => float(Number.from_integer(Ratio.of(end).mul(gain).raw(fraction_bits)))
-  ) else panic("there are two")
-  (min(low, 0.0), max(high, 0.0))
+// Returns the range of these numbers and 0, once they're rounded as an output is.
+fn rounded_range(ends: [Ratio], fraction_bits: Int) -> (Integer, Integer) {
+  var low = Integer.from_int(0), high = Integer.from_int(0)
+  for end in ends {
+    raw = end.raw(fraction_bits)
+    if raw.compare(low) < 0 { low = raw }
+    if raw.compare(high) > 0 { high = raw }
+  }
+
+  (low, high)
 }
+
+// Returns the range in steps, or none if it has an allowance for rounding.
+fn Declared.exact_range(self, fraction_bits: Int) -> (Integer, Integer)? {
+  stored = @stored().map(each => Ratio.of(each.value()))
+  ends = [Ratio.of(@samples().min_value()), Ratio.of(@samples().max_value()), ratio(0)]
+  if @is_always_zero() { return rounded_range([], fraction_bits) }
+  if not @has_feedback() {
+    var sums: List<Ratio> = [ratio(0)]
+    for b in stored[..3] {
+      sums = sums.flat_map(sum => ends.map(x => sum.add(b.mul(x))))
+    }
+
+    return rounded_range(sums, fraction_bits)
+  }
+
+  if not @is_smoother() { return none }
+  gain = total(stored[..3]).div(total(stored[3..]).add(ratio(1)))
+  rounded_range(ends.map(end => end.mul(gain)), fraction_bits)
+}
+
+fn Declared.is_always_zero(self) -> Bool {
+  @forward.all(b => b == 0) or @samples().min_raw.is_zero() and @samples().max_raw.is_zero()
+}
+
+fn Declared.has_feedback(self) -> Bool { @given()[3..].any(a => not a.top.is_zero()) }
 
 fn Declared.is_smoother(self) -> Bool {
   signs = @given().map(given => given.top.sign())
@@ -187,7 +213,10 @@ fn Declared.is_smoother(self) -> Bool {
 
 // Returns the widest range that's allowed, in steps. The last term is for the floats' own error.
 fn Declared.widest_range(self, fraction_bits: Int) -> (F64, F64) {
-  if @is_smoother() { return @steady_range(fraction_bits) }
+  if @exact_range(fraction_bits) is some((low, high)) {
+    return (float(Number.from_integer(low)), float(Number.from_integer(high)))
+  }
+
   (low, high) = @needed_range(fraction_bits)
   slack = max((high - low) / 100.0, 1.0) + 1e-9
   ((low - slack).ceil(), (high + slack).floor())
@@ -207,8 +236,8 @@ test "the range covers all that can be reached, with as many fraction bits as fi
   (low, high) =
     (float(Number.from_integer(format.min_raw)), float(Number.from_integer(format.max_raw)))
   (lowest, highest) = declared.widest_range(bits)
-  if declared.is_smoother() {
-    expect low == lowest and high == highest
+  if declared.exact_range(bits) is some(range) {
+    expect (format.min_raw, format.max_raw) == range
   } else {
     (needed_low, needed_high) = declared.needed_range(bits)
     float_error = (needed_high - needed_low) * 1e-11
@@ -216,9 +245,7 @@ test "the range covers all that can be reached, with as many fraction bits as fi
     expect needed_high - float_error <= high <= highest
   }
 
-  is_always_zero = declared.forward.all(b => b == 0)
-    or declared.samples().min_raw.is_zero() and declared.samples().max_raw.is_zero()
-  if is_always_zero { return }
+  if declared.is_always_zero() { return }
   sum_bits = declared.sum_bits(bits) else panic("some b isn't 0")
   expect bits <= sum_bits
   expect bits == sum_bits or not declared.is_sure_to_fit(bits + 1)

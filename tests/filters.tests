@@ -219,11 +219,41 @@ test "the README's code for a device gives the low-pass's raw integers" (samples
   }
 }
 
-test "a range allows for a whole step of rounding, even where less can be lost" {
+// Feeds the filter each of these readings, and returns the outputs' raw integers.
+fn raws_for(edit filter: Filter, input: Input, readings: Str) -> Text {
+  var outputs = List<Text>()
+  for reading in readings.words() {
+    outputs.push(last_raw(edit filter, input.read(number(reading)), 1))
+  }
+
+  outputs.join(" ")
+}
+
+test "with no feedback, a difference keeps the bits that a subtraction does" {
+  (word, range, expected) = each(
+    (8, "Q13.-5 from -128 to 127", "127 -128 3"),
+    (12, "Q13.-1 from -2048 to 2047", "2047 -2048 50"),
+  )
+  var filter = declare("1 -1 0 0 0", counts().format, Word(word))
+  expect raw_range(filter) == range and raws_for(edit filter, counts(), "4095 0 100") == expected
+
   reading = counts().read(number("7"))
-  expect "{declare("1 -1 0 0 0", counts().format, 8).format}" == "Q14.-6"
-  expect "{reading.sub(reading).limited_to(8).format}" == "Q13.-5"
-  expect declare("0 0 0 -1.9375 0.98828125", audio().format, 8) fails :does_not_fit
+  expect "{reading.sub(reading).limited_to(Word(word)).format}" == "{filter.format}"
+}
+
+test "with no feedback, an output that's never negative has no sign" {
+  input = Input.whole(-100, 0)
+  var filter = declare("-1 0 0 0 0", input.format, 6)
+  expect raw_range(filter) == "UQ7.-1 from 0 to 50"
+  expect raws_for(edit filter, input, "-100 -3") == "50 1"
+}
+
+test "if nothing moves the output from 0, that's its range, however strong the feedback" {
+  faint = Input(number("-0.1"), number("0.1"), resolution: number("1"))
+  (forward, input) = each(("0 0 0", audio()), ("0.01 0 0", faint), ("1 -2 1", faint))
+  var filter = declare("{forward} -1.9375 0.98828125", input.format, 8)
+  expect filter.format.min_raw.is_zero() and filter.format.max_raw.is_zero()
+  expect raws_for(edit filter, input, "0.1 -0.1 0.1") == "0 0 0"
 }
 
 test "an output that's always 0 is still declared" {
