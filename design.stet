@@ -7,6 +7,7 @@ type Design {
   formula: ProofOnly<Formula>,
   coefficients: Coefficients<Fixed>,
   samples: Format,
+  rounding: Rounding,
   // The responses of the coefficients as they're given, and as they're stored.
   given: Response,
   stored: Response,
@@ -22,8 +23,8 @@ type Candidate {
   stored: Response,
   samples: Span,
   range: Span,
-  // The most that rounding takes from the stored recurrence's sum, which is a step or nothing.
-  loss: Integer,
+  // The range of what rounding adds to the stored recurrence's sum.
+  noise: Span,
   // The most by which the stored values can miss obeying the given recurrence.
   missed: Integer,
   // The range of the output's error, in parts of a step.
@@ -41,25 +42,31 @@ type Candidate {
   )
   claim @samples.low.value() == @range_limits().x_low
     and @samples.high.value() == @range_limits().x_high
-  claim @loss.value() == @stored.recurrence.a0.value()
-    or @loss.value() == 0
-      and has_no_finer_term(
-        @design.coefficients, @design.samples.fraction_bits, @fraction_bits, @fraction_bits,
-      )
-  claim @stored.recurrence.is_steady(@samples, @range) or @stored.keeps(@range_limits())
+  claim @design.rounding.is_covered_by(@noise, @stored.recurrence.a0.value())
+    or has_no_finer_term(
+      @design.coefficients, @design.samples.fraction_bits, @fraction_bits, @fraction_bits,
+    )
+  claim @stored.recurrence.is_steady(@samples, @range, @design.rounding)
+    or @stored.keeps(@range_limits())
   claim @given.recurrence.is_miss_bound(
     @missed.value(),
     @stored.recurrence,
     @samples.size(),
     @range.size(),
-    @loss.value(),
+    @noise.size(),
   )
   claim @given.keeps(@error_limits())
 
-fn Design.new(numbers: Coefficients<Number>, samples: Format, word: Word) -> Design
-    fails BadFilter {
+fn Design.new(
+  numbers: Coefficients<Number>,
+  samples: Format,
+  word: Word,
+  rounding: Rounding,
+) -> Design fails BadFilter {
   claim if succeeds {
-    result.formula == Formula.given(numbers) and result.samples == samples
+    result.formula == Formula.given(numbers)
+      and result.samples == samples
+      and result.rounding == rounding
   }
 
   claim if succeeds { are_constants(result.coefficients, numbers, word) }
@@ -83,6 +90,7 @@ fn Design.new(numbers: Coefficients<Number>, samples: Format, word: Word) -> Des
     formula: proof_only(Formula.given(numbers)),
     coefficients,
     samples,
+    rounding,
     given: Response.of(given) else fail :too_slow,
     stored: Response.of(stored) else fail :too_slow,
   }
@@ -167,16 +175,22 @@ fn Design.at(self, fraction_bits: Exponent) -> Candidate {
   exponent = to_exponent(fraction_bits - @samples.fraction_bits)
   (given, stored, samples) = (@given.scaled(exponent), @stored.scaled(exponent), @samples.span())
   sum_bits = sum_fraction_bits(@coefficients, @samples.fraction_bits, fraction_bits)
-  loss = if sum_bits == fraction_bits { Integer.from_int(0) } else { stored.recurrence.a0 }
-  range = if stored.recurrence.has_steady_range(samples) {
-    stored.recurrence.steady_range(samples)
+  noise = if sum_bits == fraction_bits {
+    Span.zero()
   } else {
-    stored.reach(samples, Span(loss.neg(), Integer.from_int(0)))
+    @rounding.noise(stored.recurrence.a0)
+  }
+
+  range = if stored.recurrence.has_steady_range(samples) {
+    stored.recurrence.steady_range(samples, @rounding)
+  } else {
+    stored.reach(samples, noise)
   }
 
   // The output's error obeys the given recurrence. What drives it is the samples' error, and how
   // far the stored values are from obeying that recurrence themselves.
-  missed = given.recurrence.worst_miss(stored.recurrence, samples.most(), range.most(), loss)
+  missed =
+    given.recurrence.worst_miss(stored.recurrence, samples.most(), range.most(), noise.most())
   errors =
     given.reach(Span.within(@samples.error_parts), Span.within(missed.mul_int(parts_per_step)))
 
@@ -187,7 +201,7 @@ fn Design.at(self, fraction_bits: Exponent) -> Candidate {
     Formula.stored(@coefficients),
     exponent,
   )
-  Candidate { design: self, fraction_bits, given, stored, samples, range, loss, missed, errors }
+  Candidate { design: self, fraction_bits, given, stored, samples, range, noise, missed, errors }
 }
 
 // Returns the output's format, with no word limit yet.

@@ -8,6 +8,7 @@ pub type Filter {
   // The coefficients as a device stores them.
   pub readonly coefficients: Coefficients<Fixed>,
   pub readonly sample_format: Format,
+  pub readonly rounding: Rounding,
   // The format of every output.
   pub readonly format: Format,
   pub readonly accumulator: Accumulator,
@@ -19,6 +20,7 @@ pub type Filter {
 }
   claim identical(@coefficients, @chosen.design.coefficients)
     and @sample_format == @chosen.design.samples
+    and @rounding == @chosen.design.rounding
   claim @chosen.describes(@format)
   claim @accumulator.has_room_for(@coefficients, @sample_format, @format)
   claim @chosen.stays_in_range(@past.state())
@@ -55,15 +57,18 @@ BadFilter is Shown {
 
 // Declares a filter that's at rest, for samples of one format. Each coefficient is stored as a
 // constant is under the word limit, and the output gets as many fraction bits as its range allows.
+// Outputs are rounded down, unless `rounding` is `:nearest`.
 pub fn Filter.new(
   coefficients: Coefficients<Number>,
   sample_format: Format,
   word_limit: Word,
+  rounding: Rounding = :down,
 ) -> Filter fails BadFilter {
   claim if succeeds {
     result.given() == Formula.given(coefficients)
       and result.sample_format == sample_format
       and result.format.word_limit == word_limit
+      and result.rounding == rounding
   }
 
   claim if succeeds { are_constants(result.coefficients, coefficients, word_limit) }
@@ -75,7 +80,7 @@ pub fn Filter.new(
     result.exact_past == History.at_rest() and result.stored_past().is_zero()
   }
 
-  design = Design(coefficients, sample_format, word_limit)
+  design = Design(coefficients, sample_format, word_limit, rounding)
   chosen = design.finest_that_fits(word_limit) else fail :does_not_fit
   format = chosen.format().limited_to(word_limit)
   proof rest_stays_in_range(chosen)
@@ -83,6 +88,7 @@ pub fn Filter.new(
   Filter {
     coefficients: design.coefficients,
     sample_format,
+    rounding,
     format,
     accumulator: Accumulator.holding(design.coefficients, sample_format, format),
     chosen,
@@ -114,8 +120,8 @@ fn in_full(format: Format) -> Text {
   "{format} (raw {format.min_raw} to {format.max_raw}, ± {bound}, {limit})"
 }
 
-// Takes the next sample, and returns the next output: the whole sum of stored values, rounded down
-// once. A sample of any other format than the declared one is refused, and changes nothing.
+// Takes the next sample, and returns the next output: the whole sum of stored values, rounded once.
+// A sample of any other format than the declared one is refused, and changes nothing.
 pub fn Filter.feed(edit self, sample: Fixed) -> Fixed fails WrongFormat {
   spec before = old self
 
@@ -125,6 +131,7 @@ pub fn Filter.feed(edit self, sample: Fixed) -> Fixed fails WrongFormat {
   // What the filter reported never changes, and every output has that format.
   claim @format == before.format and @sample_format == before.sample_format
   claim @accumulator == before.accumulator and identical(@coefficients, before.coefficients)
+  claim @rounding == before.rounding
   claim if succeeds { result.format == @format }
 
   // The exact answer comes from the given coefficients and the exact samples.
@@ -136,8 +143,9 @@ pub fn Filter.feed(edit self, sample: Fixed) -> Fixed fails WrongFormat {
 
   // The raw integer comes from the stored ones.
   claim if succeeds {
-    result.is_rounded_down(
-      Formula.stored(@coefficients).output(sample.stored(), before.stored_past())
+    result.is_rounded(
+      Formula.stored(@coefficients).output(sample.stored(), before.stored_past()),
+      @rounding,
     ) and @stored_past() == before.stored_past().after(sample.stored(), result.stored())
   }
 
@@ -146,9 +154,9 @@ pub fn Filter.feed(edit self, sample: Fixed) -> Fixed fails WrongFormat {
   }
 
   recurrence = @chosen.stored.recurrence
-  raw = divide_down(recurrence.sum(sample.raw, @past), recurrence.a0)
+  raw = @rounding.divide(recurrence.sum(sample.raw, @past), recurrence.a0)
   spec past = @past.state()
-  proof output_is_rounded_down(@chosen, @format, sample.raw.value(), past, raw.value())
+  proof output_is_rounded(@chosen, @format, sample.raw.value(), past, raw.value())
   proof output_is_in_range(@chosen, sample.raw.value(), past, raw.value())
   proof output_is_near(@chosen, @exact_past, past, @errors, sample, raw.value())
   output = Fixed {

@@ -29,6 +29,7 @@ import ./integers { divide_down, larger }
 import ./number as numbers { to_exponent }
 import ./recurrence as recurrences { Past, Recurrence, State }
 import ./response as responses { Limits, Response }
+import ./rounding as roundings
 import ./span { Span }
 
 pub type Format = formats.Format
@@ -38,6 +39,7 @@ pub type NotANumber = numbers.NotANumber
 pub type Exponent = numbers.Exponent
 pub type Digits = numbers.Digits
 pub type Coefficients<T> = recurrences.Coefficients<T>
+pub type Rounding = roundings.Rounding
 
 // Only claims use this.
 pub type Fraction = exact.Fraction
@@ -64,6 +66,11 @@ pub spec fn Fixed.stored(self) -> Fraction { @format.number(@raw.value()) }
 // Whether the raw integer is this number, rounded down once to the format's fraction bits.
 pub spec fn Fixed.is_rounded_down(self, full: Fraction) -> Bool {
   @format.stores(full, @raw.value())
+}
+
+// Whether it's this number rounded once, either down or to within half a step.
+pub spec fn Fixed.is_rounded(self, full: Fraction, rounding: Rounding) -> Bool {
+  @format.stores_by(rounding, full, @raw.value())
 }
 
 // Returns the number that's stored, which is `raw` steps.

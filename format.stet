@@ -9,6 +9,7 @@ import big { Integer, power }
 import ./exact { Fraction, whole }
 import ./integers { divide_down, divide_up, larger, smaller }
 import ./number { Exponent, Number, to_exponent }
+import ./rounding as roundings { Rounding }
 import ./span { Span }
 
 // An error bound is counted in these parts of a step, and rounded up to a whole part. Exact bounds
@@ -40,6 +41,14 @@ pub spec fn Format.number(self, raw: Int) -> Fraction { whole(raw).scaled(-@frac
 pub spec fn Format.stores(self, full: Fraction, raw: Int) -> Bool {
   opaque
   full.scaled(@fraction_bits).rounds_down_to(raw)
+}
+
+// The same, for either rounding.
+pub spec fn Format.stores_by(self, rounding: Rounding, full: Fraction, raw: Int) -> Bool {
+  match rounding {
+    :down => @stores(full, raw)
+    :nearest => full.scaled(@fraction_bits).rounds_to(raw)
+  }
 }
 
 // Whether a number of steps is within `error_parts` of a raw integer.

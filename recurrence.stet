@@ -8,6 +8,7 @@ import big { Integer, power }
 import ./exact { Fraction }
 import ./integers { common_multiple, divide_down }
 import ./number { Exponent, Number }
+import ./rounding as roundings { Rounding }
 import ./span { Span }
 
 // The five coefficients of y = b0 x + b1 x1 + b2 x2 - a1 y1 - a2 y2.
@@ -182,24 +183,24 @@ pub fn Recurrence.has_steady_range(self, samples: Span) -> Bool {
   @is_smoother() or not @has_feedback() or @forward_range(samples).most().is_zero()
 }
 
-// Whether the output is in range when the samples' terms and the past outputs are at either end,
-// and those are the furthest that it goes.
-pub spec fn Recurrence.is_steady(self, samples: Span, outputs: Span) -> Bool {
+// Whether the output stays at either end of its range while the samples' terms are at that end of
+// theirs, and no other past takes it further.
+pub spec fn Recurrence.is_steady(self, samples: Span, outputs: Span, rounding: Rounding) -> Bool {
   (low, high) = (outputs.low.value(), outputs.high.value())
   feedback = @a0.value() + @a1.value() + @a2.value()
   (@a1.value() <= 0 and @a2.value() <= 0 or outputs.size() == 0)
-    and @least_forward(samples) - feedback * low >= 0
-    and @greatest_forward(samples) - feedback * high < @a0.value()
+    and rounding.leaves(@least_forward(samples) - feedback * low, @a0.value())
+    and rounding.leaves(@greatest_forward(samples) - feedback * high, @a0.value())
 }
 
 // Returns where the output would settle if the samples' terms stayed at either end of their range,
-// rounded down. The output stays in that even though it's rounded down too.
-pub fn Recurrence.steady_range(self, samples: Span) -> Span {
+// rounded. The output stays in that as long as it's rounded the same way.
+pub fn Recurrence.steady_range(self, samples: Span, rounding: Rounding) -> Span {
   proved require @has_steady_range(samples), @passes_jury()
-  claim @is_steady(samples, result)
+  claim @is_steady(samples, result, rounding)
 
   (forward, feedback) = (@forward_range(samples), @a0.add(@a1).add(@a2))
-  Span(divide_down(forward.low, feedback), divide_down(forward.high, feedback))
+  Span(rounding.divide(forward.low, feedback), rounding.divide(forward.high, feedback))
 }
 
 // Whether `bound` is at least what the differences in the coefficients and the loss can add up to,
@@ -224,7 +225,7 @@ pub spec fn Recurrence.lead(self, mine: Integer, other: Recurrence, theirs: Inte
 }
 
 // Returns the most by which this recurrence's two sides can differ, for whole numbers up to these
-// sizes that obey `other`, apart from losing up to `loss` from its sum.
+// sizes that obey `other`, apart from losing or gaining up to `loss` in its sum.
 pub fn Recurrence.worst_miss(
   self,
   other: Recurrence,

@@ -2,13 +2,13 @@
 
 part of fixed
 
-// The limits of the stored recurrence, whose noise is what rounding loses.
-spec fn range_limits(samples: Format, loss: Integer, range: Span) -> Limits {
+// The limits of the stored recurrence, whose noise is what rounding adds.
+spec fn range_limits(samples: Format, noise: Span, range: Span) -> Limits {
   Limits {
     x_low: min(samples.min_raw.value(), 0),
     x_high: max(samples.max_raw.value(), 0),
-    noise_low: -loss.value(),
-    noise_high: 0,
+    noise_low: noise.low.value(),
+    noise_high: noise.high.value(),
     y_low: range.low.value(),
     y_high: range.high.value(),
   }
@@ -27,7 +27,7 @@ spec fn error_limits(samples: Format, missed: Integer, errors: Span) -> Limits {
   }
 }
 
-spec fn Candidate.range_limits(self) -> Limits { range_limits(@design.samples, @loss, @range) }
+spec fn Candidate.range_limits(self) -> Limits { range_limits(@design.samples, @noise, @range) }
 
 spec fn Candidate.error_limits(self) -> Limits { error_limits(@design.samples, @missed, @errors) }
 
@@ -42,7 +42,7 @@ spec fn Candidate.describes(self, format: Format) -> Bool {
 spec fn Candidate.stays_in_range(self, past: State) -> Bool {
   opaque
   past.is_within(@samples, @range)
-    and (@stored.recurrence.is_steady(@samples, @range)
+    and (@stored.recurrence.is_steady(@samples, @range, @design.rounding)
       or @stored.keeps(@range_limits()) and @stored.is_safe(past, @range_limits()))
 }
 
@@ -54,21 +54,23 @@ proof fn rest_stays_in_range(chosen: Candidate) {
   }
 }
 
-proof fn output_is_rounded_down(chosen: Candidate, format: Format, x: Int, past: State, y: Int) {
+proof fn output_is_rounded(chosen: Candidate, format: Format, x: Int, past: State, y: Int) {
   spec r = chosen.stored.recurrence
   spec samples = chosen.design.samples
   spec stored = chosen.design.coefficients
+  spec rounding = chosen.design.rounding
   spec full =
     Formula.stored(stored).output(samples.number(x), History.stored(past, samples, format))
 
-  require format.fraction_bits == chosen.fraction_bits, 0 <= r.miss(x, past, y) < r.a0.value()
+  require format.fraction_bits == chosen.fraction_bits,
+    rounding.leaves(r.miss(x, past, y), r.a0.value())
 
-  claim format.stores(full, y) and r.miss(x, past, y) <= chosen.loss.value()
+  claim format.stores_by(rounding, full, y) and chosen.noise.holds(-r.miss(x, past, y))
 
   bits = format.fraction_bits
   stored_sum_is_the_formula(r, Formula.stored(stored), samples, format, x, past)
-  ratio_rounds_down(full, format, r.right_side(x, past), r.a0.value(), y)
-  if chosen.loss.value() == 0 {
+  ratio_rounds(full, format, rounding, r.right_side(x, past), r.a0.value(), y)
+  if has_no_finer_term(stored, samples.fraction_bits, bits, bits) {
     sum_is_whole(stored, samples, format, bits, x, past)
     whole_leaves_no_remainder(
       full,
@@ -83,15 +85,16 @@ proof fn output_is_rounded_down(chosen: Candidate, format: Format, x: Int, past:
 
 proof fn output_is_in_range(chosen: Candidate, x: Int, past: State, y: Int) {
   spec r = chosen.stored.recurrence
+  spec rounding = chosen.design.rounding
 
   require chosen.stays_in_range(past), chosen.design.samples.holds(x)
-  require 0 <= r.miss(x, past, y) < r.a0.value(), r.miss(x, past, y) <= chosen.loss.value()
+  require rounding.leaves(r.miss(x, past, y), r.a0.value()), chosen.noise.holds(-r.miss(x, past, y))
 
   claim chosen.range.holds(y) and chosen.stays_in_range(past.after(x, y))
   claim chosen.given.recurrence.miss(x, past, y).abs() <= chosen.missed.value()
 
-  if r.is_steady(chosen.samples, chosen.range) {
-    recurrences.output_stays_steady(r, chosen.samples, chosen.range, x, past, y)
+  if r.is_steady(chosen.samples, chosen.range, rounding) {
+    recurrences.output_stays_steady(r, chosen.samples, chosen.range, rounding, x, past, y)
   } else {
     responses.past_stays_safe(chosen.stored, chosen.range_limits(), x, past, y)
   }
@@ -102,7 +105,7 @@ proof fn output_is_in_range(chosen: Candidate, x: Int, past: State, y: Int) {
     chosen.missed.value(),
     chosen.samples.size(),
     chosen.range.size(),
-    chosen.loss.value(),
+    chosen.noise.size(),
     x,
     past,
     y,

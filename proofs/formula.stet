@@ -193,11 +193,28 @@ proof fn stored_sum_is_the_formula(
   )
 }
 
-proof fn ratio_rounds_down(full: Fraction, format: Format, top: Int, bottom: Int, raw: Int) {
-  require is_ratio(full, format.fraction_bits, top, bottom), is_floor(top, bottom, raw)
-  claim format.stores(full, raw)
+proof fn ratio_rounds(
+  full: Fraction,
+  format: Format,
+  rounding: Rounding,
+  top: Int,
+  bottom: Int,
+  raw: Int,
+) {
+  require is_ratio(full, format.fraction_bits, top, bottom),
+    rounding.leaves(top - raw * bottom, bottom)
+  claim format.stores_by(rounding, full, raw)
 
-  equal_rounds_alike(Fraction { top, bottom }, full.scaled(format.fraction_bits), raw)
+  match rounding {
+    :down => equal_rounds_alike(Fraction { top, bottom }, full.scaled(format.fraction_bits), raw)
+    :nearest =>
+      equal_is_as_nearest(Fraction { top, bottom }, full.scaled(format.fraction_bits), raw)
+  }
+}
+
+proof fn equal_is_as_nearest(x: Fraction, y: Fraction, raw: Int) {
+  require x.equals(y), x.rounds_to(raw)
+  claim y.rounds_to(raw)
 }
 
 // Whether a coefficient, times a value with these fraction bits, has no more than `bits`.
@@ -307,7 +324,7 @@ proof fn whole_leaves_no_remainder(
 ) {
   require is_ratio(full, bits, whole, 1),
     is_ratio(full, bits, top, bottom),
-    is_floor(top, bottom, raw)
+    (top - raw * bottom).abs() < bottom
   claim top == raw * bottom
 
   exact.equals_is_transitive(exact.whole(whole), full.scaled(bits), Fraction { top, bottom })

@@ -6,12 +6,15 @@ pub proof fn output_stays_steady(
   recurrence: Recurrence,
   samples: Span,
   outputs: Span,
+  rounding: Rounding,
   x: Int,
   past: State,
   y: Int,
 ) {
-  require recurrence.is_steady(samples, outputs), samples.holds(x), past.is_within(samples, outputs)
-  require 0 <= recurrence.miss(x, past, y) < recurrence.a0.value()
+  require recurrence.is_steady(samples, outputs, rounding),
+    samples.holds(x),
+    past.is_within(samples, outputs)
+  require rounding.leaves(recurrence.miss(x, past, y), recurrence.a0.value())
   claim outputs.holds(y)
 
   term_is_in_range(recurrence.b0.value(), samples, x)
@@ -31,7 +34,7 @@ pub proof fn product_is_bounded(factor: Int, value: Int, most: Int) {
   claim -(factor.abs() * most) <= factor * value <= factor.abs() * most
 }
 
-// Values that obey the stored recurrence, but for a loss, nearly obey the given one.
+// Values that obey the stored recurrence, but for rounding, nearly obey the given one.
 pub proof fn miss_is_bounded(
   given: Recurrence,
   stored: Recurrence,
@@ -45,7 +48,7 @@ pub proof fn miss_is_bounded(
 ) {
   require given.is_miss_bound(bound, stored, x_most, y_most, loss)
   require x.abs() <= x_most, past.x1.abs() <= x_most, past.x2.abs() <= x_most
-  require past.y1.abs() <= y_most, past.y2.abs() <= y_most, 0 <= stored.miss(x, past, y) <= loss
+  require past.y1.abs() <= y_most, past.y2.abs() <= y_most, stored.miss(x, past, y).abs() <= loss
   claim -bound <= given.miss(x, past, y) <= bound
 
   b0 = given.lead(given.b0, stored, stored.b0)

@@ -2,7 +2,7 @@
 // fractions, and adds up its impulse responses in floats.
 
 import big { Integer }
-import fixed { BadFilter, Coefficients, Filter, Fixed, Format, Input, Number, Word }
+import fixed { BadFilter, Coefficients, Filter, Fixed, Format, Input, Number, Rounding, Word }
 import ./model { Ratio, power_of, ratio }
 
 type Limit = u8 where 1 <= it <= 36
@@ -22,6 +22,7 @@ data Declared {
   is_whole: Bool,
   point: i8,
   limit: Limit,
+  rounding: Rounding,
 }
 
 // In the order b0, b1, b2, a1, a2.
@@ -56,7 +57,19 @@ fn Declared.samples(self) -> Format { @sample(0).0.format }
 
 fn Declared.filter(self) -> Filter {
   [b0, b1, b2, a1, a2] = @given().map(given => given.number()) else panic("there are five")
-  Filter(Coefficients { b0, b1, b2, a1, a2 }, @samples(), Word(@limit))
+  Filter(Coefficients { b0, b1, b2, a1, a2 }, @samples(), Word(@limit), @rounding)
+}
+
+// Returns the raw integer that an output with this many fraction bits has for a sum.
+fn Declared.rounded(self, sum: Ratio, fraction_bits: Int) -> Integer {
+  below = sum.raw(fraction_bits)
+  rest = sum.mul(power_of(2, fraction_bits)).sub(Ratio.of(Number.from_integer(below)))
+  if @rounding is :down or rest.is_below(ratio(1, 2)) { below } else { below.add_int(1) }
+}
+
+// Returns the steps that rounding is allowed to lose, and to gain.
+fn Declared.allowance(self) -> (F64, F64) {
+  if @rounding is :down { (1.0, 0.0) } else { (0.5, 0.5) }
 }
 
 // Returns the five terms, from x, x1, x2, y1 and y2.
@@ -79,7 +92,7 @@ fn holds(format: Format, raw: Integer) -> Bool {
   format.min_raw.compare(raw) <= 0 and raw.compare(format.max_raw) <= 0
 }
 
-test "each output is the whole sum rounded down, in range, and near its exact answer" (
+test "each output is the whole sum rounded once, in range, and near its exact answer" (
   declared: Declared,
   readings: [u8; 24],
   only_ends: Bool,
@@ -97,7 +110,7 @@ test "each output is the whole sum rounded down, in range, and near its exact an
     output = filter.feed(sample)
     answer = total(terms(given, exact))
     expect output.format == format and holds(format, output.raw)
-    expect output.raw == total(terms(stored, values)).raw(format.fraction_bits)
+    expect output.raw == declared.rounded(total(terms(stored, values)), format.fraction_bits)
     expect not Ratio.of(output.error_bound()).is_below(answer.sub(Ratio.of(output.value())).abs())
 
     values = [ratio(0), values[0], values[1], Ratio.of(output.value()), values[3]]
@@ -163,17 +176,18 @@ fn Declared.needed_range(self, fraction_bits: Int) -> (F64, F64) {
   steps = F64(2).powi(fraction_bits)
   low = min(float(@samples().min_value()), 0.0) * steps
   high = max(float(@samples().max_value()), 0.0) * steps
+  (lost, gained) = @allowance()
   (
-    low * filter.up - high * filter.down - feedback.up,
-    high * filter.up - low * filter.down + feedback.down,
+    low * filter.up - high * filter.down - lost * feedback.up - gained * feedback.down,
+    high * filter.up - low * filter.down + lost * feedback.down + gained * feedback.up,
   )
 }
 
 // Returns the range of these numbers and 0, once they're rounded as an output is.
-fn rounded_range(ends: [Ratio], fraction_bits: Int) -> (Integer, Integer) {
+fn Declared.rounded_range(self, ends: [Ratio], fraction_bits: Int) -> (Integer, Integer) {
   var low = Integer.from_int(0), high = Integer.from_int(0)
   for end in ends {
-    raw = end.raw(fraction_bits)
+    raw = @rounded(end, fraction_bits)
     if raw.compare(low) < 0 { low = raw }
     if raw.compare(high) > 0 { high = raw }
   }
@@ -185,19 +199,19 @@ fn rounded_range(ends: [Ratio], fraction_bits: Int) -> (Integer, Integer) {
 fn Declared.exact_range(self, fraction_bits: Int) -> (Integer, Integer)? {
   stored = @stored().map(each => Ratio.of(each.value()))
   ends = [Ratio.of(@samples().min_value()), Ratio.of(@samples().max_value()), ratio(0)]
-  if @is_always_zero() { return rounded_range([], fraction_bits) }
+  if @is_always_zero() { return @rounded_range([], fraction_bits) }
   if not @has_feedback() {
     var sums: List<Ratio> = [ratio(0)]
     for b in stored[..3] {
       sums = sums.flat_map(sum => ends.map(x => sum.add(b.mul(x))))
     }
 
-    return rounded_range(sums, fraction_bits)
+    return @rounded_range(sums, fraction_bits)
   }
 
   if not @is_smoother() { return none }
   gain = total(stored[..3]).div(total(stored[3..]).add(ratio(1)))
-  rounded_range(ends.map(end => end.mul(gain)), fraction_bits)
+  @rounded_range(ends.map(end => end.mul(gain)), fraction_bits)
 }
 
 fn Declared.is_always_zero(self) -> Bool {
@@ -257,7 +271,7 @@ fn largest_size(format: Format) -> F64 {
 
 test "the bound is at most 1% above the samples' share and the losses' share" (declared: Declared) {
   format = declared.filter().format catch _ { return }
-  var loss = float(format.step())
+  var loss = float(format.step()) * declared.allowance().0
   for at, stored in declared.stored() {
     size = largest_size(if at < 3 { declared.samples() } else { format })
     loss += float(declared.given()[at].sub(Ratio.of(stored.value())).abs().number()) * size

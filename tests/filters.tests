@@ -1,10 +1,10 @@
 // Declared filters, as a user meets them.
 
 import big { Integer }
-import fixed { Coefficients, Filter, Fixed, Format, Input, Word, WrongFormat, number }
+import fixed { Coefficients, Filter, Fixed, Format, Input, Number, Word, WrongFormat, number }
 
 pub const low_pass = "0.020083 0.040167 0.020083 -1.561018 0.641352"
-const smoother = "1/8 0 0 -7/8 0"
+pub const smoother = "1/8 0 0 -7/8 0"
 
 pub fn audio() -> Input {
   Input(number("-1"), number("0.9999"), resolution: number("1/32768"), word_limit: 16)
@@ -13,16 +13,20 @@ pub fn audio() -> Input {
 pub fn counts() -> Input { Input.whole(0, 4095, word_limit: 16) }
 
 // The coefficients are in the order b0, b1, b2, a1, a2.
-pub fn declare(coefficients: Str, samples: Format, word: Word = 16) -> Filter {
+pub fn parse(coefficients: Str) -> Coefficients<Number> {
   [b0, b1, b2, a1, a2] = coefficients.words().map(text => number(text)) else panic("it takes five")
-  Filter(Coefficients { b0, b1, b2, a1, a2 }, samples, word_limit: word)
+  Coefficients { b0, b1, b2, a1, a2 }
 }
 
-fn has_bound_up_to(filter: Filter, most: Str) -> Bool {
+pub fn declare(coefficients: Str, samples: Format, word: Word = 16) -> Filter {
+  Filter(parse(coefficients), samples, word_limit: word)
+}
+
+pub fn has_bound_up_to(filter: Filter, most: Str) -> Bool {
   filter.error_bound().compare(number(most)) <= 0
 }
 
-fn raw_range(filter: Filter) -> Text {
+pub fn raw_range(filter: Filter) -> Text {
   "{filter.format} from {filter.format.min_raw} to {filter.format.max_raw}"
 }
 
@@ -87,14 +91,14 @@ test "a refusal gives the first reason that applies" {
 }
 
 // Feeds the filter one sample this many times, and returns the last output's raw integer.
-fn last_raw(edit filter: Filter, sample: Fixed, times: Int) -> Text {
+pub fn last_raw(edit filter: Filter, sample: Fixed, times: Int) -> Text {
   for _ in 1..times { _ = filter.feed(sample) }
   output = filter.feed(sample)
   expect output.format == filter.format
   "{output.raw}"
 }
 
-fn raws(edit filter: Filter, sample: Fixed, times: Int) -> Text {
+pub fn raws(edit filter: Filter, sample: Fixed, times: Int) -> Text {
   var outputs = List<Text>()
   for _ in 0..times { outputs.push(last_raw(edit filter, sample, 1)) }
   outputs.join(" ")
@@ -220,7 +224,7 @@ test "the README's code for a device gives the low-pass's raw integers" (samples
 }
 
 // Feeds the filter each of these readings, and returns the outputs' raw integers.
-fn raws_for(edit filter: Filter, input: Input, readings: Str) -> Text {
+pub fn raws_for(edit filter: Filter, input: Input, readings: Str) -> Text {
   var outputs = List<Text>()
   for reading in readings.words() {
     outputs.push(last_raw(edit filter, input.read(number(reading)), 1))
