@@ -21,12 +21,14 @@ pub Accumulator is Shown {
 }
 
 // Returns the narrowest accumulator that holds any partial sum of the terms, taken as unrelated.
+// Half a step counts as one of them if the output is rounded to the nearest.
 fn Accumulator.holding(
   stored: Coefficients<Fixed>,
   samples: Format,
   output: Format,
+  rounding: Rounding,
 ) -> Accumulator {
-  claim result.has_room_for(stored, samples, output)
+  claim result.has_room_for(stored, samples, output, rounding)
 
   fraction_bits = sum_fraction_bits(stored, samples.fraction_bits, output.fraction_bits)
   forward = term_range(stored.b0, samples, fraction_bits)
@@ -34,7 +36,20 @@ fn Accumulator.holding(
     .plus(term_range(stored.b2, samples, fraction_bits))
   feedback =
     term_range(stored.a1, output, fraction_bits).plus(term_range(stored.a2, output, fraction_bits))
-  Accumulator { bits: forward.plus(feedback.negated()).signed_bits(), fraction_bits }
+  sums = forward.plus(feedback.negated())
+    .with_term(added_before(fraction_bits - output.fraction_bits, rounding))
+  Accumulator { bits: sums.signed_bits(), fraction_bits }
+}
+
+// Returns what a device adds to the sum before it shifts this many bits out.
+fn added_before(shift: Int, rounding: Rounding) -> Integer {
+  claim result.value() == half_step(shift, rounding)
+
+  if rounding is :nearest and shift > 0 {
+    Integer.from_int(1).shl(shift - 1)
+  } else {
+    Integer.from_int(0)
+  }
 }
 
 // Returns the fraction bits of the finest term whose coefficient isn't 0, given those of the

@@ -4,7 +4,7 @@ fn accumulator_for(coefficients: Str, low: Int, high: Int) -> Text {
   [b0, b1, b2, a1, a2] =
     coefficients.words().map(word => Fixed.constant(number(word), 8)) else panic("it takes five")
   output = Format.whole(-16, 15).times_power_of_two(-2)
-  "{Accumulator.holding(Coefficients { b0, b1, b2, a1, a2 }, Format.whole(low, high), output)}"
+  "{Accumulator.holding(Coefficients { b0, b1, b2, a1, a2 }, Format.whole(low, high), output, :down)}"
 }
 
 test accumulator_for {

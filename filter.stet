@@ -22,7 +22,7 @@ pub type Filter {
     and @sample_format == @chosen.design.samples
     and @rounding == @chosen.design.rounding
   claim @chosen.describes(@format)
-  claim @accumulator.has_room_for(@coefficients, @sample_format, @format)
+  claim @accumulator.has_room_for(@coefficients, @sample_format, @format, @rounding)
   claim @chosen.stays_in_range(@past.state())
   claim @chosen.stays_near(@exact_past, @past.state(), @errors)
 
@@ -39,6 +39,11 @@ pub spec fn Filter.partial_sum(self, sample: Fixed, is_added: Coefficients<Bool>
   x = sample.format.number(if is_added.b0 { sample.raw.value() } else { 0 })
   past = History.stored(@past.state().only(is_added), @sample_format, @format)
   Formula.stored(@coefficients).output(x, past)
+}
+
+// Whether a device has to add half an output step before it shifts the sum, for claims.
+pub spec fn Filter.adds_half_a_step(self) -> Bool {
+  @rounding is :nearest and @accumulator.fraction_bits > @format.fraction_bits
 }
 
 // If several apply, it's the first.
@@ -90,7 +95,7 @@ pub fn Filter.new(
     sample_format,
     rounding,
     format,
-    accumulator: Accumulator.holding(design.coefficients, sample_format, format),
+    accumulator: Accumulator.holding(design.coefficients, sample_format, format, rounding),
     chosen,
     past: Past.at_rest(),
     exact_past: proof_only(History.at_rest()),

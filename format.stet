@@ -37,6 +37,8 @@ pub spec fn Format.holds(self, raw: Int) -> Bool { @min_raw.value() <= raw <= @m
 // The number that a raw integer stands for.
 pub spec fn Format.number(self, raw: Int) -> Fraction { whole(raw).scaled(-@fraction_bits) }
 
+pub spec fn Format.half_step(self) -> Fraction { whole(1).scaled(-@fraction_bits - 1) }
+
 // Whether `raw` is what this format stores for a number, by rounding it down.
 pub spec fn Format.stores(self, full: Fraction, raw: Int) -> Bool {
   opaque

@@ -53,14 +53,21 @@ pub proof fn no_value_is_nearer_than_a_constant(value: Number, word: Word, other
 }
 
 // Whatever a filter has been fed, its accumulator holds any of the next output's terms added up,
-// and loses none of their bits. So a device may add them in any order.
+// and loses none of their bits. That's with or without the half step that rounds to the nearest. So
+// a device may add them in any order.
 pub proof fn the_accumulator_never_overflows(
   filter: Filter,
   sample: Fixed,
   is_added: Coefficients<Bool>,
 ) {
+  spec sum = filter.partial_sum(sample, is_added)
+
   require sample.format == filter.sample_format
-  claim filter.accumulator.holds(filter.partial_sum(sample, is_added))
+
+  claim filter.accumulator.holds(sum)
+  claim if filter.adds_half_a_step() {
+    filter.accumulator.holds(sum.plus(filter.format.half_step()))
+  }
 
   fixed.partial_sum_is_held(filter, sample, is_added)
 }

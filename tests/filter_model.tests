@@ -92,6 +92,22 @@ fn holds(format: Format, raw: Integer) -> Bool {
   format.min_raw.compare(raw) <= 0 and raw.compare(format.max_raw) <= 0
 }
 
+// Follows the README's steps from the whole sum to the output.
+fn on_a_device(filter: Filter, sum: Ratio) -> Integer {
+  shift = filter.accumulator.fraction_bits - filter.format.fraction_bits
+  var register = sum.raw(filter.accumulator.fraction_bits)
+  if filter.rounding is :nearest and shift > 0 {
+    register = register.add(Integer.from_int(1).shl(shift - 1))
+  }
+
+  expect signed_bits(register) <= filter.accumulator.bits
+  register.shr(shift)
+}
+
+fn signed_bits(raw: Integer) -> Int {
+  1 + (if raw.negative { raw.bit_not() } else { raw }).magnitude.bit_length()
+}
+
 test "each output is the whole sum rounded once, in range, and near its exact answer" (
   declared: Declared,
   readings: [u8; 24],
@@ -110,7 +126,9 @@ test "each output is the whole sum rounded once, in range, and near its exact an
     output = filter.feed(sample)
     answer = total(terms(given, exact))
     expect output.format == format and holds(format, output.raw)
-    expect output.raw == declared.rounded(total(terms(stored, values)), format.fraction_bits)
+    sum = total(terms(stored, values))
+    expect output.raw == declared.rounded(sum, format.fraction_bits)
+    expect output.raw == on_a_device(filter, sum)
     expect not Ratio.of(output.error_bound()).is_below(answer.sub(Ratio.of(output.value())).abs())
 
     values = [ratio(0), values[0], values[1], Ratio.of(output.value()), values[3]]
@@ -145,9 +163,13 @@ test "the accumulator just holds every partial sum" (declared: Declared) {
     sums = sums + sums.map(sum => sum.add(low)) + sums.map(sum => sum.add(high))
   }
 
-  needed = sums
-    .map(sum => sum.raw(fraction_bits))
-    .map(raw => 1 + (if raw.negative { raw.bit_not() } else { raw }).magnitude.bit_length())
+  // So is the half step, if there are bits to shift out.
+  if declared.rounding is :nearest and fraction_bits > filter.format.fraction_bits {
+    half = Ratio.of(filter.format.step()).mul(ratio(1, 2))
+    sums = sums + sums.map(sum => sum.add(half))
+  }
+
+  needed = sums.map(sum => signed_bits(sum.raw(fraction_bits)))
   expect needed.max() == filter.accumulator.bits
 }
 

@@ -72,6 +72,15 @@ test copy_in_8_bits {
   -1, 1000 => "Q11.-3 from -1 to 125, UQ10.-2 from 0 to 250"
 }
 
+test "the accumulator has room for the half step, if there's a shift to add it before" {
+  // The whole sum is at most 127, and half a step of 2 takes it past 8 bits.
+  samples = Input.whole(0, 127).format
+  expect "{declare("1 0 0 0 0", samples, 6).accumulator}" == "Q8.0"
+  expect "{nearest("1 0 0 0 0", samples, 6).accumulator}" == "Q9.0"
+  expect "{nearest("1 0 0 0 0", samples, 7).accumulator}" == "Q8.0"
+  expect "{nearest("0 0 0 0 0", samples).accumulator}" == "Q1.0"
+}
+
 test "a filter that takes the offset out of counts stops short of 0" {
   var filter = nearest("1 -1 0 -0.995 0", counts().format)
   full = counts().read(number("4095"))
