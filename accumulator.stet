@@ -36,20 +36,20 @@ fn Accumulator.holding(
     .plus(term_range(stored.b2, samples, fraction_bits))
   feedback =
     term_range(stored.a1, output, fraction_bits).plus(term_range(stored.a2, output, fraction_bits))
-  sums = forward.plus(feedback.negated())
-    .with_term(added_before(fraction_bits - output.fraction_bits, rounding))
-  Accumulator { bits: sums.signed_bits(), fraction_bits }
+  half = added_to_round(fraction_bits, output, rounding)
+  Accumulator {
+    bits: forward.plus(feedback.negated()).with_term(half).signed_bits(),
+    fraction_bits,
+  }
 }
 
-// Returns what a device adds to the sum before it shifts this many bits out.
-fn added_before(shift: Int, rounding: Rounding) -> Integer {
-  claim result.value() == half_step(shift, rounding)
+// Returns what a device adds to a sum with these fraction bits, before it shifts to the output's.
+fn added_to_round(fraction_bits: Exponent, output: Format, rounding: Rounding) -> Integer {
+  claim result.value() == half_step(fraction_bits - output.fraction_bits, rounding)
 
-  if rounding is :nearest and shift > 0 {
-    Integer.from_int(1).shl(shift - 1)
-  } else {
-    Integer.from_int(0)
-  }
+  shift = fraction_bits - output.fraction_bits
+  if rounding is :down or shift <= 0 { return Integer.from_int(0) }
+  Integer.from_int(1).shl(shift - 1)
 }
 
 // Returns the fraction bits of the finest term whose coefficient isn't 0, given those of the

@@ -164,7 +164,7 @@ pub fn Recurrence.forward_range(self, samples: Span) -> Span {
   claim result.low.value() == @least_forward(samples)
   claim result.high.value() == @greatest_forward(samples)
 
-  samples.weighted_by(Span.zero().with_term(@b0).with_term(@b1).with_term(@b2))
+  samples.times(@b0).plus(samples.times(@b1)).plus(samples.times(@b2))
 }
 
 pub spec fn Recurrence.least_forward(self, samples: Span) -> Int {

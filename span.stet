@@ -75,3 +75,11 @@ pub fn Span.weighted_by(self, weights: Span) -> Span {
     high: weights.high.mul(@high).add(weights.low.mul(@low)),
   }
 }
+
+// Returns the range of a weight times a value in this range.
+pub fn Span.times(self, weight: Integer) -> Span {
+  claim result.low.value() == weight.value() * @worst_for(weight.value())
+  claim result.high.value() == weight.value() * @best_for(weight.value())
+
+  @weighted_by(Span.zero().with_term(weight))
+}
