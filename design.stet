@@ -143,10 +143,15 @@ fn Design.finest_that_fits(self, word: Word) -> Candidate? {
       and formats.fits(chosen.range.low.value(), chosen.range.high.value(), word)
   }
 
+  claim if result is some(chosen) { chosen.has_no_spare_range() }
+  claim if @is_silent() { result is not none }
+
   // By the last of these the samples move the output by a mere part of a step, so if its range
   // still doesn't fit, that's down to rounding, which takes as many steps at any binary point.
   finest = @finest_to_try(word)
   for fewer in 0..=word + 64 {
+    invariant fewer == 0 or not @is_silent()
+
     candidate = @at(to_exponent(finest - fewer))
     if candidate.format().excess_bits(word) == 0 { return candidate }
   }
@@ -170,7 +175,8 @@ fn Design.finest_to_try(self, word: Word) -> Exponent {
 }
 
 fn Design.at(self, fraction_bits: Exponent) -> Candidate {
-  claim identical(result.design, self)
+  claim identical(result.design, self) and result.fraction_bits == fraction_bits
+  claim result.has_no_spare_range()
 
   exponent = to_exponent(fraction_bits - @samples.fraction_bits)
   (given, stored, samples) = (@given.scaled(exponent), @stored.scaled(exponent), @samples.span())
@@ -201,6 +207,7 @@ fn Design.at(self, fraction_bits: Exponent) -> Candidate {
     Formula.stored(@coefficients),
     exponent,
   )
+  proof steady_range_is_tight(self, stored.recurrence, samples, range, fraction_bits)
   Candidate { design: self, fraction_bits, given, stored, samples, range, noise, missed, errors }
 }
 

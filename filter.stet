@@ -46,6 +46,12 @@ pub spec fn Filter.adds_half_a_step(self) -> Bool {
   @rounding is :nearest and @accumulator.fraction_bits > @format.fraction_bits
 }
 
+// The least and the greatest whole sum with no feedback, rounded as an output with this many
+// fraction bits would be, for claims.
+pub spec fn Filter.rounded_sums(self, fraction_bits: Int) -> (Int, Int) {
+  @chosen.design.rounded_sums(fraction_bits)
+}
+
 // If several apply, it's the first.
 pub type BadFilter = unstable | unstable_once_stored | too_slow | does_not_fit
 
@@ -80,12 +86,26 @@ pub fn Filter.new(
   claim (fails :unstable) == not Formula.given(coefficients).is_stable()
   claim if succeeds { Formula.stored(result.coefficients).is_stable() }
 
+  // With no feedback, or nothing to feed back, the range has no allowance for rounding.
+  claim if succeeds and not Formula.stored(result.coefficients).has_feedback() {
+    (result.format.min_raw.value(), result.format.max_raw.value())
+      == result.rounded_sums(result.format.fraction_bits)
+  }
+
+  claim if Formula.given(coefficients).is_silent_on(sample_format) {
+    not (fails :does_not_fit)
+      and if succeeds {
+        result.format.min_raw.value() == 0 and result.format.max_raw.value() == 0
+      }
+  }
+
   // It starts at rest.
   claim if succeeds {
     result.exact_past == History.at_rest() and result.stored_past().is_zero()
   }
 
   design = Design(coefficients, sample_format, word_limit, rounding)
+  proof silence_is_stored(design.coefficients, coefficients, word_limit, sample_format)
   chosen = design.finest_that_fits(word_limit) else fail :does_not_fit
   format = chosen.format().limited_to(word_limit)
   proof rest_stays_in_range(chosen)

@@ -16,6 +16,7 @@ part proofs/constants
 part proofs/division
 part proofs/filter
 part proofs/formula
+part proofs/no_feedback
 part proofs/operations
 part proofs/ranges
 part proofs/rounding

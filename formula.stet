@@ -39,6 +39,33 @@ pub spec fn Formula.output(self, x: Fraction, past: History) -> Fraction {
   forward.minus(@a1.times(past.y1)).minus(@a2.times(past.y2))
 }
 
+pub spec fn Formula.has_feedback(self) -> Bool { @a1.top != 0 or @a2.top != 0 }
+
+// Whether every b is 0, or the samples are always stored as 0.
+pub spec fn Formula.is_silent_on(self, samples: Format) -> Bool {
+  @b0.top == 0 and @b1.top == 0 and @b2.top == 0
+    or samples.min_raw.value() == 0 and samples.max_raw.value() == 0
+}
+
+// The least and the greatest whole sum with no feedback, from samples in their range or 0.
+pub spec fn Formula.least_sum(self, samples: Format) -> Fraction {
+  opaque
+  @sum_at_ends(samples, min(samples.min_raw.value(), 0), max(samples.max_raw.value(), 0))
+}
+
+pub spec fn Formula.greatest_sum(self, samples: Format) -> Fraction {
+  opaque
+  @sum_at_ends(samples, max(samples.max_raw.value(), 0), min(samples.min_raw.value(), 0))
+}
+
+// The sum if each sample is `along`, or `against` where its coefficient is negative.
+spec fn Formula.sum_at_ends(self, samples: Format, along: Int, against: Int) -> Fraction {
+  x = samples.number(if @b0.top < 0 { against } else { along })
+  x1 = samples.number(if @b1.top < 0 { against } else { along })
+  x2 = samples.number(if @b2.top < 0 { against } else { along })
+  @output(x, History { ..History.at_rest(), x1, x2 })
+}
+
 pub spec fn History.at_rest() -> History {
   zero = exact.whole(0)
   History { x1: zero, x2: zero, y1: zero, y2: zero }

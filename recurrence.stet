@@ -198,6 +198,7 @@ pub spec fn Recurrence.is_steady(self, samples: Span, outputs: Span, rounding: R
 pub fn Recurrence.steady_range(self, samples: Span, rounding: Rounding) -> Span {
   proved require @has_steady_range(samples), @passes_jury()
   claim @is_steady(samples, result, rounding)
+  claim if @least_forward(samples) == 0 and @greatest_forward(samples) == 0 { result.size() == 0 }
 
   (forward, feedback) = (@forward_range(samples), @a0.add(@a1).add(@a2))
   Span(rounding.divide(forward.low, feedback), rounding.divide(forward.high, feedback))

@@ -3,11 +3,20 @@
 must only panic explicitly
 
 import big { Integer }
+import ./exact { Fraction }
 import ./integers { divide_down }
 import ./span { Span }
 
 // With `nearest`, a sum that's halfway between two steps goes to the larger.
 pub type Rounding = down | nearest
+
+// A number of steps, rounded to a whole one.
+pub spec fn Rounding.applied_to(self, steps: Fraction) -> Int {
+  match self {
+    :down => steps.top.floor_div(steps.bottom)
+    :nearest => steps.nearest()
+  }
+}
 
 // What's added to a dividend before it's divided and rounded down.
 internal spec fn Rounding.offset(self, divisor: Int) -> Int {

@@ -1,0 +1,199 @@
+// Why a filter with no feedback, or nothing to feed back, has no more range than it needs.
+
+part of fixed
+
+spec fn Design.has_feedback(self) -> Bool { Formula.stored(@coefficients).has_feedback() }
+
+spec fn Design.is_silent(self) -> Bool { Formula.stored(@coefficients).is_silent_on(@samples) }
+
+spec fn Design.rounded_sums(self, bits: Int) -> (Int, Int) {
+  opaque
+  formula = Formula.stored(@coefficients)
+  (
+    @rounding.applied_to(formula.least_sum(@samples).scaled(bits)),
+    @rounding.applied_to(formula.greatest_sum(@samples).scaled(bits)),
+  )
+}
+
+spec fn Design.needs_all_of(self, range: Span, bits: Int) -> Bool {
+  (@has_feedback() or (range.low.value(), range.high.value()) == @rounded_sums(bits))
+    and (not @is_silent() or range.size() == 0)
+}
+
+spec fn Candidate.has_no_spare_range(self) -> Bool { @design.needs_all_of(@range, @fraction_bits) }
+
+spec fn is_span_of(span: Span, samples: Format) -> Bool {
+  span.low.value() == min(samples.min_raw.value(), 0)
+    and span.high.value() == max(samples.max_raw.value(), 0)
+}
+
+proof fn silence_is_stored(
+  stored: Coefficients<Fixed>,
+  numbers: Coefficients<Number>,
+  word: Word,
+  samples: Format,
+) {
+  require are_constants(stored, numbers, word)
+  claim if Formula.given(numbers).is_silent_on(samples) {
+    Formula.stored(stored).is_silent_on(samples)
+  }
+
+  zero_is_stored(stored.b0, numbers.b0, word)
+  zero_is_stored(stored.b1, numbers.b1, word)
+  zero_is_stored(stored.b2, numbers.b2, word)
+}
+
+proof fn zero_is_stored(stored: Fixed, number: Number, word: Word) {
+  require is_constant(stored, number, word)
+  claim if number.exact().top == 0 { stored.stored().top == 0 }
+}
+
+proof fn ratio_has_sign(x: Fraction, bits: Int, top: Int, bottom: Int) {
+  require is_ratio(x, bits, top, bottom)
+  claim (x.top < 0) == (top < 0) and (x.top == 0) == (top == 0)
+}
+
+proof fn signs_are_shared(r: Recurrence, formula: Formula, exponent: Int) {
+  require stands_for(r, formula, exponent)
+
+  claim formula.has_feedback() == r.has_feedback()
+  claim (formula.b0.top < 0) == (r.b0.value() < 0) and (formula.b0.top == 0) == (r.b0.value() == 0)
+  claim (formula.b1.top < 0) == (r.b1.value() < 0) and (formula.b1.top == 0) == (r.b1.value() == 0)
+  claim (formula.b2.top < 0) == (r.b2.value() < 0) and (formula.b2.top == 0) == (r.b2.value() == 0)
+
+  ratio_has_sign(formula.b0, exponent, r.b0.value(), r.a0.value())
+  ratio_has_sign(formula.b1, exponent, r.b1.value(), r.a0.value())
+  ratio_has_sign(formula.b2, exponent, r.b2.value(), r.a0.value())
+  ratio_has_sign(formula.a1, 0, r.a1.value(), r.a0.value())
+  ratio_has_sign(formula.a2, 0, r.a2.value(), r.a0.value())
+}
+
+proof fn raw_is_ratio(format: Format, raw: Int) {
+  claim is_ratio(format.number(raw), format.fraction_bits, raw, 1)
+}
+
+proof fn sum_at_ends_is_ratio(
+  r: Recurrence,
+  formula: Formula,
+  samples: Format,
+  bits: Int,
+  along: Int,
+  against: Int,
+) {
+  spec x = if r.b0.value() < 0 { against } else { along }
+  spec x1 = if r.b1.value() < 0 { against } else { along }
+  spec x2 = if r.b2.value() < 0 { against } else { along }
+
+  require stands_for(r, formula, bits - samples.fraction_bits)
+
+  claim is_ratio(
+    formula.sum_at_ends(samples, along, against),
+    bits,
+    r.b0.value() * x + r.b1.value() * x1 + r.b2.value() * x2,
+    r.a0.value(),
+  )
+
+  signs_are_shared(r, formula, bits - samples.fraction_bits)
+  raw_is_ratio(samples, x)
+  raw_is_ratio(samples, x1)
+  raw_is_ratio(samples, x2)
+  prove is_ratio(exact.whole(0), bits, 0, 1)
+  past = History { ..History.at_rest(), x1: samples.number(x1), x2: samples.number(x2) }
+  sum_is_the_formula(
+    r,
+    formula,
+    samples.fraction_bits,
+    bits,
+    samples.number(x),
+    x,
+    past,
+    State { x1, x2 },
+    1,
+  )
+}
+
+proof fn forward_range_is_the_sums(
+  r: Recurrence,
+  formula: Formula,
+  samples: Format,
+  span: Span,
+  bits: Int,
+) {
+  require stands_for(r, formula, bits - samples.fraction_bits), is_span_of(span, samples)
+
+  claim is_ratio(formula.least_sum(samples), bits, r.least_forward(span), r.a0.value())
+  claim is_ratio(formula.greatest_sum(samples), bits, r.greatest_forward(span), r.a0.value())
+
+  sum_at_ends_is_ratio(r, formula, samples, bits, span.low.value(), span.high.value())
+  sum_at_ends_is_ratio(r, formula, samples, bits, span.high.value(), span.low.value())
+  unfold formula.least_sum(samples)
+  unfold formula.greatest_sum(samples)
+}
+
+proof fn ratio_rounds_to(
+  x: Fraction,
+  bits: Int,
+  rounding: Rounding,
+  top: Int,
+  bottom: Int,
+  raw: Int,
+) {
+  require is_ratio(x, bits, top, bottom), rounding.leaves(top - raw * bottom, bottom)
+  claim rounding.applied_to(x.scaled(bits)) == raw
+
+  match rounding {
+    :down => {
+      equal_rounds_alike(Fraction { top, bottom }, x.scaled(bits), raw)
+      floor_is_unique(x.scaled(bits), raw)
+    }
+    :nearest => {
+      equal_is_as_nearest(Fraction { top, bottom }, x.scaled(bits), raw)
+      exact.nearest_is_unique(x.scaled(bits), raw)
+    }
+  }
+}
+
+proof fn floor_is_unique(x: Fraction, raw: Int) {
+  require x.rounds_down_to(raw)
+  claim x.top.floor_div(x.bottom) == raw
+}
+
+proof fn steady_range_is_tight(
+  design: Design,
+  r: Recurrence,
+  samples: Span,
+  range: Span,
+  bits: Int,
+) {
+  spec formula = Formula.stored(design.coefficients)
+  spec (least, greatest) = (r.least_forward(samples), r.greatest_forward(samples))
+
+  require stands_for(r, formula, bits - design.samples.fraction_bits),
+    is_span_of(samples, design.samples)
+  require r.has_feedback() or r.is_steady(samples, range, design.rounding)
+  require least != 0 or greatest != 0 or range.size() == 0
+
+  claim design.needs_all_of(range, bits)
+
+  signs_are_shared(r, formula, bits - design.samples.fraction_bits)
+  if not r.has_feedback() {
+    forward_range_is_the_sums(r, formula, design.samples, samples, bits)
+    ratio_rounds_to(
+      formula.least_sum(design.samples),
+      bits,
+      design.rounding,
+      least,
+      r.a0.value(),
+      range.low.value(),
+    )
+    ratio_rounds_to(
+      formula.greatest_sum(design.samples),
+      bits,
+      design.rounding,
+      greatest,
+      r.a0.value(),
+      range.high.value(),
+    )
+    unfold design.rounded_sums(bits)
+  }
+}
