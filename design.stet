@@ -143,7 +143,10 @@ fn Design.finest_that_fits(self, word: Word) -> Candidate? {
       and formats.fits(chosen.range.low.value(), chosen.range.high.value(), word)
   }
 
-  claim if result is some(chosen) { chosen.has_no_spare_range() }
+  claim if result is some(chosen) {
+    chosen.has_no_spare_range() and @has_no_room_past(chosen.fraction_bits, word)
+  }
+
   claim if @is_silent() { result is not none }
 
   // By the last of these the samples move the output by a mere part of a step, so if its range
@@ -151,6 +154,7 @@ fn Design.finest_that_fits(self, word: Word) -> Candidate? {
   finest = @finest_to_try(word)
   for fewer in 0..=word + 64 {
     invariant fewer == 0 or not @is_silent()
+    invariant @has_no_room_past(finest - fewer, word)
 
     candidate = @at(to_exponent(finest - fewer))
     if candidate.format().excess_bits(word) == 0 { return candidate }
@@ -162,15 +166,23 @@ fn Design.finest_that_fits(self, word: Word) -> Candidate? {
 // Returns a count of fraction bits that no output can exceed, because its range would be too wide
 // or because the whole sum has no more.
 fn Design.finest_to_try(self, word: Word) -> Exponent {
+  claim @has_no_room_past(result, word)
+
   sample_bits = @samples.fraction_bits
   size = @stored.worst_size(@samples.span())
+  proof signs_are_shared(@stored.recurrence, Formula.stored(@coefficients), 0)
 
   // An output that's always 0 fits as well at one binary point as at another.
   if size.top.is_zero() {
     return sum_fraction_bits(@coefficients, sample_bits, sample_bits)
   }
 
-  filling = to_exponent(sample_bits + word - size.floor_log2())
+  log2 = size.floor_log2()
+  filling = to_exponent(sample_bits + word - log2)
+  proof if not @has_feedback() {
+    sums_outgrow_the_word(self, @samples.span(), size.exact(), log2, word)
+  }
+
   min(filling, sum_fraction_bits(@coefficients, sample_bits, filling))
 }
 

@@ -52,6 +52,11 @@ pub spec fn Filter.rounded_sums(self, fraction_bits: Int) -> (Int, Int) {
   @chosen.design.rounded_sums(fraction_bits)
 }
 
+// Whether the output has the fraction bits of every term whose coefficient isn't 0, for claims.
+pub spec fn Filter.drops_no_bits(self) -> Bool {
+  @chosen.design.drops_no_bits(@format.fraction_bits)
+}
+
 // If several apply, it's the first.
 pub type BadFilter = unstable | unstable_once_stored | too_slow | does_not_fit
 
@@ -90,6 +95,12 @@ pub fn Filter.new(
   claim if succeeds and not Formula.stored(result.coefficients).has_feedback() {
     (result.format.min_raw.value(), result.format.max_raw.value())
       == result.rounded_sums(result.format.fraction_bits)
+  }
+
+  // So with no feedback, low bits are only dropped if one more of them wouldn't fit.
+  claim if succeeds and not Formula.stored(result.coefficients).has_feedback() {
+    finer = result.rounded_sums(result.format.fraction_bits + 1)
+    result.drops_no_bits() or not formats.fits(finer.0, finer.1, word_limit)
   }
 
   claim if Formula.given(coefficients).is_silent_on(sample_format) {

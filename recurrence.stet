@@ -177,6 +177,10 @@ pub spec fn Recurrence.greatest_forward(self, samples: Span) -> Int {
   b0 * samples.best_for(b0) + b1 * samples.best_for(b1) + b2 * samples.best_for(b2)
 }
 
+pub spec fn Recurrence.largest_forward(self, samples: Span) -> Fraction {
+  Fraction { top: max(-@least_forward(samples), @greatest_forward(samples)), bottom: @a0.value() }
+}
+
 // Whether `steady_range` is the output's range, with no allowance for rounding. It is for a
 // smoother, with no feedback, and if the samples never move the output from 0.
 pub fn Recurrence.has_steady_range(self, samples: Span) -> Bool {

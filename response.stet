@@ -10,6 +10,7 @@ part proofs/response
 must only panic explicitly
 
 import big { Integer, power }
+import ./exact { Fraction }
 import ./integers { divide_down, divide_up }
 import ./number { Exponent, Number }
 import ./recurrence as recurrences { Recurrence, State }
@@ -36,6 +37,7 @@ pub type Response {
   claim @scale.value() == @recurrence.a0.value() * term(@terms, 0)
   claim @totals.sums() == sums_from(@recurrence, @terms, 0)
   claim 0 <= @totals.leftover.value() < @scale.value()
+  claim @recurrence.has_feedback() or stops_at_once(@terms)
 
 data Totals {
   // The negative and the positive terms of the whole filter's response.
@@ -59,6 +61,8 @@ pub fn Response.of(recurrence: Recurrence) -> Response? {
 
 // Returns the rounded impulse response of the feedback alone.
 fn feedback_terms(recurrence: Recurrence) -> List<Integer> {
+  claim recurrence.has_feedback() or stops_at_once(result)
+
   // The terms are too coarse to show a long coefficient's low bits, which would only cost time.
   spare = max(recurrence.a0.magnitude.bit_length() - 128, 0)
   (a0, a1, a2) = (recurrence.a0.shr(spare), recurrence.a1.shr(spare), recurrence.a2.shr(spare))
@@ -67,6 +71,8 @@ fn feedback_terms(recurrence: Recurrence) -> List<Integer> {
   var last = Integer.from_int(impulse), before = Integer.from_int(0)
   var terms: List<Integer> = [last]
   while terms.size < max_terms and not (is_negligible(last) and is_negligible(before)) {
+    invariant terms.size >= 1 and (recurrence.has_feedback() or stops_at_once(terms))
+
     feedback = a1.mul(last).add(a2.mul(before))
     before = last
     last = divide_down(feedback.neg(), a0)
@@ -127,9 +133,18 @@ pub fn Response.scaled(self, exponent: Exponent) -> Response {
   }
 }
 
-// Returns the largest size that samples in this range give the output, to within 1%.
+// Returns the largest size that samples in this range give the output, to within 1%. With no
+// feedback it's exact.
 pub fn Response.worst_size(self, samples: Span) -> Number {
-  Number.from_ratio(samples.weighted_by(@totals.filter).most(), @scale) else never
+  claim @recurrence.has_feedback() or result.exact().equals(@recurrence.largest_forward(samples))
+
+  most = samples.weighted_by(@totals.filter).most()
+  size = Number.from_ratio(most, @scale) else never
+  proof if not @recurrence.has_feedback() {
+    size_is_exact(self, samples, most.value(), size.exact())
+  }
+
+  size
 }
 
 // Returns a range that the output never leaves, with its ends rounded outward. `samples` is the

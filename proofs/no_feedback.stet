@@ -1,4 +1,5 @@
-// Why a filter with no feedback, or nothing to feed back, has no more range than it needs.
+// Why a filter with no feedback, or nothing to feed back, has no more range than it needs, and so
+// drops no more bits than it has to.
 
 part of fixed
 
@@ -196,4 +197,99 @@ proof fn steady_range_is_tight(
     )
     unfold design.rounded_sums(bits)
   }
+}
+
+spec fn Design.drops_no_bits(self, bits: Int) -> Bool {
+  has_no_finer_term(@coefficients, @samples.fraction_bits, bits, bits)
+}
+
+// Whether, if there's no feedback, the whole sum has no more fraction bits or one more wouldn't
+// fit.
+spec fn Design.has_no_room_past(self, bits: Int, word: Int) -> Bool {
+  finer = @rounded_sums(bits + 1)
+  @has_feedback() or @drops_no_bits(bits) or not formats.fits(finer.0, finer.1, word)
+}
+
+// A number whose first 1 is past the word is still past it once it's rounded.
+proof fn end_outgrows_the_word(
+  end: Fraction,
+  bits: Int,
+  size: Fraction,
+  log2: Int,
+  rounding: Rounding,
+  word: Int,
+) {
+  spec steps = end.scaled(bits + word + 1 - log2)
+  spec raw = rounding.applied_to(steps)
+
+  require counts(end.abs(), bits, size), size.has_floor_log2(log2), word >= 1
+
+  claim if end.top < 0 { raw <= -power(2, word + 1) } else { raw >= power(2, word + 1) }
+
+  (shift, least) = (word + 1 - log2, power(2, word + 1))
+  scaled_size(size, log2, word + 1)
+  exact.scalings_combine(end.abs(), bits, shift)
+  prove size.top >= 0
+  prove end.abs().scaled(bits).scaled(shift).equals(size.scaled(shift))
+  exact.equals_is_transitive(
+    size.scaled(shift),
+    end.abs().scaled(bits).scaled(shift),
+    end.abs().scaled(bits + shift),
+  )
+  equal_is_as_large(size.scaled(shift), end.abs().scaled(bits + shift), least)
+  prove steps.abs() == end.abs().scaled(bits + shift) and (steps.top < 0) == (end.top < 0)
+  rounding_keeps_size(steps, rounding, least)
+}
+
+proof fn equal_is_as_large(x: Fraction, y: Fraction, least: Int) {
+  require x.equals(y), least * x.bottom <= x.top
+  claim least * y.bottom <= y.top
+}
+
+proof fn rounding_keeps_size(steps: Fraction, rounding: Rounding, least: Int) {
+  spec raw = rounding.applied_to(steps)
+
+  require least * steps.bottom <= steps.abs().top
+
+  claim if steps.top < 0 { raw <= -least } else { raw >= least }
+}
+
+proof fn size_counts(end: Fraction, bits: Int, top: Int, bottom: Int, size: Fraction) {
+  require is_ratio(end, bits, top, bottom), size.equals(Fraction { top: top.abs(), bottom })
+  claim counts(end.abs(), bits, size) and (end.top < 0) == (top < 0)
+
+  ratio_has_sign(end, bits, top, bottom)
+  exact.equals_is_transitive(end.abs().scaled(bits), Fraction { top: top.abs(), bottom }, size)
+}
+
+proof fn sums_outgrow_the_word(
+  design: Design,
+  samples: Span,
+  size: Fraction,
+  log2: Int,
+  word: Int,
+) {
+  spec r = design.stored.recurrence
+  spec bits = design.samples.fraction_bits
+  spec finer = design.rounded_sums(bits + word + 1 - log2)
+
+  require is_span_of(samples, design.samples), word >= 1
+  require size.equals(r.largest_forward(samples)), size.has_floor_log2(log2)
+
+  claim not formats.fits(finer.0, finer.1, word)
+
+  formula = Formula.stored(design.coefficients)
+  (least, greatest) = (r.least_forward(samples), r.greatest_forward(samples))
+  forward_range_is_the_sums(r, formula, design.samples, samples, bits)
+  prove least <= 0 <= greatest
+  (end, top) = if -least > greatest {
+    (formula.least_sum(design.samples), least)
+  } else {
+    (formula.greatest_sum(design.samples), greatest)
+  }
+
+  size_counts(end, bits, top, r.a0.value(), size)
+  end_outgrows_the_word(end, bits, size, log2, design.rounding, word)
+  big.power_of_two_is_monotonic(word - 1, word)
+  unfold design.rounded_sums(bits + word + 1 - log2)
 }

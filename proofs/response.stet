@@ -366,3 +366,55 @@ pub proof fn safety_scales(response: Response, limits: Limits, past: State, fact
     depth_scales(response, limits, depth, past, factor)
   }
 }
+
+// With no feedback, the impulse is the only term that isn't 0, so the totals are exact.
+spec fn stops_at_once(terms: [Integer]) -> Bool {
+  every at in 1..terms.size { terms[at].value() == 0 }
+}
+
+proof fn later_terms_add_nothing(r: Recurrence, terms: [Integer], at: Int) {
+  require stops_at_once(terms), at >= 3
+  decreases terms.size + 2 - at
+
+  claim sums_from(r, terms, at).filter_low == 0 and sums_from(r, terms, at).filter_high == 0
+
+  if at < terms.size + 2 { later_terms_add_nothing(r, terms, at + 1) }
+}
+
+proof fn totals_are_the_weights(r: Recurrence, terms: [Integer]) {
+  spec (b0, b1, b2) = (r.b0.value(), r.b1.value(), r.b2.value())
+  spec first = term(terms, 0)
+
+  require stops_at_once(terms), first > 0
+
+  claim sums_from(r, terms, 0).filter_low == (min(b0, 0) + min(b1, 0) + min(b2, 0)) * first
+  claim sums_from(r, terms, 0).filter_high == (max(b0, 0) + max(b1, 0) + max(b2, 0)) * first
+
+  later_terms_add_nothing(r, terms, 3)
+  prove term(terms, 1) == 0 and term(terms, 2) == 0
+  prove filter_term(r, terms, 0) == b0 * first
+  prove filter_term(r, terms, 1) == b1 * first
+  prove filter_term(r, terms, 2) == b2 * first
+  sign_is_kept(b0, first)
+  sign_is_kept(b1, first)
+  sign_is_kept(b2, first)
+  unfold sums_from(r, terms, 0) 3
+}
+
+proof fn size_is_exact(response: Response, samples: Span, most: Int, size: Fraction) {
+  spec r = response.recurrence
+  spec (down, up) = (response.totals.filter.low.value(), response.totals.filter.high.value())
+  spec (low, high) = (samples.low.value(), samples.high.value())
+
+  require not r.has_feedback(), most == max(-(up * low + down * high), up * high + down * low)
+  require size.top * response.scale.value() == most * size.bottom
+
+  claim size.equals(r.largest_forward(samples))
+
+  first = term(response.terms, 0)
+  totals_are_the_weights(r, response.terms)
+  prove up * low + down * high == r.least_forward(samples) * first
+  prove up * high + down * low == r.greatest_forward(samples) * first
+  sign_is_kept(r.least_forward(samples) + r.greatest_forward(samples), first)
+  prove most == r.largest_forward(samples).top * first
+}
