@@ -30,7 +30,7 @@ So the answer is a signed word with 10 integer bits, including its sign, and 6 f
 | `div` | Divides, to as many bits as the word holds, or as it needs if it's sure to come out even. It fails if the divisor's format allows 0, or if there's no word limit and it may not come out even. |
 | `times_power_of_two(n)` | Moves the binary point. |
 | `limited_to(word_limit)` | Changes the limit, as for a 32-bit accumulator or a 16-bit output. |
-| `Filter(coefficients, sample_format, word_limit)`, `filter.feed(sample)` | Declare and run a filter that keeps one format. See Filters. |
+| `Filter(coefficients, sample_format, word_limit, rounding)`, `filter.feed(sample)` | Declare and run a filter that keeps one format. `rounding` is `:down` unless you give `:nearest`. See Filters. |
 | `raw`, `format`, `value()`, `error_bound()` | Give the raw integer (a `big.Integer`), its format, the number that it stands for, and its worst error. |
 
 A format has `fraction_bits`, `bits()`, `is_signed()`, `min_raw`, `max_raw`, `min_value()`, `max_value()`, `step()` and `word_limit`.
@@ -72,7 +72,7 @@ fn main() {
   Console.print("{output}")  // 0.010009765625 ± 0.00119 (raw 164, Q2.14)
 }
 ```
-Each coefficient is stored as a constant is under the word limit. Each output is the whole sum of stored values, rounded down once. It's an ordinary `Fixed`, so you can compute with it, or feed it to a filter that's declared on `filter.format`. `feed` fails with `WrongFormat`, and changes nothing, unless the sample's format has the declared range, binary point, bound and limit.
+Each coefficient is stored as a constant is under the word limit. Each output is the whole sum of stored values, rounded once: down, unless you ask for the nearest step. It's an ordinary `Fixed`, so you can compute with it, or feed it to a filter that's declared on `filter.format`. `feed` fails with `WrongFormat`, and changes nothing, unless the sample's format has the declared range, binary point, bound and limit.
 
 ### From declaration to device
 The accumulator has the fraction bits of the finest term whose coefficient isn't 0, and the fewest `bits`, with a sign, that hold any partial sum of the terms. Here that's 39 bits, with 36 `fraction_bits`. Shift each term left to those, add them up in any order, and shift right to the output's.
@@ -96,8 +96,26 @@ int16_t low_pass(int16_t x) {
 }
 ```
 
+### Rounding to the nearest step
+Rounding down pulls a filter's output low, and feedback multiplies that. With `rounding: :nearest`, each output is the step nearest to the whole sum, and one that's halfway goes to the larger. Ordinary operations on it still round down.
+
+```stet
+  var nearer = Filter(low_pass, audio.format, word_limit: 16, rounding: :nearest)
+  first = nearer.feed(audio.read(number("0.5")))
+  Console.print("{nearer.accumulator}")  // Q3.36
+  Console.print("{first}")               // 0.01007080078125 ± 0.000774 (raw 165, Q2.14)
+```
+
+On a device, add half an output step just before the shift. If the shift is `n` bits, that's `1 << (n - 1)`, and if it's 0 there's nothing to add. So one line of the C changes:
+
+```c
+  int16_t y = (sum + (1LL << (36 - 14 - 1))) >> (36 - 14);
+```
+
+The accumulator counts that half step as one more term, so it can be wider. The output's format can differ too, since its range does, so take both from the filter that asks. And a decaying output may stop short of 0: fed a steady 4095, the filter 1, -1, 0, -0.995, 0 on 12-bit counts ends at raw 99 in 16 bits, where rounded down it ends at 0.
+
 ### Its range and bound
-The range covers all that the stored coefficients can reach, from samples in their range or 0, allowing for a step lost to rounding on every sample. Each end may go further by 1% of the range's width, or one step. But three kinds of filter need no such allowance:
+The range covers all that the stored coefficients can reach, from samples in their range or 0, allowing for rounding on every sample: a step lost, or to the nearest, half a step either way. Each end may go further by 1% of the range's width, or one step. But three kinds of filter need no such allowance:
 - With no feedback, the range is just the least and the greatest whole sum, rounded as an output is.
 - If no b is negative and no a is positive, as in a smoother, it's just the samples' range, widened to include 0, times the stored gain for a steady input, rounded as an output is.
 - If every b is 0, or the samples are always stored as 0, it's just 0, and it always fits.
@@ -106,7 +124,7 @@ The output gets as many fraction bits as let its range fit the word. With no fee
 
 `filter.error_bound()` is at most 1% above these two added, where a worst gain is the sum of the sizes of an impulse response, with the coefficients as given:
 - The samples' bound, times the filter's worst gain.
-- What one sample can lose, times the worst gain of the feedback alone. That loss is a step, plus each coefficient's error times the largest size that it multiplies.
+- What one sample can lose, times the worst gain of the feedback alone. That loss is a step, or half a step to the nearest, plus each coefficient's error times the largest size that it multiplies.
 
 ### Refusals
 A declaration fails with the first of these cases of `BadFilter` that applies.
@@ -148,13 +166,15 @@ The two on ranges and bounds are about one operation, whose operands are taken t
 
 For a `Filter`, after any number of samples:
 - **Every output has the format and bound that the filter reported,** and the first two rules above hold for it: it doesn't overflow, and its exact answer is within its bound. That answer comes from the given coefficients and the samples' exact answers.
-- **Each output is the whole sum of stored values, rounded down once.**
-- **The accumulator holds any partial sum of the terms,** and loses none of their bits.
+- **Each output is the whole sum of stored values, rounded once.** That's down, or if the filter asks, to within half a step, with a half going to the larger.
+- **The accumulator holds any partial sum of the terms,** with or without the half step if that's added, and loses none of their bits.
+- **With no feedback, the range is just the least and the greatest whole sum,** from samples in their range or 0, rounded as an output is. Low bits are only dropped if that range wouldn't fit the word with one more of them.
+- **If every b is 0, or the samples are always stored as 0, the range is just 0,** and the filter isn't refused as not fitting.
 - **A sample is refused exactly when its format isn't the declared one,** and that changes nothing.
 - **Each coefficient is stored as the nearest step,** and is only rounded if one more fraction bit wouldn't fit.
 - **It's refused as unstable exactly when the given coefficients fail Jury's test,** which is |a2| < 1 and |a1| < 1 + a2. The stored coefficients of an accepted filter pass it too.
 
-Those don't say that a filter is ever accepted, or that its range, bound and accumulator are small. That's only tested.
+Those don't say that a filter is ever accepted, or that its bound, its accumulator or any other range is small. That's only tested.
 
 For what goes in:
 - **An input's declaration is accepted exactly when it makes sense and fits its word.** Its step is the coarsest power of two that meets its resolution.
@@ -169,7 +189,7 @@ These are about calls that return, and not one that runs out of memory. The pack
 - That a word of one bit drops no more than it has to.
 - That a quotient that comes out even, or an exact constant with a word limit, gets no more bits than it needs.
 - That the steps for a device give the same raw integers, and fit its registers, in words of 2 to 16 bits.
-- That a `Filter` has the range, fraction bits and accumulator that Filters describes, with a bound no larger than it says, and is refused only for the first reason that applies. Generated filters in words of 1 to 36 bits are compared with a plain model, which finds their poles too.
-- That a filter with poles up to 0.999 is never too slow, and that the steps for a device give the low-pass's raw integers.
+- That a `Filter` has the range, fraction bits and accumulator that Filters describes, with a bound no larger than it says, and is refused only for the first reason that applies. Generated filters with either rounding, in words of 1 to 36 bits, are compared with a plain model, which finds their poles too.
+- That a filter with poles up to 0.999 is never too slow, and that the steps for a device give the low-pass's raw integers, with either rounding.
 - Which loops settle. The ones above are tested, and the rule about their coefficients isn't proved.
 - Reading and printing numbers and formats, and that a printed bound is at most 1% above the true one. Generated values' lines are read back by a separate reader.

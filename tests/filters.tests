@@ -1,7 +1,9 @@
 // Declared filters, as a user meets them.
 
 import big { Integer }
-import fixed { Coefficients, Filter, Fixed, Format, Input, Number, Word, WrongFormat, number }
+import fixed {
+  Coefficients, Filter, Fixed, Format, Input, Number, Rounding, Word, WrongFormat, number,
+}
 
 pub const low_pass = "0.020083 0.040167 0.020083 -1.561018 0.641352"
 pub const smoother = "1/8 0 0 -7/8 0"
@@ -209,12 +211,13 @@ test "a slow filter with the longest coefficients is still declared" {
 type AudioRaw = i16 where it <= 32764
 
 test "the README's code for a device gives the low-pass's raw integers" (samples: List<AudioRaw>) {
-  var filter = declare(low_pass, audio().format)
+  (rounding, half) = each((Rounding.down, 0), (Rounding.nearest, 1 << (36 - 14 - 1)))
+  var filter = Filter(parse(low_pass), audio().format, word_limit: 16, rounding: rounding)
   var x1 = 0, x2 = 0, y1 = 0, y2 = 0
   for sample in samples {
     x = Int(sample)
     sum = 42117 * x + 42118 * x1 * 2 + 42117 * x2 + 25576 * y1 * 256 - 42032 * y2 * 64
-    y = sum >> (36 - 14)
+    y = (sum + half) >> (36 - 14)
     expect filter.feed(audio().read(number("{x}/32768"))).raw.to_int() == y
     x2 = x1
     x1 = x

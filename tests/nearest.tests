@@ -17,7 +17,8 @@ test "a low-pass reports what a device needs, and settles nearer its exact answe
   expect filter.accumulator.bits == 39 and filter.accumulator.fraction_bits == 36
 
   half = audio().read(number("0.5"))
-  expect raws(edit filter, half, 6) == "165 751 1725 2869 4030 5109"
+  expect "{filter.feed(half)}" == "0.01007080078125 ± 0.000774 (raw 165, Q2.14)"
+  expect raws(edit filter, half, 5) == "751 1725 2869 4030 5109"
   expect last_raw(edit filter, half, 1000 - 6) == "8195"
 }
 
