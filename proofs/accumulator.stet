@@ -91,6 +91,8 @@ proof fn any_sum_is_held(
   sum_is_whole(stored, samples, output, bits, x, past)
   raw = whole_sum(stored, samples, output, bits, x, past)
   whole_ratio_is_held(accumulator, sum, raw)
+
+  // The half step is a whole number of the accumulator's steps, so the sum with it is held too.
   if rounding is :nearest and bits > output.fraction_bits {
     half = half_step(bits - output.fraction_bits, rounding)
     half_step_is_whole(output, bits)

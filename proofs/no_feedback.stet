@@ -39,6 +39,7 @@ proof fn silence_is_stored(
     Formula.stored(stored).is_silent_on(samples)
   }
 
+  // Each b that's given as 0 is stored as 0.
   zero_is_stored(stored.b0, numbers.b0, word)
   zero_is_stored(stored.b1, numbers.b1, word)
   zero_is_stored(stored.b2, numbers.b2, word)
@@ -69,10 +70,6 @@ proof fn signs_are_shared(r: Recurrence, formula: Formula, exponent: Int) {
   ratio_has_sign(formula.a2, 0, r.a2.value(), r.a0.value())
 }
 
-proof fn raw_is_ratio(format: Format, raw: Int) {
-  claim is_ratio(format.number(raw), format.fraction_bits, raw, 1)
-}
-
 proof fn sum_at_ends_is_ratio(
   r: Recurrence,
   formula: Formula,
@@ -95,10 +92,6 @@ proof fn sum_at_ends_is_ratio(
   )
 
   signs_are_shared(r, formula, bits - samples.fraction_bits)
-  raw_is_ratio(samples, x)
-  raw_is_ratio(samples, x1)
-  raw_is_ratio(samples, x2)
-  prove is_ratio(exact.whole(0), bits, 0, 1)
   past = History { ..History.at_rest(), x1: samples.number(x1), x2: samples.number(x2) }
   sum_is_the_formula(
     r,
@@ -127,8 +120,6 @@ proof fn forward_range_is_the_sums(
 
   sum_at_ends_is_ratio(r, formula, samples, bits, span.low.value(), span.high.value())
   sum_at_ends_is_ratio(r, formula, samples, bits, span.high.value(), span.low.value())
-  unfold formula.least_sum(samples)
-  unfold formula.greatest_sum(samples)
 }
 
 proof fn ratio_rounds_to(
@@ -143,20 +134,9 @@ proof fn ratio_rounds_to(
   claim rounding.applied_to(x.scaled(bits)) == raw
 
   match rounding {
-    :down => {
-      equal_rounds_alike(Fraction { top, bottom }, x.scaled(bits), raw)
-      floor_is_unique(x.scaled(bits), raw)
-    }
-    :nearest => {
-      equal_is_as_nearest(Fraction { top, bottom }, x.scaled(bits), raw)
-      exact.nearest_is_unique(x.scaled(bits), raw)
-    }
+    :down => equal_rounds_alike(Fraction { top, bottom }, x.scaled(bits), raw)
+    :nearest => equal_is_as_nearest(Fraction { top, bottom }, x.scaled(bits), raw)
   }
-}
-
-proof fn floor_is_unique(x: Fraction, raw: Int) {
-  require x.rounds_down_to(raw)
-  claim x.top.floor_div(x.bottom) == raw
 }
 
 proof fn steady_range_is_tight(
@@ -195,7 +175,6 @@ proof fn steady_range_is_tight(
       r.a0.value(),
       range.high.value(),
     )
-    unfold design.rounded_sums(bits)
   }
 }
 
@@ -230,14 +209,7 @@ proof fn end_outgrows_the_word(
   scaled_size(size, log2, word + 1)
   exact.scalings_combine(end.abs(), bits, shift)
   prove size.top >= 0
-  prove end.abs().scaled(bits).scaled(shift).equals(size.scaled(shift))
-  exact.equals_is_transitive(
-    size.scaled(shift),
-    end.abs().scaled(bits).scaled(shift),
-    end.abs().scaled(bits + shift),
-  )
   equal_is_as_large(size.scaled(shift), end.abs().scaled(bits + shift), least)
-  prove steps.abs() == end.abs().scaled(bits + shift) and (steps.top < 0) == (end.top < 0)
   rounding_keeps_size(steps, rounding, least)
 }
 
@@ -259,7 +231,6 @@ proof fn size_counts(end: Fraction, bits: Int, top: Int, bottom: Int, size: Frac
   claim counts(end.abs(), bits, size) and (end.top < 0) == (top < 0)
 
   ratio_has_sign(end, bits, top, bottom)
-  exact.equals_is_transitive(end.abs().scaled(bits), Fraction { top: top.abs(), bottom }, size)
 }
 
 proof fn sums_outgrow_the_word(
@@ -290,6 +261,4 @@ proof fn sums_outgrow_the_word(
 
   size_counts(end, bits, top, r.a0.value(), size)
   end_outgrows_the_word(end, bits, size, log2, design.rounding, word)
-  big.power_of_two_is_monotonic(word - 1, word)
-  unfold design.rounded_sums(bits + word + 1 - log2)
 }

@@ -391,7 +391,6 @@ proof fn totals_are_the_weights(r: Recurrence, terms: [Integer]) {
   claim sums_from(r, terms, 0).filter_high == (max(b0, 0) + max(b1, 0) + max(b2, 0)) * first
 
   later_terms_add_nothing(r, terms, 3)
-  prove term(terms, 1) == 0 and term(terms, 2) == 0
   prove filter_term(r, terms, 0) == b0 * first
   prove filter_term(r, terms, 1) == b1 * first
   prove filter_term(r, terms, 2) == b2 * first
@@ -415,6 +414,5 @@ proof fn size_is_exact(response: Response, samples: Span, most: Int, size: Fract
   totals_are_the_weights(r, response.terms)
   prove up * low + down * high == r.least_forward(samples) * first
   prove up * high + down * low == r.greatest_forward(samples) * first
-  sign_is_kept(r.least_forward(samples) + r.greatest_forward(samples), first)
   prove most == r.largest_forward(samples).top * first
 }
