@@ -152,36 +152,39 @@ What counts is the sizes of the coefficients that feed back, ignoring their sign
 If a loop doesn't settle, each pass can take longer than the last. One that multiplies a value by itself can double the length of its range or error bound on each pass, and then runs out of memory after a few dozen.
 
 ## What's proved
-For any formula made of the operations above:
-- **Nothing overflows.** Each raw integer is inside its format's range and fits its `bits()`, and those fit the word limit.
+For any formula made of readings, constants and the operations from `add` to `limited_to` in Calls:
+- **No stored result overflows.** Each raw integer is inside its format's range and fits its `bits()`, and those fit the word limit. An unsigned result can use every bit, so it may not fit a signed word of that size.
 - **The exact answer is within `error_bound()` of `value()`.** That's the answer with no rounding at all, from the Numbers given as readings and constants.
 - **A result's format depends only on its operands' formats,** and so does whether a division is refused.
-- **Each raw integer is the full result, rounded down once** to the result's fraction bits. The full result is the operation done exactly, on its operands' stored values.
-- **An operation drops low bits only if its result's range then fills the word.** Otherwise a sum keeps the fraction bits of its finer operand, unless that's exactly 0, and a product those of both. The proof counts any range as filling a word of one bit.
-- **That range is no wider than it has to be.** Each end is the result for some values in the operands' ranges.
-- **A bound is no more than the error that the operands carry in,** plus one step if the result is rounded, and less than 2^-62 of a step. A sum or a difference carries in both bounds, `min` and `max` the larger, and a product or a quotient the worst that the two ranges and bounds allow. A quotient counts as rounded unless it's sure to come out even.
-- **The bound that a Fixed prints is never below `error_bound()`.** The proof stops at the Number that's printed. Turning it into digits is only tested.
+- **An operation's raw integer is its full result, rounded down once** to the result's fraction bits. The full result is the operation done exactly, on its operands' stored values.
+- **An operation drops low bits only if its result's range then fills the word.** If it drops none, a sum has the fraction bits of its finer operand, unless that operand is exactly 0, and a product has those of both added together. For a word of one bit, this rule is only tested.
+- **An operation's range is no wider than it has to be.** Each end is the result for some values in the operands' ranges.
+- **An operation's bound is at most the error that its operands carry in, plus one step if it rounds.** That total is rounded up to 2^-62 of a step. A sum or a difference carries in both bounds, `min` and `max` the larger, and a product or a quotient the worst that the two ranges and bounds allow. A quotient counts as rounded unless it's sure to come out even.
+- **The bound that a Fixed prints is never below `error_bound()`.**
 
-The two on ranges and bounds are about one operation, whose operands are taken to be unrelated. They don't stop a formula that uses a value twice from having a range or a bound that's far too large, as the loops above do. And `min` and `max` keep the bound of an operand that's never chosen.
+The rules that keep a range and a bound small cover one operation at a time, and take its operands to be unrelated. So a formula that uses a value twice can still have a range or a bound that's far too large, as the loops above do. And `min` and `max` keep the bound of an operand that's never chosen.
 
 For a `Filter`, after any number of samples:
-- **Every output has the format and bound that the filter reported,** and the first two rules above hold for it: it doesn't overflow, and its exact answer is within its bound. That answer comes from the given coefficients and the samples' exact answers.
+- **Every output has the format and bound that the filter reported,** so it doesn't overflow, and its exact answer is within that bound. That answer comes from the given coefficients and the samples' exact answers.
 - **Each output is the whole sum of stored values, rounded once.** That's down, or if the filter asks, to within half a step, with a half going to the larger.
-- **The accumulator holds any partial sum of the terms,** with or without the half step if that's added, and loses none of their bits.
+- **The accumulator holds any partial sum of the terms,** and loses none of their bits. If a device has to add the half step, it holds each sum with that too.
 - **With no feedback, the range is just the least and the greatest whole sum,** from samples in their range or 0, rounded as an output is. Low bits are only dropped if that range wouldn't fit the word with one more of them.
 - **If every b is 0, or the samples are always stored as 0, the range is just 0,** and the filter isn't refused as not fitting.
 - **A sample is refused exactly when its format isn't the declared one,** and that changes nothing.
 - **Each coefficient is stored as the nearest step,** and is only rounded if one more fraction bit wouldn't fit.
-- **It's refused as unstable exactly when the given coefficients fail Jury's test,** which is |a2| < 1 and |a1| < 1 + a2. The stored coefficients of an accepted filter pass it too.
+- **A filter is refused as `:unstable` exactly when it's unstable as given.** Stable means |a2| < 1 and |a1| < 1 + a2, which is Jury's test. An accepted filter's stored coefficients are stable too.
 
-Those don't say that a filter is ever accepted, or that its bound, its accumulator or any other range is small. That's only tested.
+It's only tested that a filter is accepted when it should be, and that its bound and accumulator are no larger than Filters says. With feedback, it's also only tested that its range is that small, and that it keeps all the fraction bits that fit.
 
 For what goes in:
-- **An input's declaration is accepted exactly when it makes sense and fits its word.** Its step is the coarsest power of two that meets its resolution.
-- **A reading is accepted exactly when it's in range,** and whole if its input asks for that. It's stored as the nearest step.
+- **An input's declaration is accepted exactly when it fits its word,** its low end isn't above its high end, and any resolution is above 0. Its step is the coarsest power of two that meets its resolution.
+- **A reading is accepted exactly when it's in range,** and is a whole number if it's for `Input.whole`. It's stored as the nearest step.
 - **A constant is only refused if its bits never end and there's no word limit.** With no limit it's exact. With one, no value that the word holds is nearer, and it's only rounded if one more fraction bit wouldn't fit. Its bound is its real error, rounded up to 2^-62 of a step.
 
-These are about calls that return, and not one that runs out of memory. The package's own arithmetic and indexes are proved not to panic. It's checked at run time, with a panic, that a binary point stays within 2^54 places.
+Where all these proofs stop:
+- They cover what this package computes. The steps for a device, and the registers inside an ordinary operation, are only tested.
+- They start and end at a `Number`. Reading one from text, and printing its digits, are only tested.
+- They cover calls that return. A loop that runs away can run out of memory, or panic once a binary point passes 2^54 places. Otherwise the package's own arithmetic and indexes are proved not to panic, apart from two divisions that check at run time that a Number's denominator isn't 0.
 
 ## What's only tested
 - That real readings reach the ends of a whole formula's range, if it uses each input once and has no `abs` or `square`.
