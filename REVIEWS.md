@@ -1,4 +1,35 @@
 # Reviews
+## 2027-01-07, at 640257f
+**One small bug was found:** a filter that README.md says is accepted is refused in 16 bits. I saw no overflow, and no false bound.
+
+### Bug: a single pole at 0.9999 is refused in 16 bits
+```stet
+audio = Input(number("-1"), number("0.9999"), resolution: number("1/32768"), word_limit: 16)
+zero = number("0")
+smoother = Coefficients { b0: number("0.0001"), b1: zero, b2: zero, a1: number("-0.9999"), a2: zero }
+filter = Filter(smoother, audio.format, word_limit: 16)
+```
+- **The right answer** is a filter. Under Refusals, README.md says "A single pole at 0.9999 is accepted", whatever the word, and its examples all use 16 bits.
+- **The program** fails with `:too_slow`, with either rounding. So does the offset remover 1, -1, 0, -0.9999, 0 on 12-bit counts, in 16 bits. The smoother is accepted in 14 and 15 bits, and in every word from 17 to 64.
+
+The ticket on filters allows refusing any pole above 0.999, so it's only README.md's promise that's broken.
+
+### What I tried
+I looked where the review below didn't, through a built program that adds the package as a user would. Its answers were compared with a new model in Python.
+- **26,000 filters in chains of up to eight,** each declared on the last one's output. They began on readings, quotients, squares, constants and samples that are always stored as 0. I checked ranges, fraction bits, bounds and refusals.
+- **600 more, most with a pole from 0.999 to 0.99992.** Those that were accepted were as tight as faster ones have to be.
+- **Copying a running filter, and refused samples among good ones,** including its own output. Over 3,000 samples, neither changed an answer.
+- **700 loops** whose feedback is small enough to settle, for 400 to 1,500 passes each.
+- **1,500 sets of operands of up to 16,000 bits,** subtracted, multiplied, divided and printed, in words of up to 40,000 bits. Also odd text for a number, such as `1_000`, `0x10`, `nan` and non-ASCII digits.
+- **The same 10,870 calls built natively, as JavaScript and as WebAssembly.** Their output was identical.
+- **`stet release`** of the package and of the caller, which both passed, and the demo.
+
+### For the owner to decide
+Each of these follows the rules, but could hurt a user.
+1. **The format that a loop settles on may not hold its first outputs.** Take `y = x - 0.5 y` from 0, in 16 bits, with `x` from 4.75 to 5.25 at a resolution of 0.001. It settles on UQ2.14, which stops short of 4, but a reading of 5 gives 5 on the first pass. Each value fits its own format, but a device that uses the settled one overflows as it starts. README.md says "A format covers the samples so far", and "a loop only has one format if that settles", which suggests that it's safe. Should it warn of this?
+2. **A coefficient that's 0 but for a float's rounding more than doubles the accumulator.** The usual formula for a low-pass at a quarter of the sample rate gives 0.292893, 0.585786, 0.292893, -7.17e-17, 0.171573. On audio in 16 bits, that needs an accumulator of 84 bits, so the README's `int64_t` won't do. With 0 as a1 it needs 34, for the same range. The 84 is reported, but nothing points to the coefficient. Should README.md say to write 0?
+3. **A loop whose coefficients add up to less than 1 may cycle, and never settle.** That happened to 31 of 500 random ones. With `y = 0.556 x - 0.444 y` in 12 bits, and a whole `x` from 1000 to 2000, the range still alternates between raw 153 to 2154 and 154 to 2155 after 10,000 passes. So code that loops until the format stops changing never ends. In one of them, with a constant `x`, the binary point alternated too.
+
 ## 2027-01-07, at eda3290
 **No bug was found.**
 
