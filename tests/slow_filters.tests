@@ -1,0 +1,48 @@
+// Filters whose poles are close to the unit circle, as a user meets them.
+
+import fixed { Filter, Rounding, number }
+import ./filters { audio, counts, declare, has_bound_up_to, last_raw, parse, raw_range, raws }
+
+test "a smoother with a pole at 0.9999 is accepted in 16 bits" {
+  (rounding, bound, first, thousandth) =
+    each((Rounding.down, "0.712", "0 0 0", "0"), (Rounding.nearest, "0.404", "1 2 3", "1000"))
+  var filter = Filter(parse("0.0001 0 0 -0.9999 0"), audio().format, 16, rounding)
+  expect raw_range(filter) == "Q2.14 from -17896 to 17894" and has_bound_up_to(filter, bound)
+  expect filter.accumulator.bits == 46 and filter.accumulator.fraction_bits == 44
+
+  half = audio().read(number("0.5"))
+  expect raws(edit filter, half, 3) == first
+  expect last_raw(edit filter, half, 1000 - 3) == thousandth
+}
+
+test "so is an offset remover" {
+  (rounding, first, thousandth) = each(
+    (Rounding.down, "16380 16378 16376", "14382"),
+    (Rounding.nearest, "16380 16379 16378", "15381"),
+  )
+  var filter = Filter(parse("1 -1 0 -0.9999 0"), counts().format, 16, rounding)
+  full = counts().read(number("4095"))
+  expect "{filter.format}" == "Q14.2" and raws(edit filter, full, 3) == first
+  expect last_raw(edit filter, full, 1000 - 3) == thousandth
+}
+
+test "a 50 Hz hum notch with a Q of 30 at 48 kHz is accepted in 32 bits" {
+  set_time_limit(120s)
+  notch = "0.999890929598 -1.9997390272 0.999890929598 -1.9997390272 0.999781859196"
+  var filter = declare(notch, audio().format, 32)
+  expect "{filter.format}" == "Q3.29" and has_bound_up_to(filter, "0.00313")
+  expect filter.format.min_value().compare(number("-2.33")) > 0
+  expect filter.format.max_value().compare(number("2.33")) < 0
+  expect filter.accumulator.bits == 66 and filter.accumulator.fraction_bits == 61
+
+  half = audio().read(number("0.5"))
+  expect raws(edit filter, half, 3) == "268406177 268347627 268289093"
+  expect last_raw(edit filter, half, 1000 - 3) == "266389923"
+}
+
+test "a double pole at 0.99996 is accepted in 48 bits" {
+  set_time_limit(120s)
+  var filter = declare("1.6e-9 0 0 -1.99992 0.9999200016", audio().format, 48)
+  expect "{filter.format}" == "Q2.46" and has_bound_up_to(filter, "0.0000267")
+  expect raws(edit filter, audio().read(number("0.5")), 3) == "56294 168878 337747"
+}
