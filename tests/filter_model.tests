@@ -9,8 +9,33 @@ type Limit = u8 where 1 <= it <= 36
 type Divisor = u8 where it >= 1
 type Percent = i8 where -101 <= it <= 101
 
-// Each is in hundredths, so a few of them are unstable.
-type Poles = absent | real(Percent, Percent) | conjugate(Percent, Percent)
+// The real and conjugate ones are in hundredths, so a few of them are unstable.
+type Poles = absent | real(Percent, Percent) | conjugate(Percent, Percent) | slow(Slow)
+
+// The larger pole is this many millionths inside the circle, so its size is from 0.999 to 0.99997.
+data Slow { gap: Gap, is_negative: Bool, other: OtherPole }
+
+type Gap = u16 where 30 <= it <= 1000
+
+// It's some hundredths of the first pole, or some millionths less, or its conjugate. For that, the
+// cosine of their angle is below 1 by some fiftieths, halved some number of times.
+type OtherPole = fraction(Hundredths) | close(u8) | conjugate(Hundredths, Halvings)
+
+type Hundredths = i8 where -100 <= it <= 100
+type Halvings = u8 where it <= 30
+
+// Returns a1 and a2.
+fn Slow.feedback(self) -> List<Ratio> {
+  pole = ratio((1_000_000 - Int(@gap)) * if @is_negative { -1 } else { 1 }, 1_000_000)
+  (sum, product) = match @other {
+    :fraction(n) => (ratio(100 + Int(n), 100), ratio(n, 100))
+    :close(n) => (ratio(2_000_000 - Int(n), 1_000_000), ratio(1_000_000 - Int(n), 1_000_000))
+    :conjugate(much, n) =>
+      (ratio(2).sub(ratio(Int(much).abs(), 25).mul(power_of(2, -Int(n)))), ratio(1))
+  }
+
+  [pole.mul(sum).mul(ratio(-1)), pole.mul(pole).mul(product)]
+}
 
 // The samples are whole numbers from low to low + width, or else tenths that are rounded.
 data Declared {
@@ -25,15 +50,20 @@ data Declared {
   rounding: Rounding,
 }
 
+// A slow filter takes up to seconds to declare, so only one test draws those.
+type Quick = Declared where it.poles is not :slow(_)
+
 // In the order b0, b1, b2, a1, a2.
 fn Declared.given(self) -> List<Ratio> {
+  forward = @forward.map(b => ratio(b, @divisor))
   (sum, product) = match @poles {
     :absent => (0, 0)
     :real(u, v) => (Int(u) + v, Int(u) * v)
     :conjugate(u, v) => (2 * Int(u), Int(u) * u + Int(v) * v)
+    :slow(poles) => return forward + poles.feedback()
   }
 
-  @forward.map(b => ratio(b, @divisor)) + [ratio(-sum, 100), ratio(product, 10_000)]
+  forward + [ratio(-sum, 100), ratio(product, 10_000)]
 }
 
 fn Declared.stored(self) -> List<Fixed> {
@@ -109,7 +139,7 @@ fn signed_bits(raw: Integer) -> Int {
 }
 
 test "each output is the whole sum rounded once, in range, and near its exact answer" (
-  declared: Declared,
+  declared: Quick,
   readings: [u8; 24],
   only_ends: Bool,
 ) {
@@ -147,8 +177,11 @@ fn Declared.sum_bits(self, output_bits: Int) -> Int? {
   finest.max()
 }
 
-test "the accumulator just holds every partial sum" (declared: Declared) {
-  filter = declared.filter() catch _ { return }
+test "the accumulator just holds every partial sum" (declared: Quick) {
+  check_accumulator(declared, declared.filter() catch _ { return })
+}
+
+fn check_accumulator(declared: Declared, filter: Filter) {
   fraction_bits = filter.accumulator.fraction_bits
   expect fraction_bits == (declared.sum_bits(filter.format.fraction_bits) else fraction_bits)
   expect fraction_bits >= filter.format.fraction_bits
@@ -265,9 +298,13 @@ fn Declared.is_sure_to_fit(self, fraction_bits: Int) -> Bool {
 }
 
 test "the range covers all that can be reached, with as many fraction bits as fit" (
-  declared: Declared,
+  declared: Quick,
 ) {
-  format = declared.filter().format catch _ { return }
+  check_range(declared, declared.filter().format catch _ { return }, float_share: 1e-11)
+}
+
+// The model's floats may be off by `float_share` of the range's width.
+fn check_range(declared: Declared, format: Format, float_share: F64) {
   bits = format.fraction_bits
   (low, high) =
     (float(Number.from_integer(format.min_raw)), float(Number.from_integer(format.max_raw)))
@@ -276,7 +313,7 @@ test "the range covers all that can be reached, with as many fraction bits as fi
     expect (format.min_raw, format.max_raw) == range
   } else {
     (needed_low, needed_high) = declared.needed_range(bits)
-    float_error = (needed_high - needed_low) * 1e-11
+    float_error = (needed_high - needed_low) * float_share
     expect lowest <= low <= needed_low + float_error
     expect needed_high - float_error <= high <= highest
   }
@@ -291,8 +328,11 @@ fn largest_size(format: Format) -> F64 {
   max(-float(format.min_value()), float(format.max_value()))
 }
 
-test "the bound is at most 1% above the samples' share and the losses' share" (declared: Declared) {
-  format = declared.filter().format catch _ { return }
+test "the bound is at most 1% above the samples' share and the losses' share" (declared: Quick) {
+  check_bound(declared, declared.filter().format catch _ { return })
+}
+
+fn check_bound(declared: Declared, format: Format) {
   var loss = float(format.step()) * declared.allowance().0
   for at, stored in declared.stored() {
     size = largest_size(if at < 3 { declared.samples() } else { format })
@@ -313,11 +353,26 @@ fn pole_size(a1: Ratio, a2: Ratio) -> F64 {
   (float(a1.number()).abs() + discriminant.sqrt()) / 2.0
 }
 
+// Returns the larger pole's size as it's given, and as it's stored.
+fn Declared.pole_sizes(self) -> (F64, F64) {
+  (given, stored) = (@given(), @stored().map(each => Ratio.of(each.value())))
+  (pole_size(given[3], given[4]), pole_size(stored[3], stored[4]))
+}
+
+// A pole that's at the limit may be just above it as a float.
+fn Declared.may_be_too_slow(self) -> Bool {
+  (as_given, as_stored) = @pole_sizes()
+  max(as_given, as_stored) > 0.99997 + 1e-14
+}
+
 test "a declaration is refused for the first reason that applies, and for no other" (
-  declared: Declared,
+  declared: Quick,
 ) {
-  (given, stored) = (declared.given(), declared.stored().map(each => Ratio.of(each.value())))
-  (as_given, as_stored) = (pole_size(given[3], given[4]), pole_size(stored[3], stored[4]))
+  _ = accepted_or_rightly_refused(declared)
+}
+
+fn accepted_or_rightly_refused(declared: Declared) -> Filter? {
+  (as_given, as_stored) = declared.pole_sizes()
 
   // A pole that's on the circle may be just inside it as a float.
   circle = 1.0 - 1e-14
@@ -326,11 +381,32 @@ test "a declaration is refused for the first reason that applies, and for no oth
   } else if as_stored >= circle {
     expect declared.filter() fails :unstable_once_stored
   } else {
-    _ = declared.filter() catch problem {
+    return declared.filter() catch problem {
       // So coarse a step makes the samples count for next to nothing.
       expect problem is BadFilter(:does_not_fit) and not declared.is_sure_to_fit(-300)
-        or problem is BadFilter(:too_slow) and max(as_given, as_stored) > 0.999
-      return
+        or problem is BadFilter(:too_slow) and declared.may_be_too_slow()
+      return none
     }
   }
+
+  none
+}
+
+// Few slow filters are stable and fit in a narrower word.
+type WideLimit = Limit where it >= 14
+
+test "a filter with poles up to 0.99997 is never too slow, and is as tight as a faster one" (
+  quick: Quick,
+  poles: Slow,
+  limit: WideLimit,
+) {
+  set_time_limit(120s)
+  declared = Declared { ..quick, poles: :slow(poles), limit }
+  filter = accepted_or_rightly_refused(declared) else return
+  check_accumulator(declared, filter)
+  if declared.may_be_too_slow() { return }
+
+  // The feedback multiplies a float's rounding by up to a billion.
+  check_range(declared, filter.format, float_share: 1e-6)
+  check_bound(declared, filter.format)
 }
