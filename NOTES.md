@@ -17,6 +17,7 @@ None.
 12. A filter refuses a sample of any other format, and that changes nothing.
 13. A filter's time and memory per sample don't grow.
 14. If every b is 0, or the samples are always stored as 0, a filter's range is just 0, and it always fits.
+15. A filter with no pole above 0.99997, given or stored, is never refused as too slow. However slow an accepted filter is, rules 10 and 11 hold.
 
 ## Other rules
 - The word limit counts the sign. So on a device with only signed words, an unsigned result that fills the word needs a limit one bit lower.

@@ -133,10 +133,12 @@ A declaration fails with the first of these cases of `BadFilter` that applies.
 |-|-|
 | `:unstable` | As given, a pole is on or outside the unit circle. |
 | `:unstable_once_stored` | One is once the coefficients are stored. |
-| `:too_slow` | A pole's size is above 0.999, and the impulse response hasn't died away after 60,000 samples. |
+| `:too_slow` | A pole's size is above 0.99997, given or stored, and the impulse response hasn't died away after a million samples. |
 | `:does_not_fit` | No binary point lets the range fit the word. |
 
-If a pole's size, given or stored, is above 0.999, the range and bound may be looser, or the filter may be refused as too slow. They're still true. A single pole at 0.9999 is accepted, and one at 0.99999 isn't. Declaring takes under a tenth of a second, or seconds if the coefficients or the word run to tens of thousands of digits.
+If no pole's size, given or stored, is above 0.99997, a filter is never too slow. That covers any single pole that's stable in a signed 16-bit word. Above it, the range and bound may be looser, or the filter may be refused as too slow. They're still true.
+
+With poles up to 0.999, declaring takes under a tenth of a second. A slower filter takes up to about a second and 50 MB, whether it's accepted or refused. Either takes seconds if the coefficients or the word run to tens of thousands of digits.
 
 ## Loops
 A format covers the samples so far, so a loop only has one format if that settles. A filter that's stable on paper may not, if it's written as a loop and not declared. With `x` from -1 to 0.9999 in 16 bits, and `y` starting at 0:
@@ -193,6 +195,7 @@ Where all these proofs stop:
 - That a quotient that comes out even, or an exact constant with a word limit, gets no more bits than it needs.
 - That the steps for a device give the same raw integers, and fit its registers, in words of 2 to 16 bits.
 - That a `Filter` has the range, fraction bits and accumulator that Filters describes, with a bound no larger than it says, and is refused only for the first reason that applies. Generated filters with either rounding, in words of 1 to 36 bits, are compared with a plain model, which finds their poles too.
-- That a filter with poles up to 0.999 is never too slow, and that the steps for a device give the low-pass's raw integers, with either rounding.
+- That a filter with poles up to 0.99997 is never too slow, and is as tight as a faster one. Generated filters with single, double and conjugate poles from 0.999 up to that are compared with the same model.
+- That the steps for a device give the low-pass's raw integers, with either rounding.
 - Which loops settle. The ones above are tested, and the rule about their coefficients isn't proved.
 - Reading and printing numbers and formats, and that a printed bound is at most 1% above the true one. Generated values' lines are read back by a separate reader.

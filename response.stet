@@ -16,12 +16,18 @@ import ./number { Exponent, Number }
 import ./recurrence as recurrences { Recurrence, State }
 import ./span { Span }
 
-// The terms are rounded to 2^-62 of the first, and they stop once they're down to 2^-40 of it.
+// The terms are rounded to 2^-62 of the first.
 const impulse = 1 << 62
-const negligible_bits = 22
 
-// A double pole at 0.999 takes about 39,000 terms, and no pair of smaller poles takes more.
-const max_terms = 60_000
+// How far to follow a response: until two terms in a row have no more than `negligible_bits`, or
+// there are `max_terms`. No pair of poles takes more terms than a double one of the larger's size.
+table Effort | negligible_bits: Int | max_terms: Size {
+  // A double pole at 0.999 is down to 2^-40 of the impulse after about 39,000 terms.
+  quick      | 22                   | 60_000
+  // One at 0.99997 is down to 2^-20 after about 920,000. Its terms may never get below 2^30, since
+  // its gain multiplies their rounding.
+  patient    | 42                   | 1_000_000
+}
 
 // With no more than 1/256 left over, the limits are within 1% of the true ones.
 const leftover_share = 256
@@ -52,7 +58,14 @@ pub fn Response.of(recurrence: Recurrence) -> Response? {
   proved require recurrence.passes_jury()  // Otherwise each term would be longer than the last.
   claim if result is some(response) { response.recurrence == recurrence }
 
-  terms = feedback_terms(recurrence)
+  Response.with_effort(recurrence, :quick) else Response.with_effort(recurrence, :patient)
+}
+
+fn Response.with_effort(recurrence: Recurrence, effort: Effort) -> Response? {
+  proved require recurrence.passes_jury()
+  claim if result is some(response) { response.recurrence == recurrence }
+
+  terms = feedback_terms(recurrence, effort)
   totals = add_up(recurrence, terms)
   scale = recurrence.a0.mul(term_at(terms, 0))
   if totals.leftover.mul_int(leftover_share).compare(scale) >= 0 { return none }
@@ -60,7 +73,7 @@ pub fn Response.of(recurrence: Recurrence) -> Response? {
 }
 
 // Returns the rounded impulse response of the feedback alone.
-fn feedback_terms(recurrence: Recurrence) -> List<Integer> {
+fn feedback_terms(recurrence: Recurrence, effort: Effort) -> List<Integer> {
   claim recurrence.has_feedback() or stops_at_once(result)
 
   // The terms are too coarse to show a long coefficient's low bits, which would only cost time.
@@ -70,7 +83,7 @@ fn feedback_terms(recurrence: Recurrence) -> List<Integer> {
 
   var last = Integer.from_int(impulse), before = Integer.from_int(0)
   var terms: List<Integer> = [last]
-  while terms.size < max_terms and not (is_negligible(last) and is_negligible(before)) {
+  while terms.size < effort.max_terms and not (effort.neglects(last) and effort.neglects(before)) {
     invariant terms.size >= 1 and (recurrence.has_feedback() or stops_at_once(terms))
 
     feedback = a1.mul(last).add(a2.mul(before))
@@ -82,7 +95,7 @@ fn feedback_terms(recurrence: Recurrence) -> List<Integer> {
   terms
 }
 
-fn is_negligible(term: Integer) -> Bool { term.magnitude.bit_length() <= negligible_bits }
+fn Effort.neglects(self, term: Integer) -> Bool { term.magnitude.bit_length() <= @negligible_bits }
 
 // The response is 0 before its first term and after its last.
 fn term_at(terms: [Integer], at: Int) -> Integer {

@@ -26,7 +26,8 @@ test reach {
   "1/3 0 0 -1.998 0.998001", -1, 1 => "-333334 to 333334"
   "1/3 0 0 1.998 0.998001", -1, 1  => "-333334 to 333334"
   "1/3 0 0 -0.9999 0", -1, 1       => "-3334 to 3334"
-  "1/3 0 0 -0.99999 0", -1, 1      => "too slow"
+  "1/3 0 0 -0.99999 0", -1, 1      => "-33334 to 33334"
+  "1/3 0 0 -0.999999 0", -1, 1     => "too slow"
 }
 
 test "noise is weighted by the feedback alone" {
@@ -38,6 +39,13 @@ test "noise is weighted by the feedback alone" {
 test "poles up to 0.999 are followed until they're negligible" {
   // The poles are 0.999 at some angle, whose cosine is this many hundredths.
   hundredths = each(-100, -99, -50, 0, 71, 100)
-  terms = feedback_terms(recurrences.parse("1 0 0 {-1998 * hundredths}e-5 0.998001"))
+  terms = feedback_terms(recurrences.parse("1 0 0 {-1998 * hundredths}e-5 0.998001"), :quick)
   expect terms.size < 39_000
+}
+
+test "so are poles up to 0.99997, with patience" {
+  set_time_limit(120s)
+  hundredths = each(-100, 0, 71, 100)
+  recurrence = recurrences.parse("1 0 0 {-199_994 * hundredths}e-7 0.9999400009")
+  expect feedback_terms(recurrence, :patient).size < 925_000
 }

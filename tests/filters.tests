@@ -80,8 +80,8 @@ test on_audio {
   "0.01 0 0 -1.9375 0.98828125", 8  => "no binary point lets the filter's range fit the word"
   "0.01 0 0 -1.9375 0.98828125", 16 => "Q4.12"
   "1e-4 0 0 -0.9999 0", 32          => "Q2.30"
-  "1e-5 0 0 -0.99999 0", 32         => "the filter is too slow to work out its range: a pole's size is above 0.999"
-  "1e-6 0 0 -0.999999 0", 32        => "the filter is too slow to work out its range: a pole's size is above 0.999"
+  "1e-5 0 0 -0.99999 0", 32         => "Q1.31"
+  "1e-6 0 0 -0.999999 0", 32        => "the filter is too slow to work out its range: a pole's size is above 0.99997"
 }
 
 test "a refusal gives the first reason that applies" {

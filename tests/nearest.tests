@@ -92,7 +92,7 @@ test "a filter that takes the offset out of counts stops short of 0" {
 test "the refusals are the same" {
   expect nearest("1 0 0 -1.3 0.3", audio().format, 4) fails :unstable
   expect nearest("1 0 0 -0.999999 0", audio().format) fails :unstable_once_stored
-  expect nearest("1e-5 0 0 -0.99999 0", audio().format, 32) fails :too_slow
+  expect nearest("1e-6 0 0 -0.999999 0", audio().format, 32) fails :too_slow
   expect nearest("0.01 0 0 -1.9375 0.98828125", audio().format, 8) fails :does_not_fit
 
   silent = nearest("0 0 0 -1.9375 0.98828125", audio().format, 8).format

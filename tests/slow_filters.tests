@@ -46,3 +46,16 @@ test "a double pole at 0.99996 is accepted in 48 bits" {
   expect "{filter.format}" == "Q2.46" and has_bound_up_to(filter, "0.0000267")
   expect raws(edit filter, audio().read(number("0.5")), 3) == "56294 168878 337747"
 }
+
+test "a filter that's far past the limit is refused without a long wait" {
+  set_time_limit(30s)
+  expect declare("0.0001 0 0 -0.9999999 0", audio().format, 32) fails :too_slow
+}
+
+test "being too slow comes before not fitting" {
+  set_time_limit(120s)
+
+  // Rounding alone takes each past the word, since its gain is over a hundred million.
+  expect declare("1 0 0 -1.99984 0.9998400064", audio().format, 27) fails :does_not_fit
+  expect declare("1 0 0 -1.99984 0.9999999", audio().format, 27) fails :too_slow
+}
