@@ -123,6 +123,37 @@ pub spec fn Recurrence.is_multiple_of(self, other: Recurrence, up: Int, down: In
     and @a2.value() == other.a2.value() * down
 }
 
+// Returns the recurrence with this many low bits dropped from each b, and from each a.
+pub fn Recurrence.shortened(self, forward: Size, feedback: Size) -> Recurrence {
+  proved require power(2, feedback) <= @a0.value()
+  claim result.is_quotient_of(self, power(2, forward), power(2, feedback))
+
+  Recurrence {
+    b0: @b0.shr(forward),
+    b1: @b1.shr(forward),
+    b2: @b2.shr(forward),
+    a0: @a0.shr(feedback),
+    a1: @a1.shr(feedback),
+    a2: @a2.shr(feedback),
+  }
+}
+
+// Whether each b is the other's over `forward`, and each a the other's over `feedback`, rounded
+// down.
+pub spec fn Recurrence.is_quotient_of(
+  self,
+  other: Recurrence,
+  forward: Int,
+  feedback: Int,
+) -> Bool {
+  0 <= other.b0.value() - @b0.value() * forward < forward
+    and 0 <= other.b1.value() - @b1.value() * forward < forward
+    and 0 <= other.b2.value() - @b2.value() * forward < forward
+    and 0 <= other.a0.value() - @a0.value() * feedback < feedback
+    and 0 <= other.a1.value() - @a1.value() * feedback < feedback
+    and 0 <= other.a2.value() - @a2.value() * feedback < feedback
+}
+
 pub spec fn Recurrence.right_side(self, x: Int, past: State) -> Int {
   forward = @b0.value() * x + @b1.value() * past.x1 + @b2.value() * past.x2
   forward - @a1.value() * past.y1 - @a2.value() * past.y2

@@ -11,7 +11,7 @@ must only panic explicitly
 
 import big { Integer, power }
 import ./exact { Fraction }
-import ./integers { divide_down, divide_up }
+import ./integers { divide_down, divide_up, larger }
 import ./number { Exponent, Number }
 import ./recurrence as recurrences { Recurrence, State }
 import ./span { Span }
@@ -41,9 +41,10 @@ pub type Response {
 }
   claim @recurrence.passes_jury()
   claim @scale.value() == @recurrence.a0.value() * term(@terms, 0)
-  claim @totals.sums() == sums_from(@recurrence, @terms, 0)
+  claim @totals.sums().covers(sums_from(@recurrence, @terms, 0))
   claim 0 <= @totals.leftover.value() < @scale.value()
-  claim @recurrence.has_feedback() or stops_at_once(@terms)
+  claim @recurrence.has_feedback()
+    or stops_at_once(@terms) and @totals.sums() == sums_from(@recurrence, @terms, 0)
 
 data Totals {
   // The negative and the positive terms of the whole filter's response.
@@ -66,7 +67,14 @@ fn Response.with_effort(recurrence: Recurrence, effort: Effort) -> Response? {
   claim if result is some(response) { response.recurrence == recurrence }
 
   terms = feedback_terms(recurrence, effort)
-  totals = add_up(recurrence, terms)
+
+  // There's only time to use every bit of a long coefficient if there are few terms.
+  totals = if terms.size <= Effort.quick.max_terms {
+    add_up(recurrence, terms)
+  } else {
+    add_up_roughly(recurrence, terms)
+  }
+
   scale = recurrence.a0.mul(term_at(terms, 0))
   if totals.leftover.mul_int(leftover_share).compare(scale) >= 0 { return none }
   Response { recurrence, scale, totals, terms: proof_only(terms) }
@@ -74,21 +82,20 @@ fn Response.with_effort(recurrence: Recurrence, effort: Effort) -> Response? {
 
 // Returns the rounded impulse response of the feedback alone.
 fn feedback_terms(recurrence: Recurrence, effort: Effort) -> List<Integer> {
-  claim recurrence.has_feedback() or stops_at_once(result)
+  claim recurrence.has_feedback() or stops_at_once(result) and result.size <= 3
 
-  // The terms are too coarse to show a long coefficient's low bits, which would only cost time.
-  spare = max(recurrence.a0.magnitude.bit_length() - 128, 0)
-  (a0, a1, a2) = (recurrence.a0.shr(spare), recurrence.a1.shr(spare), recurrence.a2.shr(spare))
-  proof big.power_of_two_is_monotonic(spare, max(recurrence.a0.magnitude.bit_length() - 1, 0))
-
+  short = recurrence.shortened(0, spare_bits(recurrence.a0))
   var last = Integer.from_int(impulse), before = Integer.from_int(0)
   var terms: List<Integer> = [last]
   while terms.size < effort.max_terms and not (effort.neglects(last) and effort.neglects(before)) {
     invariant terms.size >= 1 and (recurrence.has_feedback() or stops_at_once(terms))
+    invariant recurrence.has_feedback() or terms.size <= 3
+    invariant last.value() == term(terms, terms.size - 1)
+      and before.value() == term(terms, terms.size - 2)
 
-    feedback = a1.mul(last).add(a2.mul(before))
+    feedback = short.a1.mul(last).add(short.a2.mul(before))
     before = last
-    last = divide_down(feedback.neg(), a0)
+    last = divide_down(feedback.neg(), short.a0)
     terms.push(last)
   }
 
@@ -96,6 +103,15 @@ fn feedback_terms(recurrence: Recurrence, effort: Effort) -> List<Integer> {
 }
 
 fn Effort.neglects(self, term: Integer) -> Bool { term.magnitude.bit_length() <= @negligible_bits }
+
+// The terms are too coarse to show a long coefficient's low bits, which would only cost time.
+fn spare_bits(coefficient: Integer) -> Size {
+  claim coefficient.value() <= 0 or power(2, result) <= coefficient.value()
+
+  length = coefficient.magnitude.bit_length()
+  proof big.power_of_two_is_monotonic(max(length - 128, 0), max(length - 1, 0))
+  max(length - 128, 0)
+}
 
 // The response is 0 before its first term and after its last.
 fn term_at(terms: [Integer], at: Int) -> Integer {
@@ -127,6 +143,26 @@ fn add_up(recurrence: Recurrence, terms: [Integer]) -> Totals {
   totals
 }
 
+// Adds up the terms without the coefficients' spare bits, and then allows for those. So its time
+// doesn't depend on how long the coefficients are.
+fn add_up_roughly(recurrence: Recurrence, terms: [Integer]) -> Totals {
+  claim result.sums().covers(sums_from(recurrence, terms, 0))
+
+  largest = larger(larger(recurrence.b0.abs(), recurrence.b1.abs()), recurrence.b2.abs())
+  (forward, feedback) = (spare_bits(largest), spare_bits(recurrence.a0))
+  short = recurrence.shortened(forward, feedback)
+  totals = add_up(short, terms)
+
+  // Each term is multiplied by three b's and three a's, and each of those lost less than 2^spare.
+  sizes = totals.feedback.high.sub(totals.feedback.low).mul_int(3)
+  proof short_sums_are_near(recurrence, short, terms, power(2, forward), power(2, feedback))
+  Totals {
+    filter: totals.filter.shl(forward).plus(Span.within(sizes.shl(forward).sub(sizes))),
+    feedback: totals.feedback,
+    leftover: totals.leftover.shl(feedback).add(sizes.shl(feedback).sub(sizes)),
+  }
+}
+
 // Returns the response of `recurrence.scaled(exponent)`, without adding up its terms again.
 pub fn Response.scaled(self, exponent: Exponent) -> Response {
   claim result.recurrence.is_multiple_of(@recurrence, power(2, exponent), power(2, -exponent))
@@ -134,6 +170,12 @@ pub fn Response.scaled(self, exponent: Exponent) -> Response {
   (up, down) = (max(exponent, 0), max(-exponent, 0))
   recurrence = @recurrence.scaled(exponent)
   proof sums_scale(@recurrence, recurrence, @terms, 0, power(2, exponent), power(2, -exponent))
+  proof cover_scales(
+    @totals.sums(),
+    sums_from(@recurrence, @terms, 0),
+    power(2, exponent),
+    power(2, -exponent),
+  )
   Response {
     recurrence,
     terms: @terms,

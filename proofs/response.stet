@@ -74,6 +74,15 @@ spec fn Sums.with_terms(self, filter: Int, feedback: Int, missed: Int) -> Sums {
   }
 }
 
+// Whether these totals are at least as far from 0 as the others.
+spec fn Sums.covers(self, other: Sums) -> Bool {
+  @filter_low <= other.filter_low
+    and @filter_high >= other.filter_high
+    and @feedback_low == other.feedback_low
+    and @feedback_high == other.feedback_high
+    and @leftover >= other.leftover
+}
+
 spec fn Sums.lowest(self, limits: Limits, y_most: Int) -> Int {
   @filter_high * limits.x_low
     + @filter_low * limits.x_high
@@ -161,6 +170,20 @@ proof fn reach_is_kept(response: Response, limits: Limits, most: Int) {
   prove limits.y_most() <= most
 }
 
+spec fn Sums.scaled(self, up: Int, down: Int) -> Sums {
+  Sums {
+    ..self,
+    filter_low: @filter_low * up,
+    filter_high: @filter_high * up,
+    leftover: @leftover * down,
+  }
+}
+
+proof fn cover_scales(wider: Sums, sums: Sums, up: Int, down: Int) {
+  require up > 0, down > 0, wider.covers(sums)
+  claim wider.scaled(up, down).covers(sums.scaled(up, down))
+}
+
 proof fn sums_scale(
   r: Recurrence,
   scaled: Recurrence,
@@ -169,17 +192,10 @@ proof fn sums_scale(
   up: Int,
   down: Int,
 ) {
-  spec sums = sums_from(r, terms, at)
-
   require up > 0, down > 0, scaled.is_multiple_of(r, up, down)
   decreases terms.size + 2 - at
 
-  claim sums_from(scaled, terms, at) == Sums {
-    ..sums,
-    filter_low: sums.filter_low * up,
-    filter_high: sums.filter_high * up,
-    leftover: sums.leftover * down,
-  }
+  claim sums_from(scaled, terms, at) == sums_from(r, terms, at).scaled(up, down)
 
   if at < terms.size + 2 {
     sums_scale(r, scaled, terms, at + 1, up, down)
@@ -188,6 +204,98 @@ proof fn sums_scale(
     sign_is_kept(filter_term(r, terms, at), up)
     sign_is_kept(missed_term(r, terms, at), down)
   }
+}
+
+// The total size of the terms from this one on.
+spec fn size_from(r: Recurrence, terms: [Integer], at: Int) -> Int {
+  sums_from(r, terms, at).feedback_high - sums_from(r, terms, at).feedback_low
+}
+
+// Scales up the totals of a shortened recurrence, and allows for the bits that it dropped. `sizes`
+// is the total size of all that its b's multiply, and so of all that its a's do.
+spec fn Sums.restored(self, forward: Int, feedback: Int, sizes: Int) -> Sums {
+  Sums {
+    ..self,
+    filter_low: @filter_low * forward - sizes * (forward - 1),
+    filter_high: @filter_high * forward + sizes * (forward - 1),
+    leftover: @leftover * feedback + sizes * (feedback - 1),
+  }
+}
+
+proof fn short_sums_are_near(
+  r: Recurrence,
+  short: Recurrence,
+  terms: [Integer],
+  forward: Int,
+  feedback: Int,
+) {
+  require short.is_quotient_of(r, forward, feedback)
+  claim sums_from(short, terms, 0)
+    .restored(forward, feedback, 3 * size_from(short, terms, 0))
+    .covers(sums_from(r, terms, 0))
+
+  later_sums_are_near(r, short, terms, forward, feedback, 0)
+  size_grows(short, terms, -1)
+  size_grows(short, terms, -2)
+}
+
+proof fn size_grows(r: Recurrence, terms: [Integer], at: Int) {
+  claim size_from(r, terms, at) == size_from(r, terms, at + 1) + term(terms, at).abs()
+}
+
+proof fn later_sums_are_near(
+  r: Recurrence,
+  short: Recurrence,
+  terms: [Integer],
+  forward: Int,
+  feedback: Int,
+  at: Int,
+) {
+  spec sizes =
+    size_from(short, terms, at) + size_from(short, terms, at - 1) + size_from(short, terms, at - 2)
+
+  require short.is_quotient_of(r, forward, feedback)
+  decreases terms.size + 2 - at
+
+  claim sums_from(short, terms, at)
+    .restored(forward, feedback, sizes)
+    .covers(sums_from(r, terms, at))
+
+  if at < terms.size + 2 {
+    later_sums_are_near(r, short, terms, forward, feedback, at + 1)
+    size_grows(short, terms, at)
+    size_grows(short, terms, at - 1)
+    size_grows(short, terms, at - 2)
+    short_terms_are_near(r, short, terms, forward, feedback, at)
+    sign_is_kept(filter_term(short, terms, at), forward)
+    sign_is_kept(missed_term(short, terms, at), feedback)
+  }
+}
+
+proof fn short_terms_are_near(
+  r: Recurrence,
+  short: Recurrence,
+  terms: [Integer],
+  forward: Int,
+  feedback: Int,
+  at: Int,
+) {
+  spec (now, last, before) = (term(terms, at), term(terms, at - 1), term(terms, at - 2))
+  spec sizes = now.abs() + last.abs() + before.abs()
+
+  require short.is_quotient_of(r, forward, feedback)
+
+  claim (filter_term(r, terms, at) - filter_term(short, terms, at) * forward).abs()
+    <= sizes * (forward - 1)
+  claim (missed_term(r, terms, at) - missed_term(short, terms, at) * feedback).abs()
+    <= sizes * (feedback - 1)
+
+  recurrences.product_is_bounded(now, r.b0.value() - short.b0.value() * forward, forward - 1)
+  recurrences.product_is_bounded(last, r.b1.value() - short.b1.value() * forward, forward - 1)
+  recurrences.product_is_bounded(before, r.b2.value() - short.b2.value() * forward, forward - 1)
+  recurrences.product_is_bounded(now, r.a0.value() - short.a0.value() * feedback, feedback - 1)
+  recurrences.product_is_bounded(last, r.a1.value() - short.a1.value() * feedback, feedback - 1)
+  recurrences.product_is_bounded(before, r.a2.value() - short.a2.value() * feedback, feedback - 1)
 }
 
 proof fn sign_is_kept(value: Int, factor: Int) {
@@ -212,6 +320,11 @@ proof fn zero_is_allowed(sums: Sums, limits: Limits) {
   require limits.include_zero(), sums.leftover >= 0
   require sums.filter_low <= 0 <= sums.filter_high, sums.feedback_low <= 0 <= sums.feedback_high
   claim sums.allow(limits, 0)
+}
+
+proof fn wider_sums_allow(wider: Sums, sums: Sums, limits: Limits, total: Int) {
+  require wider.covers(sums), limits.include_zero(), sums.allow(limits, total)
+  claim wider.allow(limits, total)
 }
 
 proof fn weighted_value_is_bounded(weight: Int, low: Int, value: Int, high: Int) {
@@ -273,7 +386,7 @@ proof fn output_is_in_limits(response: Response, limits: Limits, x: Int, past: S
 
   // The first term's share, and what the past owes, make up the output.
   prove total == response.scale.value() * y
-  prove response.totals.sums().allow(limits, total)
+  wider_sums_allow(response.totals.sums(), sums_from(r, terms, 0), limits, total)
   prove response.scale.value() * limits.y_low <= total <= response.scale.value() * limits.y_high
 }
 

@@ -1,7 +1,9 @@
 // Filters whose poles are close to the unit circle, as a user meets them.
 
+import big { Integer }
 import fixed { Filter, Rounding, number }
 import ./filters { audio, counts, declare, has_bound_up_to, last_raw, parse, raw_range, raws }
+import ./model { Ratio, ratio }
 
 test "a smoother with a pole at 0.9999 is accepted in 16 bits" {
   (rounding, bound, first, thousandth) =
@@ -58,4 +60,21 @@ test "being too slow comes before not fitting" {
   // Rounding alone takes each past the word, since its gain is over a hundred million.
   expect declare("1 0 0 -1.99984 0.9998400064", audio().format, 27) fails :does_not_fit
   expect declare("1 0 0 -1.99984 0.9999999", audio().format, 27) fails :too_slow
+}
+
+// Returns this many ten-billionths, very nearly, as a fraction over 10^4998 + offset.
+fn long(parts: Int, offset: Int) -> Text {
+  bottom = Integer.from_int(10).pow(4998).add_int(offset)
+  top = Ratio { top: bottom, bottom: Integer.from_int(10).pow(10) }.mul(ratio(parts)).raw(0)
+  "{top}/{bottom}"
+}
+
+test "the slowest filter with the longest coefficients is as tight as with short ones" {
+  set_time_limit(120s)
+  forward = "{long(3, 1)} {long(-7, 3)} {long(9, 7)}"
+  feedback = "{long(-19_999_400_000, 9)} {long(9_999_400_009, 11)}"
+  filter = declare("{forward} {feedback}", audio().format, 64)
+  short = declare("3e-10 -7e-10 9e-10 -1.99994 0.9999400009", audio().format, 64)
+  expect raw_range(filter) == raw_range(short)
+  expect filter.error_bound().round_to_digits(9, :up) == short.error_bound().round_to_digits(9, :up)
 }
