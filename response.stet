@@ -67,6 +67,11 @@ fn Response.with_effort(recurrence: Recurrence, effort: Effort) -> Response? {
   claim if result is some(response) { response.recurrence == recurrence }
 
   terms = feedback_terms(recurrence, effort)
+  scale = recurrence.a0.mul(term_at(terms, 0))
+
+  // Most of what's left over comes from stopping, so that often tells without adding anything up.
+  (last, before) = (term_at(terms, terms.size - 1), term_at(terms, terms.size - 2))
+  if is_too_much(recurrence.a1.mul(last).add(recurrence.a2.mul(before)), scale) { return none }
 
   // There's only time to use every bit of a long coefficient if there are few terms.
   totals = if terms.size <= Effort.quick.max_terms {
@@ -75,9 +80,12 @@ fn Response.with_effort(recurrence: Recurrence, effort: Effort) -> Response? {
     add_up_roughly(recurrence, terms)
   }
 
-  scale = recurrence.a0.mul(term_at(terms, 0))
-  if totals.leftover.mul_int(leftover_share).compare(scale) >= 0 { return none }
+  if is_too_much(totals.leftover, scale) { return none }
   Response { recurrence, scale, totals, terms: proof_only(terms) }
+}
+
+fn is_too_much(leftover: Integer, scale: Integer) -> Bool {
+  leftover.abs().mul_int(leftover_share).compare(scale) >= 0
 }
 
 // Returns the rounded impulse response of the feedback alone.
