@@ -141,7 +141,34 @@ If no pole's size, given or stored, is above 0.99997, a filter is never too slow
 With poles up to 0.999, declaring takes under a tenth of a second. A slower filter takes up to about a second and 50 MB, whether it's accepted or refused. Either takes seconds if the coefficients or the word run to tens of thousands of digits.
 
 ## Loops
-A format covers the samples so far, so a loop only has one format if that settles. A filter that's stable on paper may not, if it's written as a loop and not declared. With `x` from -1 to 0.9999 in 16 bits, and `y` starting at 0:
+Each pass of a loop has its own format, which holds only that pass's value. **So a device needs room for every pass from the first,** and not just for the format that the loop settles on. Here's `y = x - 0.5 y`:
+
+```stet
+import local/fixed { Coefficients, Filter, Fixed, Input, number }
+
+fn main() {
+  input = Input(number("4.75"), number("5.25"), resolution: number("0.001"), word_limit: 16)
+  x = input.read(number("5"))
+  (zero, half) = (number("0"), number("0.5"))
+
+  var y = Fixed.constant(zero, word_limit: 16)
+  for _ in 0..200 {
+    y = x.sub(y.mul(Fixed.constant(half, word_limit: 16)))
+    Console.print("{y.value()} in {y.format}")  // 5 in UQ3.10, 2.5 in UQ2.11, 3.75 in UQ3.12, …
+  }
+
+  Console.print("{y.format}")  // UQ2.14
+
+  coefficients = Coefficients { b0: number("1"), b1: zero, b2: zero, a1: half, a2: zero }
+  var filter = Filter(coefficients, input.format, word_limit: 16)
+  Console.print("{filter.format}")  // Q4.12
+  for _ in 0..3 { Console.print("{filter.feed(x).raw}") }  // 20480, 10240, 15360
+}
+```
+The loop settles on UQ2.14, which stops short of 4, so a device that used only that would overflow on the first pass. The declared filter's Q4.12 holds every output from the first.
+
+### Whether a loop settles
+A filter that's stable on paper may never settle on a format, if it's written as a loop and not declared. With `x` from -1 to 0.9999 in 16 bits, and `y` starting at 0:
 
 | Filter | Format of `y` |
 |-|-|

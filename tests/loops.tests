@@ -1,6 +1,7 @@
 // What the README says about loops that feed a result back in. Every filter here is stable.
 
 import fixed { Fixed, Input, Word, number }
+import ./filters { declare, raws }
 
 fn sample(word: Word = 16) -> Fixed {
   input = Input(number("-1"), number("0.9999"), resolution: number("1/32768"), word_limit: 16)
@@ -71,4 +72,31 @@ test second_order {
   // These add up to less than 1, so it settles.
   "0.5", "-0.25", "0.25", 200    => "Q1.15 ± 0.0002"
   "0.5", "-0.25", "0.25", 1000   => "Q1.15 ± 0.0002"
+}
+
+fn near_five() -> Input {
+  Input(number("4.75"), number("5.25"), resolution: number("0.001"), word_limit: 16)
+}
+
+// Returns y = x - 0.5 y after this many readings of 5.
+fn ringing(passes: Int) -> Fixed {
+  x = near_five().read(number("5"))
+  var y = constant("0")
+  for _ in 0..passes { y = x.sub(y.mul(constant("0.5"))) }
+  y
+}
+
+test "the format that a loop settles on may not hold its first passes" {
+  expect [1, 2, 3].map(pass => "{ringing(pass).value()} {ringing(pass).format}").join(", ")
+    == "5 UQ3.10, 2.5 UQ2.11, 3.75 UQ3.12"
+
+  settled = ringing(200).format
+  expect "{settled}" == "UQ2.14" and ringing(201).format == settled
+  expect settled.max_value().compare(number("4")) < 0
+}
+
+test "the same formula as a declared filter has one format that holds them all" {
+  var filter = declare("1 0 0 0.5 0", near_five().format)
+  expect "{filter.format}" == "Q4.12"
+  expect raws(edit filter, near_five().read(number("5")), 3) == "20480 10240 15360"
 }
