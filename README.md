@@ -176,9 +176,11 @@ A filter that's stable on paper may never settle on a format, if it's written as
 | `y = y + (x - y)/8`, which is the same filter | Q10.6 after 50 samples, and Q35.-19 after 200. Its two `y`s count as unrelated, so the range grows by 9/8 each time. |
 | `y = 1.5 y1 - 0.5625 y2 + x/16`, where `y1` and `y2` are the last two outputs | Q40.-24 after 50 samples, and it goes on growing. |
 
-What counts is the sizes of the coefficients that feed back, ignoring their signs, once for each time that one is written. They have to add up to less than 1, with room for rounding: `y = 255/256 y + x/256` doesn't settle in 8 bits. So write a first-order filter with `y` once. A stable second-order filter doesn't settle either, unless its two coefficients are that small, as 0.5 and -0.25 are. A clamp by `min` and `max` holds the range, but the error bound still grows.
+What counts is the sizes of the coefficients that feed back, ignoring their signs, once for each time that one is written. For a loop to settle, they have to add up to less than 1, with room for rounding: `y = 255/256 y + x/256` doesn't settle in 8 bits. So write a first-order filter with `y` once. A stable second-order filter can only settle if its two coefficients are that small, as 0.5 and -0.25 are. A clamp by `min` and `max` holds the range, but the error bound still grows.
 
-If a loop doesn't settle, each pass can take longer than the last. One that multiplies a value by itself can double the length of its range or error bound on each pass, and then runs out of memory after a few dozen.
+But small feedback doesn't promise one format, since a loop can cycle among several. Take `y = 0.556 x + (-0.444) y` from 0, in 12 bits, with a whole `x` from 1000 to 2000. After 10,000 passes it's UQ11.1, and its range still alternates between raw 154 to 2155 and raw 153 to 2154. **So if your code waits for a format to stop changing, put a limit on its passes.** A declared filter needs no such wait.
+
+If a loop's format goes on growing, each pass can take longer than the last. One that multiplies a value by itself can double the length of its range or error bound on each pass, and then runs out of memory after a few dozen.
 
 ## What's proved
 For any formula made of readings, constants and the operations from `add` to `limited_to` in Calls:
@@ -224,5 +226,5 @@ Where all these proofs stop:
 - That a `Filter` has the range, fraction bits and accumulator that Filters describes, with a bound no larger than it says, and is refused only for the first reason that applies. Generated filters with either rounding, in words of 1 to 36 bits, are compared with a plain model, which finds their poles too.
 - That a filter with poles up to 0.99997 is never too slow, and is as tight as a faster one. Generated filters with single, double and conjugate poles from 0.999 up to that are compared with the same model.
 - That the steps for a device give the low-pass's raw integers, with either rounding.
-- Which loops settle. The ones above are tested, and the rule about their coefficients isn't proved.
+- Which loops settle or cycle. The ones above are tested, and the rule about their coefficients isn't proved.
 - Reading and printing numbers and formats, and that a printed bound is at most 1% above the true one. Generated values' lines are read back by a separate reader.

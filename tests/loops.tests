@@ -1,6 +1,6 @@
 // What the README says about loops that feed a result back in. Every filter here is stable.
 
-import fixed { Fixed, Input, Word, number }
+import fixed { Fixed, Format, Input, Word, number }
 import ./filters { declare, raws }
 
 fn sample(word: Word = 16) -> Fixed {
@@ -99,4 +99,23 @@ test "the same formula as a declared filter has one format that holds them all" 
   var filter = declare("1 0 0 0.5 0", near_five().format)
   expect "{filter.format}" == "Q4.12"
   expect raws(edit filter, near_five().read(number("5")), 3) == "20480 10240 15360"
+}
+
+test "a loop with small feedback may cycle between formats" {
+  x = Input.whole(1000, 2000, word_limit: 12).read(number("1500"))
+  (added, kept) = (x.mul(constant("0.556", 12)), constant("-0.444", 12))
+  var y = constant("0", 12)
+  var formats = List<Format>()
+  for _ in 0..10_000 {
+    y = added.add(y.mul(kept))
+    formats.push(y.format)
+  }
+
+  expect formats.last_items(2)
+      .map(format => "{format} from {format.min_raw} to {format.max_raw}")
+      .join(", ")
+    == "UQ11.1 from 154 to 2155, UQ11.1 from 153 to 2154"
+
+  // A format depends only on the one before, so this goes on for ever.
+  expect formats[9_999] == formats[9_997]
 }
