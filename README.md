@@ -96,6 +96,10 @@ int16_t low_pass(int16_t x) {
 }
 ```
 
+**Check that `filter.accumulator.bits` is at most 64 before you use a 64-bit sum.** The word limit doesn't cover the accumulator. A tiny coefficient is never taken for 0. It's stored with as many bits as any other, so it has far more fraction bits, and that widens the accumulator.
+
+**So write 0 where you mean 0.** A design tool may give -7.17e-17 for an a1 that's 0 on paper. On `audio` in 16 bits, the low-pass 0.292893, 0.585786, 0.292893, -7.17e-17, 0.171573 then needs an accumulator of 84 bits. With 0 as a1 it needs 34, and its output is Q2.14 either way.
+
 ### Rounding to the nearest step
 Rounding down pulls a filter's output low, and feedback multiplies that. With `rounding: :nearest`, each output is the step nearest to the whole sum, and one that's halfway goes to the larger. Ordinary operations on it still round down.
 

@@ -208,6 +208,13 @@ test "a slow filter with the longest coefficients is still declared" {
   expect "{filter.format}" == "Q2.62"
 }
 
+test "a coefficient that's nearly 0 is kept, and widens the accumulator" {
+  (a1, bits, fraction_bits) = each(("-7.17e-17", 84, 82), ("0", 34, 32))
+  filter = declare("0.292893 0.585786 0.292893 {a1} 0.171573", audio().format)
+  expect "{filter.format}" == "Q2.14"
+  expect filter.accumulator.bits == bits and filter.accumulator.fraction_bits == fraction_bits
+}
+
 type AudioRaw = i16 where it <= 32764
 
 test "the README's code for a device gives the low-pass's raw integers" (samples: List<AudioRaw>) {
