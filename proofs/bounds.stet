@@ -58,10 +58,6 @@ proof fn bound_is_within(format: Format, carried: Fraction, steps: Fraction, is_
   ceilings_agree(carried.scaled(format.fraction_bits), steps, count)
 }
 
-proof fn bound_is_within_itself(format: Format) {
-  claim format.has_bound_within(format.bound(), false)
-}
-
 // Whether `narrow` has the error of `wide`, and no more besides than the dropped bits can be worth.
 spec fn only_adds_dropped_bits(wide: Format, narrow: Format) -> Bool {
   factor = power(2, wide.fraction_bits - narrow.fraction_bits)
@@ -103,8 +99,6 @@ proof fn dropping_adds_at_most_a_step(wide: Format, narrow: Format) {
   }
 
   claim narrow.adds_only_rounding_to(wide.bound(), wide.fraction_bits)
-
-  bound_is_within_itself(wide)
 }
 
 proof fn sum_bound_is_tight(a: Format, b: Format, format: Format) {

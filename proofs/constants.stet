@@ -57,7 +57,6 @@ proof fn distance_counts(x: Fraction, u: Fraction, raw: Int, bits: Int) {
 
   counts_add(x, steps, u.negated(), exact.whole(-raw), bits)
   off = x.minus(u).scaled(bits)
-  scaling_keeps_order(0, off.top, steps.bottom)
   scaling_keeps_order(0, steps.top - raw * steps.bottom, off.bottom)
 }
 

@@ -235,6 +235,8 @@ proof fn short_sums_are_near(
     .covers(sums_from(r, terms, 0))
 
   later_sums_are_near(r, short, terms, forward, feedback, 0)
+
+  // The two places before the first term add nothing to the sizes.
   size_grows(short, terms, -1)
   size_grows(short, terms, -2)
 }
@@ -243,6 +245,7 @@ proof fn size_grows(r: Recurrence, terms: [Integer], at: Int) {
   claim size_from(r, terms, at) == size_from(r, terms, at + 1) + term(terms, at).abs()
 }
 
+// From any term on, the dropped bits have multiplied the terms from there, and the two before it.
 proof fn later_sums_are_near(
   r: Recurrence,
   short: Recurrence,

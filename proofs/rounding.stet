@@ -71,7 +71,6 @@ proof fn steps_keep_order(x: Fraction, a: Int, y: Fraction, b: Int, format: Form
 
   claim is_steps(x.max(y), bits, max(a, b)) and format.stores(x.max(y), max(a, b))
 
-  scaling_keeps_order(a, b, x.scaled(bits).bottom * y.scaled(bits).bottom)
   prove x.is_at_most(y) == (a <= b)
 }
 
