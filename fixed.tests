@@ -65,6 +65,11 @@ test "a result has the larger word limit" {
   expect count(1, 0, 1).add(count(1, 0, 1)).format.word_limit is none
 }
 
+test "an operand with no limit takes the other's, however small" {
+  product = count(123_456, 0, 1_000_000).mul(Fixed.constant(number("0.1"), 8))
+  expect "{product}" == "12288 ± 610 (raw 24, UQ17.-9)" and product.format.word_limit == 8
+}
+
 test "with no limit, a result can outgrow any machine word" {
   largest = count(Int.max_value(), Int.min_value(), Int.max_value())
   expect "{largest.add(largest).raw}" == "18446744073709551614"
@@ -128,6 +133,17 @@ test "a quotient of two constants is exact if it ends" {
   expect "{count(-9, -9, -9, each(none, 16)).div(count(6, 6, 6))}" == "-1.5 ± 0 (raw -3, Q2.1)"
 }
 
+test "of two constants, only the dividend has to be exact to divide evenly" {
+  three = Fixed.constant(number("3"))
+  nearly_three = Fixed.constant(number("2.9"), 2).limited_to(none)
+  expect "{three.div(nearly_three)}" == "1 ± 0.0345 (raw 1, UQ1.0)"
+  expect nearly_three.div(three) fails NeedsWordLimit {}
+}
+
+test "a divisor that varies needs a word limit, even if none of its values leaves a remainder" {
+  expect Fixed.constant(number("6")).div(count(each(1..=3), 1, 3)) fails NeedsWordLimit {}
+}
+
 test "zero over anything is still exactly zero, and leaves a sum alone" {
   zero = count(0, 0, 0, each(none, 16)).div(count(3, 1, 7))
   expect "{count(200, 0, 255).add(zero)}" == "200 ± 0 (raw 200, UQ8.0)"
@@ -146,4 +162,11 @@ test "min and max narrow the range" {
 test "a divisor can be kept away from zero with max" {
   divisor = count(0, 0, 100, 8).max(Fixed.constant(number("2")))
   expect count(1, 0, 1).div(divisor).value() == number("0.5")
+}
+
+test "a divisor's max has to clear the error bound that it keeps" {
+  (one, reading) = (Fixed.constant(number("1")), measured("5", "0", "10", "1", 16))
+  expect one.div(reading.max(Fixed.constant(number("0.25")))) fails DivisorMayBeZero {}
+  expect "{one.div(reading.max(Fixed.constant(number("0.75"))))}"
+    == "0.199981689453125 ± 2.67 (raw 6553, UQ1.15)"
 }

@@ -92,6 +92,18 @@ test "a refusal gives the first reason that applies" {
   expect declare("1 0 0 -0.999999 0", audio().format) fails :unstable_once_stored
 }
 
+test "a filter's poles count even if a zero cancels one, or its output is always 0" {
+  expect declare(each("1 -1 0 -1 0", "0 0 0 -1 0"), audio().format) fails :unstable
+}
+
+test "a filter whose output is always 0 can be too slow, and its bound allows for rounding" {
+  expect declare("0 0 0 -0.999999 0", audio().format, 32) fails :too_slow
+
+  filter = declare("0 0 0 -0.5 0", audio().format)
+  expect filter.format.min_raw.is_zero() and filter.format.max_raw.is_zero()
+  expect not has_bound_up_to(filter, "0")
+}
+
 // Feeds the filter one sample this many times, and returns the last output's raw integer.
 pub fn last_raw(edit filter: Filter, sample: Fixed, times: Int) -> Text {
   for _ in 1..times { _ = filter.feed(sample) }
@@ -200,6 +212,14 @@ test "an output is an ordinary value with the filter's limit" {
   output = filter.feed(counts().read(number("4095")))
   expect "{output}" == "511.875 ± 0.5 (raw 8190, UQ12.4)"
   expect "{output.mul(Fixed.constant(number("3")))}" == "1535.5 ± 1.69 (raw 6142, UQ14.2)"
+}
+
+test "a copy of a running filter goes its own way" {
+  var filter = declare(smoother, counts().format)
+  _ = filter.feed(counts().read(number("4095")))
+  var copied = copy filter
+  expect raws_for(edit copied, counts(), "0") == "7166"
+  expect raws_for(edit filter, counts(), "4095") == "15356"
 }
 
 test "a slow filter with the longest coefficients is still declared" {

@@ -1,7 +1,7 @@
 // What the README says about loops that feed a result back in. Every filter here is stable.
 
 import fixed { Fixed, Format, Input, Word, number }
-import ./filters { declare, raws }
+import ./filters { audio, declare, raws }
 
 fn sample(word: Word = 16) -> Fixed {
   input = Input(number("-1"), number("0.9999"), resolution: number("1/32768"), word_limit: 16)
@@ -118,4 +118,11 @@ test "a loop with small feedback may cycle between formats" {
 
   // A format depends only on the one before, so this goes on for ever.
   expect formats[9_999] == formats[9_997]
+}
+
+test "a long running total loses its readings" {
+  reading = audio().read(number("0.001"))
+  var total = Fixed.constant(number("0"))
+  for _ in 0..10_000 { total = total.add(reading) }
+  expect "{total}" == "0 ± 2270 (raw 0, Q15.1)"
 }

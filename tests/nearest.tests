@@ -31,6 +31,13 @@ test "a smoother's bound allows for half a step" {
   expect last_raw(edit filter, full, 297) == "65517"
 }
 
+test "an operation rounds down, even on an output that was rounded to the nearest" {
+  var filter = nearest(smoother, counts().format)
+  output = filter.feed(counts().read(number("4095")))
+  expect "{output}" == "511.875 ± 0.25 (raw 8190, UQ12.4)"
+  expect "{output.limited_to(12)}" == "511 ± 1.19 (raw 511, UQ12.0)"
+}
+
 test "a smoother's ends are rounded to the nearest, and it can reach them" {
   // The gain is 4/3, so they're -133.3 and 66.7.
   input = Input.whole(-100, 50)

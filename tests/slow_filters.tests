@@ -28,6 +28,17 @@ test "so is an offset remover" {
   expect last_raw(edit filter, full, 1000 - 3) == thousandth
 }
 
+test "the slowest smoother that a signed 16-bit word holds is accepted" {
+  set_time_limit(120s)
+  rounding = each(Rounding.all)
+  var filter = Filter(parse("1/32768 0 0 -32767/32768 0"), audio().format, 16, rounding)
+  expect raw_range(filter) == "Q1.15 from -32768 to 32765"
+  expect filter.accumulator.bits == 31 and filter.accumulator.fraction_bits == 30
+  if rounding is :nearest {
+    expect raws(edit filter, audio().read(number("0.75")), 3) == "1 2 3"
+  }
+}
+
 test "a 50 Hz hum notch with a Q of 30 at 48 kHz is accepted in 32 bits" {
   set_time_limit(120s)
   notch = "0.999890929598 -1.9997390272 0.999890929598 -1.9997390272 0.999781859196"
