@@ -1,35 +1,10 @@
 // Declared filters, as a user meets them.
 
 import big { Integer }
-import fixed {
-  Coefficients, Filter, Fixed, Format, Input, Number, Rounding, Word, WrongFormat, number,
-}
-
-pub const low_pass = "0.020083 0.040167 0.020083 -1.561018 0.641352"
-pub const smoother = "1/8 0 0 -7/8 0"
-
-pub fn audio() -> Input {
-  Input(number("-1"), number("0.9999"), resolution: number("1/32768"), word_limit: 16)
-}
-
-pub fn counts() -> Input { Input.whole(0, 4095, word_limit: 16) }
-
-// The coefficients are in the order b0, b1, b2, a1, a2.
-pub fn parse(coefficients: Str) -> Coefficients<Number> {
-  [b0, b1, b2, a1, a2] = coefficients.words().map(text => number(text)) else panic("it takes five")
-  Coefficients { b0, b1, b2, a1, a2 }
-}
-
-pub fn declare(coefficients: Str, samples: Format, word: Word = 16) -> Filter {
-  Filter(parse(coefficients), samples, word_limit: word)
-}
-
-pub fn has_bound_up_to(filter: Filter, most: Str) -> Bool {
-  filter.error_bound().compare(number(most)) <= 0
-}
-
-pub fn raw_range(filter: Filter) -> Text {
-  "{filter.format} from {filter.format.min_raw} to {filter.format.max_raw}"
+import fixed { Coefficients, Filter, Fixed, Input, Rounding, Word, WrongFormat, number }
+import ./helpers {
+  audio, counts, declare, has_bound_up_to, has_range_of_zero, last_raw, low_pass, parse, raw_range,
+  raws, raws_for, smoother,
 }
 
 test "a low-pass reports what a device needs before any sample" {
@@ -42,6 +17,10 @@ test "a low-pass reports what a device needs before any sample" {
   expect filter.format.max_value().compare(number("1.12")) < 0
   expect has_bound_up_to(filter, "0.00121")
   expect filter.accumulator.bits == 39 and filter.accumulator.fraction_bits == 36
+}
+
+test "a filter rounds down unless it's asked not to" {
+  expect Filter(parse(low_pass), audio().format, word_limit: 16).rounding is :down
 }
 
 test "a filter can be declared on another's output" {
@@ -100,22 +79,8 @@ test "a filter whose output is always 0 can be too slow, and its bound allows fo
   expect declare("0 0 0 -0.999999 0", audio().format, 32) fails :too_slow
 
   filter = declare("0 0 0 -0.5 0", audio().format)
-  expect filter.format.min_raw.is_zero() and filter.format.max_raw.is_zero()
+  expect has_range_of_zero(filter)
   expect not has_bound_up_to(filter, "0")
-}
-
-// Feeds the filter one sample this many times, and returns the last output's raw integer.
-pub fn last_raw(edit filter: Filter, sample: Fixed, times: Int) -> Text {
-  for _ in 1..times { _ = filter.feed(sample) }
-  output = filter.feed(sample)
-  expect output.format == filter.format
-  "{output.raw}"
-}
-
-pub fn raws(edit filter: Filter, sample: Fixed, times: Int) -> Text {
-  var outputs = List<Text>()
-  for _ in 0..times { outputs.push(last_raw(edit filter, sample, 1)) }
-  outputs.join(" ")
 }
 
 test "a low-pass keeps its format for a million samples" {
@@ -239,7 +204,7 @@ type AudioRaw = i16 where it <= 32764
 
 test "the README's code for a device gives the low-pass's raw integers" (samples: List<AudioRaw>) {
   (rounding, half) = each((Rounding.down, 0), (Rounding.nearest, 1 << (36 - 14 - 1)))
-  var filter = Filter(parse(low_pass), audio().format, word_limit: 16, rounding: rounding)
+  var filter = declare(low_pass, audio().format, 16, rounding)
   var x1 = 0, x2 = 0, y1 = 0, y2 = 0
   for sample in samples {
     x = Int(sample)
@@ -251,16 +216,6 @@ test "the README's code for a device gives the low-pass's raw integers" (samples
     y2 = y1
     y1 = y
   }
-}
-
-// Feeds the filter each of these readings, and returns the outputs' raw integers.
-pub fn raws_for(edit filter: Filter, input: Input, readings: Str) -> Text {
-  var outputs = List<Text>()
-  for reading in readings.words() {
-    outputs.push(last_raw(edit filter, input.read(number(reading)), 1))
-  }
-
-  outputs.join(" ")
 }
 
 test "with no feedback, a difference keeps the bits that a subtraction does" {
@@ -286,7 +241,7 @@ test "if nothing moves the output from 0, that's its range, however strong the f
   faint = Input(number("-0.1"), number("0.1"), resolution: number("1"))
   (forward, input) = each(("0 0 0", audio()), ("0.01 0 0", faint), ("1 -2 1", faint))
   var filter = declare("{forward} -1.9375 0.98828125", input.format, 8)
-  expect filter.format.min_raw.is_zero() and filter.format.max_raw.is_zero()
+  expect has_range_of_zero(filter)
   expect raws_for(edit filter, input, "0.1 -0.1 0.1") == "0 0 0"
 }
 

@@ -1,12 +1,9 @@
 // What the README says about loops that feed a result back in. Every filter here is stable.
 
 import fixed { Fixed, Format, Input, Word, number }
-import ./filters { audio, declare, raws }
+import ./helpers { audio, declare, raws }
 
-fn sample(word: Word = 16) -> Fixed {
-  input = Input(number("-1"), number("0.9999"), resolution: number("1/32768"), word_limit: 16)
-  input.read(number("0.37")).limited_to(word)
-}
+fn sample(word: Word = 16) -> Fixed { audio().read(number("0.37")).limited_to(word) }
 
 fn constant(value: Str, word: Word = 16) -> Fixed { Fixed.constant(number(value), word) }
 

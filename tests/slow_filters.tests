@@ -1,14 +1,14 @@
 // Filters whose poles are close to the unit circle, as a user meets them.
 
 import big { Integer }
-import fixed { Filter, Rounding, number }
-import ./filters { audio, counts, declare, has_bound_up_to, last_raw, parse, raw_range, raws }
+import fixed { Rounding, number }
+import ./helpers { audio, counts, declare, has_bound_up_to, last_raw, raw_range, raws }
 import ./model { Ratio, ratio }
 
 test "a smoother with a pole at 0.9999 is accepted in 16 bits" {
   (rounding, bound, first, thousandth) =
     each((Rounding.down, "0.712", "0 0 0", "0"), (Rounding.nearest, "0.404", "1 2 3", "1000"))
-  var filter = Filter(parse("0.0001 0 0 -0.9999 0"), audio().format, 16, rounding)
+  var filter = declare("0.0001 0 0 -0.9999 0", audio().format, 16, rounding)
   expect raw_range(filter) == "Q2.14 from -17896 to 17894" and has_bound_up_to(filter, bound)
   expect filter.accumulator.bits == 46 and filter.accumulator.fraction_bits == 44
 
@@ -17,12 +17,12 @@ test "a smoother with a pole at 0.9999 is accepted in 16 bits" {
   expect last_raw(edit filter, half, 1000 - 3) == thousandth
 }
 
-test "so is an offset remover" {
+test "an offset remover with a pole at 0.9999 is accepted in 16 bits" {
   (rounding, first, thousandth) = each(
     (Rounding.down, "16380 16378 16376", "14382"),
     (Rounding.nearest, "16380 16379 16378", "15381"),
   )
-  var filter = Filter(parse("1 -1 0 -0.9999 0"), counts().format, 16, rounding)
+  var filter = declare("1 -1 0 -0.9999 0", counts().format, 16, rounding)
   full = counts().read(number("4095"))
   expect "{filter.format}" == "Q14.2" and raws(edit filter, full, 3) == first
   expect last_raw(edit filter, full, 1000 - 3) == thousandth
@@ -31,7 +31,7 @@ test "so is an offset remover" {
 test "the slowest smoother that a signed 16-bit word holds is accepted" {
   set_time_limit(120s)
   rounding = each(Rounding.all)
-  var filter = Filter(parse("1/32768 0 0 -32767/32768 0"), audio().format, 16, rounding)
+  var filter = declare("1/32768 0 0 -32767/32768 0", audio().format, 16, rounding)
   expect raw_range(filter) == "Q1.15 from -32768 to 32765"
   expect filter.accumulator.bits == 31 and filter.accumulator.fraction_bits == 30
   if rounding is :nearest {
