@@ -43,7 +43,7 @@ test "poles up to 0.999 are followed until they're negligible" {
   expect terms.size < 39_000
 }
 
-test "so are poles up to 0.99997, with patience" {
+test "with patience, poles up to 0.99997 are followed until they're negligible" {
   set_time_limit(120s)
   hundredths = each(-100, 0, 71, 100)
   recurrence = recurrences.parse("1 0 0 {-199_994 * hundredths}e-7 0.9999400009")

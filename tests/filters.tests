@@ -1,4 +1,4 @@
-// Declared filters, as a user meets them.
+// Declared filters, as a user meets them, with either rounding.
 
 import big { Integer }
 import fixed { Coefficients, Filter, Fixed, Input, Rounding, Word, WrongFormat, number }
@@ -8,14 +8,15 @@ import ./helpers {
 }
 
 test "a low-pass reports what a device needs before any sample" {
-  filter = declare(low_pass, audio().format)
+  (rounding, bound) = each((Rounding.down, "0.00121"), (Rounding.nearest, "0.00079"))
+  filter = declare(low_pass, audio().format, 16, rounding)
   Coefficients { b0, b1, b2, a1, a2 } = filter.coefficients
   expect [b0, b1, b2, a1, a2].map(stored => "{stored.raw} {stored.format}").join(", ")
     == "42117 UQ-5.21, 42118 UQ-4.20, 42117 UQ-5.21, -25576 Q2.14, 42032 UQ0.16"
   expect "{filter.format}" == "Q2.14" and filter.format.word_limit == 16
   expect filter.format.min_value().compare(number("-1.12")) > 0
   expect filter.format.max_value().compare(number("1.12")) < 0
-  expect has_bound_up_to(filter, "0.00121")
+  expect filter.rounding == rounding and has_bound_up_to(filter, bound)
   expect filter.accumulator.bits == 39 and filter.accumulator.fraction_bits == 36
 }
 
@@ -29,24 +30,33 @@ test "a filter can be declared on another's output" {
 }
 
 test "a smoother's range is its samples' range times its gain" {
-  filter = declare(smoother, counts().format)
-  expect raw_range(filter) == "UQ12.4 from 0 to 65520" and has_bound_up_to(filter, "0.505")
+  (rounding, bound) = each((Rounding.down, "0.505"), (Rounding.nearest, "0.253"))
+  filter = declare(smoother, counts().format, 16, rounding)
+  expect raw_range(filter) == "UQ12.4 from 0 to 65520" and has_bound_up_to(filter, bound)
   expect filter.accumulator.bits == 20 and filter.accumulator.fraction_bits == 7
-  expect raw_range(declare(smoother, audio().format)) == "Q1.15 from -32768 to 32765"
+}
 
-  // The range is widened to include 0, and both its ends are rounded down.
+test "a smoother's range is widened to include 0, and both its ends are rounded down" {
+  expect raw_range(declare(smoother, audio().format)) == "Q1.15 from -32768 to 32765"
   expect raw_range(declare("1 0 0 -1/4 0", Input.whole(90, 100).format, 8)) == "UQ8.0 from 0 to 133"
   expect raw_range(declare("1 0 0 -1/4 0", Input.whole(-50, -9).format, 8)) == "Q8.0 from -67 to 0"
 }
 
 test "with no feedback, the output has no more fraction bits than the whole sum" {
-  filter = declare("1/4 1/2 1/4 0 0", counts().format)
+  var filter = declare("1/4 1/2 1/4 0 0", counts().format, 16, each(Rounding.all))
   expect "{filter.format} ± {filter.error_bound()}" == "UQ12.2 ± 0"
-  expect "{declare("1/4 1/2 1/4 0 0", counts().format, 12).format}" == "UQ12.0"
+  expect raws_for(edit filter, counts(), "4095 1 2") == "4095 8191 4099"
 
   // A sum that just fits has no rounding to allow for.
   expect raw_range(declare("-1 0 0 0 0", Input.whole(-127, 128).format, 8))
     == "Q8.0 from -128 to 127"
+}
+
+test "with no feedback, the sum is rounded if the word needs it" {
+  (rounding, expected) =
+    each((Rounding.down, "1023 2047 1024"), (Rounding.nearest, "1024 2048 1025"))
+  var filter = declare("1/4 1/2 1/4 0 0", counts().format, 12, rounding)
+  expect "{filter.format}" == "UQ12.0" and raws_for(edit filter, counts(), "4095 1 2") == expected
 }
 
 fn on_audio(coefficients: Str, word: Word) -> Text {
@@ -64,11 +74,15 @@ test on_audio {
 }
 
 test "a refusal gives the first reason that applies" {
+  (samples, rounding) = (audio().format, each(Rounding.all))
+
   // It would be stable once stored.
-  expect declare("1 0 0 -1.3 0.3", audio().format, 4) fails :unstable
+  expect declare("1 0 0 -1.3 0.3", samples, 4, rounding) fails :unstable
 
   // It's too slow as well.
-  expect declare("1 0 0 -0.999999 0", audio().format) fails :unstable_once_stored
+  expect declare("1 0 0 -0.999999 0", samples, 16, rounding) fails :unstable_once_stored
+  expect declare("1e-6 0 0 -0.999999 0", samples, 32, rounding) fails :too_slow
+  expect declare("0.01 0 0 -1.9375 0.98828125", samples, 8, rounding) fails :does_not_fit
 }
 
 test "a filter's poles count even if a zero cancels one, or its output is always 0" {
@@ -145,31 +159,30 @@ test "a refused sample's message shows how the formats differ" {
       + "declared for UQ12.0 (raw 0 to 4095, ± 0, a limit of 16 bits)"
 }
 
-test "a smoother settles at the ends of its range" {
-  var filter = declare(smoother, counts().format)
+test "a smoother settles near the top of its range" {
+  (rounding, first, last) = each(
+    (Rounding.down, "8190 15356 21626", "65513"),
+    (Rounding.nearest, "8190 15356 21627", "65517"),
+  )
+  var filter = declare(smoother, counts().format, 16, rounding)
   full = counts().read(number("4095"))
-  expect raws(edit filter, full, 3) == "8190 15356 21626"
-  expect last_raw(edit filter, full, 297) == "65513"
+  expect raws(edit filter, full, 3) == first
+  expect last_raw(edit filter, full, 297) == last
+}
 
-  filter = declare(smoother, audio().format)
+test "a smoother that rounds down settles at the bottom of its range" {
+  var filter = declare(smoother, audio().format)
   lowest = audio().read(number("-1"))
   expect raws(edit filter, lowest, 2) == "-4096 -7680"
   expect last_raw(edit filter, lowest, 298) == "-32768"
 }
 
-test "a filter takes the offset out of counts" {
-  var filter = declare("1 -1 0 -0.995 0", counts().format)
+test "a filter takes the offset out of counts, but to the nearest it stops short of 0" {
+  (rounding, last) = each((Rounding.down, "0"), (Rounding.nearest, "99"))
+  var filter = declare("1 -1 0 -0.995 0", counts().format, 16, rounding)
   full = counts().read(number("4095"))
   expect "{filter.format}" == "Q14.2" and raws(edit filter, full, 3) == "16380 16298 16216"
-  expect last_raw(edit filter, full, 2997) == "0"
-}
-
-test "with no feedback, the sum is only rounded if the word needs it" {
-  (word, expected) = each((16, [4095, 8191, 4099]), (12, [1023, 2047, 1024]))
-  var filter = declare("1/4 1/2 1/4 0 0", counts().format, Word(word))
-  for at, reading in ["4095", "1", "2"] {
-    expect filter.feed(counts().read(number(reading))).raw.to_int() == expected[at]
-  }
+  expect last_raw(edit filter, full, 2997) == last
 }
 
 test "an output is an ordinary value with the filter's limit" {
@@ -240,7 +253,7 @@ test "with no feedback, an output that's never negative has no sign" {
 test "if nothing moves the output from 0, that's its range, however strong the feedback" {
   faint = Input(number("-0.1"), number("0.1"), resolution: number("1"))
   (forward, input) = each(("0 0 0", audio()), ("0.01 0 0", faint), ("1 -2 1", faint))
-  var filter = declare("{forward} -1.9375 0.98828125", input.format, 8)
+  var filter = declare("{forward} -1.9375 0.98828125", input.format, 8, each(Rounding.all))
   expect has_range_of_zero(filter)
   expect raws_for(edit filter, input, "0.1 -0.1 0.1") == "0 0 0"
 }

@@ -1,30 +1,16 @@
-// Filters that round to the nearest step, as a user meets them.
+// What's special about a filter that rounds to the nearest step. filters.tests has the rest.
 
 import fixed { Input, number }
 import ./helpers {
-  audio, counts, declare, has_bound_up_to, has_range_of_zero, last_raw, low_pass, raw_range, raws,
-  raws_for, smoother,
+  audio, counts, declare, has_bound_up_to, last_raw, low_pass, raw_range, raws, raws_for, smoother,
 }
 
-test "a low-pass reports what a device needs, and settles nearer its exact answer" {
+test "a low-pass settles nearer its exact answer" {
   var filter = declare(low_pass, audio().format, 16, :nearest)
-  expect filter.rounding is :nearest and declare(low_pass, audio().format).rounding is :down
-  expect "{filter.format}" == "Q2.14" and has_bound_up_to(filter, "0.00079")
-  expect filter.accumulator.bits == 39 and filter.accumulator.fraction_bits == 36
-
   half = audio().read(number("0.5"))
   expect "{filter.feed(half)}" == "0.01007080078125 ± 0.000774 (raw 165, Q2.14)"
   expect raws(edit filter, half, 5) == "751 1725 2869 4030 5109"
   expect last_raw(edit filter, half, 1000 - 6) == "8195"
-}
-
-test "a smoother's bound allows for half a step" {
-  var filter = declare(smoother, counts().format, 16, :nearest)
-  expect raw_range(filter) == "UQ12.4 from 0 to 65520" and has_bound_up_to(filter, "0.253")
-
-  full = counts().read(number("4095"))
-  expect raws(edit filter, full, 3) == "8190 15356 21627"
-  expect last_raw(edit filter, full, 297) == "65517"
 }
 
 test "an operation rounds down, even on an output that was rounded to the nearest" {
@@ -54,16 +40,6 @@ test "a sum that's halfway goes to the larger step" {
   expect raws_for(edit filter, input, "3 -3 1 -1") == "1 -2 0 -1"
 }
 
-test "with no feedback, the sum is only rounded if the word needs it" {
-  var filter = declare("1/4 1/2 1/4 0 0", counts().format, 16, :nearest)
-  expect "{filter.format} ± {filter.error_bound()}" == "UQ12.2 ± 0"
-  expect raws_for(edit filter, counts(), "4095 1 2") == "4095 8191 4099"
-
-  filter = declare("1/4 1/2 1/4 0 0", counts().format, 12, :nearest)
-  expect "{filter.format}" == "UQ12.0"
-  expect raws_for(edit filter, counts(), "4095 1 2") == "1024 2048 1025"
-}
-
 fn copy_in_8_bits(low: Int, high: Int) -> Text {
   samples = Input.whole(low, high).format
   "{raw_range(declare("1 0 0 0 0", samples, 8))}, {raw_range(declare("1 0 0 0 0", samples, 8, :nearest))}"
@@ -83,20 +59,4 @@ test "the accumulator has room for the half step, if there's a shift to add it b
   expect "{declare("1 0 0 0 0", samples, 6, :nearest).accumulator}" == "Q9.0"
   expect "{declare("1 0 0 0 0", samples, 7, :nearest).accumulator}" == "Q8.0"
   expect "{declare("0 0 0 0 0", samples, 16, :nearest).accumulator}" == "Q1.0"
-}
-
-test "a filter that takes the offset out of counts stops short of 0" {
-  var filter = declare("1 -1 0 -0.995 0", counts().format, 16, :nearest)
-  full = counts().read(number("4095"))
-  expect "{filter.format}" == "Q14.2" and raws(edit filter, full, 3) == "16380 16298 16216"
-  expect last_raw(edit filter, full, 2997) == "99"
-}
-
-test "the refusals are the same" {
-  expect declare("1 0 0 -1.3 0.3", audio().format, 4, :nearest) fails :unstable
-  expect declare("1 0 0 -0.999999 0", audio().format, 16, :nearest) fails :unstable_once_stored
-  expect declare("1e-6 0 0 -0.999999 0", audio().format, 32, :nearest) fails :too_slow
-  expect declare("0.01 0 0 -1.9375 0.98828125", audio().format, 8, :nearest) fails :does_not_fit
-
-  expect has_range_of_zero(declare("0 0 0 -1.9375 0.98828125", audio().format, 8, :nearest))
 }
