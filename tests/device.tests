@@ -2,20 +2,12 @@
 
 import big { Integer }
 import fixed { Fixed, Input, Word, number }
-import ./model { Operation, ratio }
+import ./helpers { ends_of }
+import ./model { Operation }
 
 type Limit = u8 where 2 <= it <= 16
 
 data Operand { low: i16, width: u16, point: i8 }
-
-// The two ends of its range, which is where a register would overflow.
-fn Operand.ends(self, word: Word) -> List<Fixed> {
-  (low, high) = (Int(@low), Int(@low) + @width)
-  input = Input.whole(low, high)
-  [low, high].map(
-    end => input.read(ratio(end).number()).times_power_of_two(@point).limited_to(word)
-  )
-}
 
 fn shifted(raw: Integer, left: Int) -> Integer { raw.shl(max(left, 0)).shr(max(-left, 0)) }
 
@@ -64,8 +56,10 @@ test "a device that follows the README gets the same bits, and no register overf
   limit: Limit,
 ) {
   (operation, word) = (each(Operation.all), Word(limit))
-  for a in first.ends(word) {
-    for b in second.ends(word) {
+
+  // The ends of a range are where a register would overflow.
+  for a in ends_of(first.low, first.width, first.point, word) {
+    for b in ends_of(second.low, second.width, second.point, word) {
       result = operation.in_fixed(a, b) else continue
       raw = on_device(operation, a, b, result.format.fraction_bits, word) else continue
       expect raw == result.raw

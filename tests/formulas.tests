@@ -1,7 +1,7 @@
 // Generated formulas, each worked out for two sets of readings and compared with the model.
 
 import fixed { Fixed, Input, Word }
-import ./model { Operation, Ratio, ratio }
+import ./model { Operation, Ratio, Tracked, ratio }
 import ./printing
 
 type Limit = u8 where 1 <= it <= 80
@@ -28,8 +28,6 @@ type Step =
 
 type Steps = List<Step> where it.size <= 10
 
-data Tracked { stored: Fixed, exact: Ratio }
-
 fn reading(declared: Declared, run: Size) -> Tracked {
   low = ratio(declared.low, declared.scale)
   width = ratio(declared.width, declared.scale)
@@ -52,12 +50,12 @@ fn next(values: [Tracked], step: Step, run: Size) -> Tracked? {
     }
     :apply(operation, left, right) => {
       (a, b) = (pick(values, left), pick(values, right))
-      stored = try operation.in_fixed(a.stored, b.stored)
+      outcome = try operation.tracked(a, b)
 
       // A device gets the same bits by doing the operation in full, and rounding down once.
       in_full = operation.on_paper(Ratio.of(a.stored.value()), Ratio.of(b.stored.value()))
-      expect stored.raw == in_full.raw(stored.format.fraction_bits)
-      Tracked { stored, exact: operation.on_paper(a.exact, b.exact) }
+      expect outcome.stored.raw == in_full.raw(outcome.stored.format.fraction_bits)
+      outcome
     }
     :limit(back, limit) => {
       a = pick(values, back)
@@ -81,9 +79,7 @@ fn expect_the_rules(value: Tracked) {
   (stored, format) = (value.stored, value.stored.format)
   expect format.min_raw.compare(stored.raw) <= 0 and stored.raw.compare(format.max_raw) <= 0
   expect format.bits() <= (format.word_limit else format.bits())
-
-  error = value.exact.sub(Ratio.of(stored.value())).abs()
-  expect not Ratio.of(stored.error_bound()).is_below(error)
+  expect value.is_within_bound()
   printing.expect_true_line(stored, value.exact)
 }
 

@@ -8,6 +8,14 @@ pub fn audio() -> Input {
 
 pub fn counts() -> Input { Input.whole(0, 4095, word_limit: 16) }
 
+// Returns the two ends of a whole input from low to low + width, times 2^point, under a limit.
+pub fn ends_of(low: Int, width: Int, point: i32, limit: Word?) -> List<Fixed> {
+  input = Input.whole(low, low + width)
+  [low, low + width].map(
+    end => input.read(Number.from_int(end)).times_power_of_two(point).limited_to(limit)
+  )
+}
+
 // Coefficients are written in the order b0, b1, b2, a1, a2.
 pub const low_pass = "0.020083 0.040167 0.020083 -1.561018 0.641352"
 pub const smoother = "1/8 0 0 -7/8 0"

@@ -49,6 +49,15 @@ pub fn Ratio.raw(self, fraction_bits: Int) -> Integer {
   top.div_rounded(bottom, :floor) else panic("something was divided by 0")
 }
 
+// A value from the package, and its exact answer from the model.
+pub data Tracked { stored: Fixed, exact: Ratio }
+
+pub fn Tracked.error(self) -> Ratio { @exact.sub(Ratio.of(@stored.value())).abs() }
+
+pub fn Tracked.is_within_bound(self) -> Bool {
+  not Ratio.of(@stored.error_bound()).is_below(@error())
+}
+
 // The last three ignore their second operand.
 pub type Operation = add | sub | mul | div | min | max | neg | abs | square
 
@@ -79,6 +88,12 @@ pub fn Operation.in_fixed(self, a: Fixed, b: Fixed) -> Fixed? {
     :abs => a.abs()
     :square => a.square()
   }
+}
+
+// Does it both ways, or returns none if the package refuses to divide.
+pub fn Operation.tracked(self, a: Tracked, b: Tracked) -> Tracked? {
+  stored = try @in_fixed(a.stored, b.stored)
+  Tracked { stored, exact: @on_paper(a.exact, b.exact) }
 }
 
 // Reads a plain decimal such as "-12.5", a digit at a time, as a person would.

@@ -1,6 +1,6 @@
 // What's special about a filter that rounds to the nearest step. filters.tests has the rest.
 
-import fixed { Input, number }
+import fixed { Input, Rounding, number }
 import ./helpers {
   audio, counts, declare, has_bound_up_to, last_raw, low_pass, raw_range, raws, raws_for, smoother,
 }
@@ -42,7 +42,7 @@ test "a sum that's halfway goes to the larger step" {
 
 fn copy_in_8_bits(low: Int, high: Int) -> Text {
   samples = Input.whole(low, high).format
-  "{raw_range(declare("1 0 0 0 0", samples, 8))}, {raw_range(declare("1 0 0 0 0", samples, 8, :nearest))}"
+  Rounding.all.map(rounding => raw_range(declare("1 0 0 0 0", samples, 8, rounding))).join(", ")
 }
 
 test copy_in_8_bits {

@@ -3,33 +3,29 @@
 
 import big { Integer }
 import fixed { Fixed, Input, Word }
-import ./model { Operation, Ratio, power_of, ratio }
+import ./helpers { ends_of }
+import ./model { Operation, Ratio, Tracked, power_of, ratio }
 
 const ranges = [(-8, 7), (0, 15), (-6, -2), (3, 9), (-1, 4)]
 
-data Outcome { stored: Fixed, exact: Ratio }
-
 // Tries each pair of readings. An input's ends are counted in its own steps, and it's read at every
 // `1 / parts` of a step.
-fn outcomes(operation: Operation, a: Input, b: Input, parts: Int) -> List<Outcome> {
-  var all = List<Outcome>()
+fn outcomes(operation: Operation, a: Input, b: Input, parts: Int) -> List<Tracked> {
+  var all = List<Tracked>()
   for x in readings(a, parts) {
-    for y in readings(b, parts) {
-      stored = operation.in_fixed(x.stored, y.stored) else continue
-      all.push(Outcome { stored, exact: operation.on_paper(x.exact, y.exact) })
-    }
+    all.append(readings(b, parts).filter_map(y => operation.tracked(x, y)))
   }
 
   all
 }
 
-fn readings(input: Input, parts: Int) -> List<Outcome> {
+fn readings(input: Input, parts: Int) -> List<Tracked> {
   stride = Ratio.of(input.format.step()).div(ratio(parts))
   count = input.format.max_raw.sub(input.format.min_raw).to_int() else panic("it's small")
-  var all = List<Outcome>()
+  var all = List<Tracked>()
   for index in 0..=count * parts {
     exact = Ratio.of(input.low).add(stride.mul(ratio(index)))
-    all.push(Outcome { stored: input.read(exact.number()), exact })
+    all.push(Tracked { stored: input.read(exact.number()), exact })
   }
 
   all
@@ -84,35 +80,32 @@ test "some readings come to more than half of the error bound" {
   b = Input(ratio(1).number(), ratio(5, 2).number(), ratio(1, 4).number(), word)
 
   expect outcomes(operation, a, b, 8).any(outcome => {
-    error = outcome.exact.sub(Ratio.of(outcome.stored.value())).abs()
-    Ratio.of(outcome.stored.error_bound()).is_below(error.mul(ratio(2)))
+    Ratio.of(outcome.stored.error_bound()).is_below(outcome.error().mul(ratio(2)))
   })
 }
 
 // For each raw integer from low to high, the two readings that are furthest from it.
-fn worst_readings(low: Int, high: Int, step: Ratio, word: Word) -> List<Outcome> {
+fn worst_readings(low: Int, high: Int, step: Ratio, word: Word) -> List<Tracked> {
   (below, above) = (ratio(-1, 2), ratio(499_999, 1_000_000))
   (first, last) = (ratio(low).add(below).mul(step), ratio(high).add(above).mul(step))
   input = Input(first.number(), last.number(), step.number(), word)
-  var all = List<Outcome>()
+  var all = List<Tracked>()
   for raw in low..=high {
     for offset in [below, above] {
       exact = ratio(raw).add(offset).mul(step)
-      all.push(Outcome { stored: input.read(exact.number()), exact })
+      all.push(Tracked { stored: input.read(exact.number()), exact })
     }
   }
 
   all
 }
 
-fn Outcome.error(self) -> Ratio { @exact.sub(Ratio.of(@stored.value())).abs() }
-
 // Whether some readings come within 0.1% of the bound, after allowing two steps: rounding down adds
 // one to the bound, and can take one off the real error.
-fn bound_is_nearly_reached(operation: Operation, xs: [Outcome], ys: [Outcome]) -> Bool {
+fn bound_is_nearly_reached(operation: Operation, xs: [Tracked], ys: [Tracked]) -> Bool {
   xs.any(x => ys.any(y => {
-    stored = operation.in_fixed(x.stored, y.stored) else return false
-    error = Outcome { stored, exact: operation.on_paper(x.exact, y.exact) }.error()
+    outcome = operation.tracked(x, y) else return false
+    (stored, error) = (outcome.stored, outcome.error())
     is_full = stored.format.bits() + 1 >= (stored.format.word_limit else 0)
     allowed = if is_full { Ratio.of(stored.format.step()).mul(ratio(2)) } else { ratio(0) }
     not error.mul(ratio(1001, 1000)).add(allowed).is_below(Ratio.of(stored.error_bound()))
@@ -149,12 +142,7 @@ data Term { operation: Operation, low: i32, width: u32, point: i8, limit: Limit?
 type Terms = List<Term> where it.size <= 4
 
 fn Term.ends(self) -> List<Fixed> {
-  (low, high) = (Int(@low), Int(@low) + @width)
-  input = Input.whole(low, high)
-  limit = @limit.map(bits => Word(bits))
-  [low, high].map(
-    end => input.read(ratio(end).number()).times_power_of_two(@point).limited_to(limit)
-  )
+  ends_of(@low, @width, @point, @limit.map(bits => Word(bits)))
 }
 
 // These operations are at their extremes when their operands are, so if each input is used once,
