@@ -18,6 +18,8 @@ pub fn Ratio.number(self) -> Number {
   Number.from_ratio(@top, @bottom) else panic("something was divided by 0")
 }
 
+pub fn float(value: Number) -> F64 { value.to_float() else panic("it's small") }
+
 pub fn Ratio.add(self, other: Ratio) -> Ratio {
   Ratio {
     top: @top.mul(other.bottom).add(other.top.mul(@bottom)),
