@@ -65,7 +65,8 @@ BadFilter is Shown {
     match self {
       :unstable => "the filter is unstable as given: a pole is on or outside the unit circle"
       :unstable_once_stored => "the filter is unstable once its coefficients are stored in the word"
-      :too_slow => "the filter is too slow to work out its range: a pole's size is above 0.99997"
+      :too_slow =>
+        "the filter is too slow to work out its range: a pole's size is above {slowest_sure_pole}"
       :does_not_fit => "no binary point lets the filter's range fit the word"
     }
   }

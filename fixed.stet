@@ -29,7 +29,7 @@ import ./format as formats { is_at_most_ceiling, is_floor, is_near, is_shifted, 
 import ./integers { divide_down, larger }
 import ./number as numbers { to_exponent }
 import ./recurrence as recurrences { Past, Recurrence, State }
-import ./response as responses { Limits, Response }
+import ./response as responses { Limits, Response, slowest_sure_pole }
 import ./rounding as roundings
 import ./span { Span }
 

@@ -19,15 +19,27 @@ import ./span { Span }
 // The terms are rounded to 2^-62 of the first.
 const impulse = 1 << 62
 
+// No filter is too slow unless a pole's size is above this. It rests on `Effort.patient` and
+// `leftover_share`, and response.tests checks that they reach it.
+pub const slowest_sure_pole = "0.99997"
+
 // How far to follow a response: until two terms in a row have no more than `negligible_bits`, or
 // there are `max_terms`. No pair of poles takes more terms than a double one of the larger's size.
 table Effort | negligible_bits: Int | max_terms: Size {
   // A double pole at 0.999 is down to 2^-40 of the impulse after about 39,000 terms.
   quick      | 22                   | 60_000
-  // One at 0.99997 is down to 2^-20 after about 920,000. Its terms may never get below 2^30, since
-  // its gain multiplies their rounding.
+  // One at `slowest_sure_pole` is down to 2^-20 after about 920,000. Its terms may never get below
+  // 2^30, since its gain multiplies their rounding.
   patient    | 42                   | 1_000_000
 }
+
+// There's only time to add up this many terms with every bit of a long coefficient. That goes by
+// the terms and not the effort, since a patient try can stop early, as a slow swing passes 0.
+const max_terms_in_full = 60_000
+
+// The terms are too coarse to show more of a coefficient's bits than this, so others only cost
+// time.
+const significant_bits = 128
 
 // With no more than 1/256 left over, the limits are within 1% of the true ones.
 const leftover_share = 256
@@ -42,9 +54,11 @@ pub type Response {
   claim @recurrence.passes_jury()
   claim @scale.value() == @recurrence.a0.value() * term(@terms, 0)
   claim @totals.sums().covers(sums_from(@recurrence, @terms, 0))
+  claim @terms.size > max_terms_in_full or @totals.sums() == sums_from(@recurrence, @terms, 0)
   claim 0 <= @totals.leftover.value() < @scale.value()
-  claim @recurrence.has_feedback()
-    or stops_at_once(@terms) and @totals.sums() == sums_from(@recurrence, @terms, 0)
+
+  // With no feedback there are few terms, so the totals are exact, as `worst_size` needs.
+  claim @recurrence.has_feedback() or stops_at_once(@terms) and @terms.size <= max_terms_in_full
 
 data Totals {
   // The negative and the positive terms of the whole filter's response.
@@ -73,13 +87,7 @@ fn Response.with_effort(recurrence: Recurrence, effort: Effort) -> Response? {
   (last, before) = (term_at(terms, terms.size - 1), term_at(terms, terms.size - 2))
   if is_too_much(recurrence.a1.mul(last).add(recurrence.a2.mul(before)), scale) { return none }
 
-  // There's only time to use every bit of a long coefficient if there are few terms.
-  totals = if terms.size <= Effort.quick.max_terms {
-    add_up(recurrence, terms)
-  } else {
-    add_up_roughly(recurrence, terms)
-  }
-
+  totals = add_up(recurrence, terms)
   if is_too_much(totals.leftover, scale) { return none }
   Response { recurrence, scale, totals, terms: proof_only(terms) }
 }
@@ -90,6 +98,7 @@ fn is_too_much(leftover: Integer, scale: Integer) -> Bool {
 
 // Returns the rounded impulse response of the feedback alone.
 fn feedback_terms(recurrence: Recurrence, effort: Effort) -> List<Integer> {
+  // With no feedback it's just the impulse and two zeros, which is few enough to add up in full.
   claim recurrence.has_feedback() or stops_at_once(result) and result.size <= 3
 
   short = recurrence.shortened(0, spare_bits(recurrence.a0))
@@ -112,13 +121,14 @@ fn feedback_terms(recurrence: Recurrence, effort: Effort) -> List<Integer> {
 
 fn Effort.neglects(self, term: Integer) -> Bool { term.magnitude.bit_length() <= @negligible_bits }
 
-// The terms are too coarse to show a long coefficient's low bits, which would only cost time.
+// Returns how many low bits a coefficient has, below its significant ones.
 fn spare_bits(coefficient: Integer) -> Size {
   claim coefficient.value() <= 0 or power(2, result) <= coefficient.value()
 
   length = coefficient.magnitude.bit_length()
-  proof big.power_of_two_is_monotonic(max(length - 128, 0), max(length - 1, 0))
-  max(length - 128, 0)
+  spare = max(length - significant_bits, 0)
+  proof big.power_of_two_is_monotonic(spare, max(length - 1, 0))
+  spare
 }
 
 // The response is 0 before its first term and after its last.
@@ -129,6 +139,14 @@ fn term_at(terms: [Integer], at: Int) -> Integer {
 }
 
 fn add_up(recurrence: Recurrence, terms: [Integer]) -> Totals {
+  claim result.sums().covers(sums_from(recurrence, terms, 0))
+  claim terms.size > max_terms_in_full or result.sums() == sums_from(recurrence, terms, 0)
+
+  if terms.size > max_terms_in_full { return add_up_roughly(recurrence, terms) }
+  add_up_in_full(recurrence, terms)
+}
+
+fn add_up_in_full(recurrence: Recurrence, terms: [Integer]) -> Totals {
   claim result.sums() == sums_from(recurrence, terms, 0)
 
   var totals = Totals { filter: Span.zero(), feedback: Span.zero(), leftover: Integer.from_int(0) }
@@ -159,7 +177,7 @@ fn add_up_roughly(recurrence: Recurrence, terms: [Integer]) -> Totals {
   largest = larger(larger(recurrence.b0.abs(), recurrence.b1.abs()), recurrence.b2.abs())
   (forward, feedback) = (spare_bits(largest), spare_bits(recurrence.a0))
   short = recurrence.shortened(forward, feedback)
-  totals = add_up(short, terms)
+  totals = add_up_in_full(short, terms)
 
   // Each term is multiplied by three b's and three a's, and each of those lost less than 2^spare.
   sizes = totals.feedback.high.sub(totals.feedback.low).mul_int(3)

@@ -36,16 +36,31 @@ test "noise is weighted by the feedback alone" {
   expect response.reach(Span.zero(), noise) == span(-134, 67)
 }
 
-test "poles up to 0.999 are followed until they're negligible" {
-  // The poles are 0.999 at some angle, whose cosine is this many hundredths.
-  hundredths = each(-100, -99, -50, 0, 71, 100)
-  terms = feedback_terms(recurrences.parse("1 0 0 {-1998 * hundredths}e-5 0.998001"), :quick)
-  expect terms.size < 39_000
+// Returns a recurrence whose poles have this size, at an angle whose cosine is in hundredths.
+fn with_poles(size: Str, hundredths: Int) -> Recurrence {
+  (top, bottom) = Number.parse(size).to_ratio()
+  a1 = "{top.mul_int(-2 * hundredths)}/{bottom.mul_int(100)}"
+  recurrences.parse("1 0 0 {a1} {top.mul(top)}/{bottom.mul(bottom)}")
 }
 
-test "with patience, poles up to 0.99997 are followed until they're negligible" {
+test "poles up to 0.999 are followed until they're negligible" {
+  recurrence = with_poles("0.999", each(-100, -99, -50, 0, 71, 100))
+  expect feedback_terms(recurrence, :quick).size < 39_000
+}
+
+test "with patience, the slowest poles that are promised are followed until they're negligible" {
   set_time_limit(120s)
-  hundredths = each(-100, 0, 71, 100)
-  recurrence = recurrences.parse("1 0 0 {-199_994 * hundredths}e-7 0.9999400009")
+  recurrence = with_poles(slowest_sure_pole, each(-100, 0, 71, 100))
   expect feedback_terms(recurrence, :patient).size < 925_000
+}
+
+test "a patient try that stops early is added up in full" {
+  // Its swing passes 0 after 55,500 terms, and is too large again where a quick try stops.
+  recurrence = recurrences.parse("1 0 0 -1.9995229686082463{"0".repeat(40)}1 0.9995230287005543")
+  expect Response.with_effort(recurrence, :quick) is none
+
+  terms = feedback_terms(recurrence, :patient)
+  response = Response.of(recurrence) else panic("it isn't too slow")
+  expect response.totals == add_up_in_full(recurrence, terms)
+  expect response.totals != add_up_roughly(recurrence, terms)
 }
