@@ -8,19 +8,19 @@ type Design {
   coefficients: Coefficients<Fixed>,
   samples: Format,
   rounding: Rounding,
-  // The responses of the coefficients as they're given, and as they're stored.
-  given: Response,
-  stored: Response,
+  // These are for the coefficients as they're given, and as they're stored.
+  given_response: Response,
+  stored_response: Response,
 }
-  claim stands_for(@given.recurrence, @formula, 0)
-  claim stands_for(@stored.recurrence, Formula.stored(@coefficients), 0)
+  claim stands_for(@given_response.recurrence, @formula, 0)
+  claim stands_for(@stored_response.recurrence, Formula.stored(@coefficients), 0)
 
 // A design whose output has this many fraction bits. The rest is counted in raw integers.
 type Candidate {
   design: Design,
   fraction_bits: Exponent,
-  given: Response,
-  stored: Response,
+  given_response: Response,
+  stored_response: Response,
   samples: Span,
   range: Span,
   // The range of what rounding adds to the stored recurrence's sum.
@@ -31,31 +31,31 @@ type Candidate {
   errors: Span,
 }
   claim stands_for(
-    @given.recurrence,
+    @given_response.recurrence,
     @design.formula,
     @fraction_bits - @design.samples.fraction_bits,
   )
   claim stands_for(
-    @stored.recurrence,
+    @stored_response.recurrence,
     Formula.stored(@design.coefficients),
     @fraction_bits - @design.samples.fraction_bits,
   )
   claim @samples.low.value() == @range_limits().x_low
     and @samples.high.value() == @range_limits().x_high
-  claim @design.rounding.is_covered_by(@noise, @stored.recurrence.a0.value())
+  claim @design.rounding.is_covered_by(@noise, @stored_response.recurrence.a0.value())
     or has_no_finer_term(
       @design.coefficients, @design.samples.fraction_bits, @fraction_bits, @fraction_bits,
     )
-  claim @stored.recurrence.is_steady(@samples, @range, @design.rounding)
-    or @stored.keeps(@range_limits())
-  claim @given.recurrence.is_miss_bound(
+  claim @stored_response.recurrence.stays_within(@samples, @range, @design.rounding)
+    or @stored_response.keeps(@range_limits())
+  claim @given_response.recurrence.is_miss_bound(
     @missed.value(),
-    @stored.recurrence,
-    @samples.size(),
-    @range.size(),
-    @noise.size(),
+    @stored_response.recurrence,
+    @samples.reach(),
+    @range.reach(),
+    @noise.reach(),
   )
-  claim @given.keeps(@error_limits())
+  claim @given_response.keeps(@error_limits())
 
 fn Design.new(
   numbers: Coefficients<Number>,
@@ -91,8 +91,8 @@ fn Design.new(
     coefficients,
     samples,
     rounding,
-    given: Response.of(given) else fail :too_slow,
-    stored: Response.of(stored) else fail :too_slow,
+    given_response: Response.of(given) else fail :too_slow,
+    stored_response: Response.of(stored) else fail :too_slow,
   }
 }
 
@@ -169,8 +169,8 @@ fn Design.finest_to_try(self, word: Word) -> Exponent {
   claim @has_no_room_past(result, word)
 
   sample_bits = @samples.fraction_bits
-  size = @stored.worst_size(@samples.span())
-  proof signs_are_shared(@stored.recurrence, Formula.stored(@coefficients), 0)
+  size = @stored_response.worst_size(@samples.span())
+  proof signs_are_shared(@stored_response.recurrence, Formula.stored(@coefficients), 0)
 
   // An output that's always 0 fits as well at one binary point as at another.
   if size.top.is_zero() {
@@ -191,7 +191,8 @@ fn Design.at(self, fraction_bits: Exponent) -> Candidate {
   claim result.has_no_spare_range()
 
   exponent = to_exponent(fraction_bits - @samples.fraction_bits)
-  (given, stored, samples) = (@given.scaled(exponent), @stored.scaled(exponent), @samples.span())
+  (given, stored, samples) =
+    (@given_response.scaled(exponent), @stored_response.scaled(exponent), @samples.span())
   sum_bits = sum_fraction_bits(@coefficients, @samples.fraction_bits, fraction_bits)
   noise = if sum_bits == fraction_bits {
     Span.zero()
@@ -199,28 +200,40 @@ fn Design.at(self, fraction_bits: Exponent) -> Candidate {
     @rounding.noise(stored.recurrence.a0)
   }
 
-  range = if stored.recurrence.has_steady_range(samples) {
-    stored.recurrence.steady_range(samples, @rounding)
+  range = if stored.recurrence.needs_no_allowance(samples) {
+    stored.recurrence.range_without_allowance(samples, @rounding)
   } else {
-    stored.reach(samples, noise)
+    stored.output_range(samples, noise)
   }
 
   // The output's error obeys the given recurrence. What drives it is the samples' error, and how
   // far the stored values are from obeying that recurrence themselves.
   missed =
     given.recurrence.worst_miss(stored.recurrence, samples.most(), range.most(), noise.most())
-  errors =
-    given.reach(Span.within(@samples.error_parts), Span.within(missed.mul_int(parts_per_step)))
+  errors = given.output_range(
+    Span.within(@samples.error_parts),
+    Span.within(missed.mul_int(parts_per_step)),
+  )
 
-  proof recurrence_scales(@given.recurrence, given.recurrence, @formula, exponent)
+  proof recurrence_scales(@given_response.recurrence, given.recurrence, @formula, exponent)
   proof recurrence_scales(
-    @stored.recurrence,
+    @stored_response.recurrence,
     stored.recurrence,
     Formula.stored(@coefficients),
     exponent,
   )
-  proof steady_range_is_tight(self, stored.recurrence, samples, range, fraction_bits)
-  Candidate { design: self, fraction_bits, given, stored, samples, range, noise, missed, errors }
+  proof range_has_no_allowance(self, stored.recurrence, samples, range, fraction_bits)
+  Candidate {
+    design: self,
+    fraction_bits,
+    given_response: given,
+    stored_response: stored,
+    samples,
+    range,
+    noise,
+    missed,
+    errors,
+  }
 }
 
 // Returns the output's format, with no word limit yet.

@@ -190,7 +190,7 @@ pub fn Filter.feed(edit self, sample: Fixed) -> Fixed fails WrongFormat {
     fail WrongFormat { sample: sample.format, declared: @sample_format }
   }
 
-  recurrence = @chosen.stored.recurrence
+  recurrence = @chosen.stored_response.recurrence
   raw = @rounding.divide(recurrence.sum(sample.raw, @past), recurrence.a0)
   spec past = @past.state()
   proof output_is_rounded(@chosen, @format, sample.raw.value(), past, raw.value())

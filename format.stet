@@ -87,8 +87,8 @@ pub spec fn is_shifted(raw: Int, count: Int, kept: Int) -> Bool {
   kept * power(2, count) <= raw < (kept + 1) * power(2, count)
 }
 
-// The format of the numbers from low to high, once they're rounded to the nearest step.
-internal fn Format.rounding(low: Number, high: Number, fraction_bits: Exponent) -> Format {
+// The format of readings from low to high, once they're rounded to the nearest step.
+internal fn Format.for_readings(low: Number, high: Number, fraction_bits: Exponent) -> Format {
   proved require low.exact().is_at_most(high.exact())
   claim result.fraction_bits == fraction_bits and 2 * result.error_parts.value() == parts_per_step
   claim result.word_limit is none

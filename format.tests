@@ -1,9 +1,9 @@
-fn rounding(low: Str, high: Str, fraction_bits: Exponent) -> Format {
-  Format.rounding(Number.parse(low), Number.parse(high), fraction_bits)
+fn for_readings(low: Str, high: Str, fraction_bits: Exponent) -> Format {
+  Format.for_readings(Number.parse(low), Number.parse(high), fraction_bits)
 }
 
 fn name(low: Str, high: Str, fraction_bits: Exponent) -> Text {
-  "{rounding(low, high, fraction_bits)}"
+  "{for_readings(low, high, fraction_bits)}"
 }
 
 test name {
@@ -20,7 +20,7 @@ test name {
 }
 
 test "a format reports its range, step and error as numbers" {
-  format = rounding("-0.3", "1.3", 2)
+  format = for_readings("-0.3", "1.3", 2)
   expect "{format.min_raw} to {format.max_raw}" == "-1 to 5"
   expect "{format.min_value()} to {format.max_value()}" == "-0.25 to 1.25"
   expect "{format.step()} and {format.error_bound()}" == "0.25 and 0.125"

@@ -73,7 +73,7 @@ pub fn Input.new(low: Number, high: Number, resolution: Number, word_limit: Word
 
   if low.compare(high) > 0 { fail :empty_range }
   if resolution.compare(Number.from_int(0)) <= 0 { fail :resolution_not_positive }
-  format = Format.rounding(low, high, -resolution.floor_log2())
+  format = Format.for_readings(low, high, -resolution.floor_log2())
   Input { low, high, format: within_limit(format, word_limit) }
 }
 

@@ -212,28 +212,33 @@ pub spec fn Recurrence.largest_forward(self, samples: Span) -> Fraction {
   Fraction { top: max(-@least_forward(samples), @greatest_forward(samples)), bottom: @a0.value() }
 }
 
-// Whether `steady_range` is the output's range, with no allowance for rounding. It is for a
-// smoother, with no feedback, and if the samples never move the output from 0.
-pub fn Recurrence.has_steady_range(self, samples: Span) -> Bool {
+// Whether the output's range needs no allowance for rounding. That's so for a smoother, with no
+// feedback, and if the samples never move the output from 0.
+pub fn Recurrence.needs_no_allowance(self, samples: Span) -> Bool {
   @is_smoother() or not @has_feedback() or @forward_range(samples).most().is_zero()
 }
 
 // Whether the output stays at either end of its range while the samples' terms are at that end of
 // theirs, and no other past takes it further.
-pub spec fn Recurrence.is_steady(self, samples: Span, outputs: Span, rounding: Rounding) -> Bool {
+pub spec fn Recurrence.stays_within(
+  self,
+  samples: Span,
+  outputs: Span,
+  rounding: Rounding,
+) -> Bool {
   (low, high) = (outputs.low.value(), outputs.high.value())
   feedback = @a0.value() + @a1.value() + @a2.value()
-  (@a1.value() <= 0 and @a2.value() <= 0 or outputs.size() == 0)
+  (@a1.value() <= 0 and @a2.value() <= 0 or outputs.reach() == 0)
     and rounding.leaves(@least_forward(samples) - feedback * low, @a0.value())
     and rounding.leaves(@greatest_forward(samples) - feedback * high, @a0.value())
 }
 
 // Returns where the output would settle if the samples' terms stayed at either end of their range,
 // rounded. The output stays in that as long as it's rounded the same way.
-pub fn Recurrence.steady_range(self, samples: Span, rounding: Rounding) -> Span {
-  proved require @has_steady_range(samples), @passes_jury()
-  claim @is_steady(samples, result, rounding)
-  claim if @least_forward(samples) == 0 and @greatest_forward(samples) == 0 { result.size() == 0 }
+pub fn Recurrence.range_without_allowance(self, samples: Span, rounding: Rounding) -> Span {
+  proved require @needs_no_allowance(samples), @passes_jury()
+  claim @stays_within(samples, result, rounding)
+  claim if @least_forward(samples) == 0 and @greatest_forward(samples) == 0 { result.reach() == 0 }
 
   (forward, feedback) = (@forward_range(samples), @a0.add(@a1).add(@a2))
   Span(rounding.divide(forward.low, feedback), rounding.divide(forward.high, feedback))

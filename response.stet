@@ -230,7 +230,7 @@ pub fn Response.worst_size(self, samples: Span) -> Number {
 
 // Returns a range that the output never leaves, with its ends rounded outward. `samples` is the
 // range of x, and `noise` is that of anything else that's added to the recurrence's sum.
-pub fn Response.reach(self, samples: Span, noise: Span) -> Span {
+pub fn Response.output_range(self, samples: Span, noise: Span) -> Span {
   claim @keeps(Limits.of(samples, noise, result))
 
   direct = samples.weighted_by(@totals.filter).plus(noise.weighted_by(@totals.feedback))
@@ -239,6 +239,6 @@ pub fn Response.reach(self, samples: Span, noise: Span) -> Span {
   most = divide_up(direct.most(), @scale.sub(@totals.leftover))
   total = direct.plus(Span.within(@totals.leftover.mul(most)))
   outputs = Span(divide_down(total.low, @scale), divide_up(total.high, @scale))
-  proof reach_is_kept(self, Limits.of(samples, noise, outputs), most.value())
+  proof output_range_is_kept(self, Limits.of(samples, noise, outputs), most.value())
   outputs
 }

@@ -5,15 +5,15 @@ fn span(low: Int, high: Int) -> Span {
 }
 
 // The output's range for samples from low to high.
-fn reach(coefficients: Str, low: Int, high: Int) -> Text {
+fn output_range(coefficients: Str, low: Int, high: Int) -> Text {
   recurrence = recurrences.parse(coefficients)
   if not recurrence.is_stable() { return "unstable" }
   response = Response.of(recurrence) else return "too slow"
-  range = response.reach(span(low, high), Span.zero())
+  range = response.output_range(span(low, high), Span.zero())
   "{range.low} to {range.high}"
 }
 
-test reach {
+test output_range {
   // With no feedback, nothing is left over.
   "1 -2 4 0 0", -10, 1             => "-52 to 25"
   "0 0 0 -0.9 0", -10, 10          => "0 to 0"
@@ -33,7 +33,7 @@ test reach {
 test "noise is weighted by the feedback alone" {
   response = Response.of(recurrences.parse("7 7 7 0.5 0")) else panic("it's quick")
   noise = Span.covering(response.recurrence.a0.mul_int(-100), Integer.from_int(0))
-  expect response.reach(Span.zero(), noise) == span(-134, 67)
+  expect response.output_range(Span.zero(), noise) == span(-134, 67)
 }
 
 // Returns a recurrence whose poles have this size, at an angle whose cosine is in hundredths.

@@ -10,7 +10,8 @@ pub type Span { pub readonly low: Integer, pub readonly high: Integer }
 
 pub spec fn Span.holds(self, value: Int) -> Bool { @low.value() <= value <= @high.value() }
 
-pub spec fn Span.size(self) -> Int { max(-@low.value(), @high.value()) }
+// The largest size in the range, as `Format.reach` is for a format.
+pub spec fn Span.reach(self) -> Int { max(-@low.value(), @high.value()) }
 
 // The value that makes a term with this weight least, and the one that makes it greatest.
 pub spec fn Span.worst_for(self, weight: Int) -> Int {

@@ -120,6 +120,7 @@ pub spec fn product_error(a: Format, b: Format) -> Int {
   (a.reach() * b_error + b.reach() * a_error) * parts_per_step + a_error * b_error
 }
 
+// The largest size of a raw integer, for claims.
 pub spec fn Format.reach(self) -> Int { max(-@min_raw.value(), @max_raw.value()) }
 
 // A product of a value with itself, which unlike other products can't be negative.

@@ -42,20 +42,21 @@ spec fn Candidate.describes(self, format: Format) -> Bool {
 spec fn Candidate.stays_in_range(self, past: State) -> Bool {
   opaque
   past.is_within(@samples, @range)
-    and (@stored.recurrence.is_steady(@samples, @range, @design.rounding)
-      or @stored.keeps(@range_limits()) and @stored.is_safe(past, @range_limits()))
+    and (@stored_response.recurrence.stays_within(@samples, @range, @design.rounding)
+      or @stored_response.keeps(@range_limits())
+        and @stored_response.is_safe(past, @range_limits()))
 }
 
 proof fn rest_stays_in_range(chosen: Candidate) {
   claim chosen.stays_in_range(State {})
 
-  if chosen.stored.keeps(chosen.range_limits()) {
-    responses.rest_is_safe(chosen.stored, chosen.range_limits())
+  if chosen.stored_response.keeps(chosen.range_limits()) {
+    responses.rest_is_safe(chosen.stored_response, chosen.range_limits())
   }
 }
 
 proof fn output_is_rounded(chosen: Candidate, format: Format, x: Int, past: State, y: Int) {
-  spec r = chosen.stored.recurrence
+  spec r = chosen.stored_response.recurrence
   spec samples = chosen.design.samples
   spec stored = chosen.design.coefficients
   spec rounding = chosen.design.rounding
@@ -84,28 +85,28 @@ proof fn output_is_rounded(chosen: Candidate, format: Format, x: Int, past: Stat
 }
 
 proof fn output_is_in_range(chosen: Candidate, x: Int, past: State, y: Int) {
-  spec r = chosen.stored.recurrence
+  spec r = chosen.stored_response.recurrence
   spec rounding = chosen.design.rounding
 
   require chosen.stays_in_range(past), chosen.design.samples.holds(x)
   require rounding.leaves(r.miss(x, past, y), r.a0.value()), chosen.noise.holds(-r.miss(x, past, y))
 
   claim chosen.range.holds(y) and chosen.stays_in_range(past.after(x, y))
-  claim chosen.given.recurrence.miss(x, past, y).abs() <= chosen.missed.value()
+  claim chosen.given_response.recurrence.miss(x, past, y).abs() <= chosen.missed.value()
 
-  if r.is_steady(chosen.samples, chosen.range, rounding) {
-    recurrences.output_stays_steady(r, chosen.samples, chosen.range, rounding, x, past, y)
+  if r.stays_within(chosen.samples, chosen.range, rounding) {
+    recurrences.output_stays_within(r, chosen.samples, chosen.range, rounding, x, past, y)
   } else {
-    responses.past_stays_safe(chosen.stored, chosen.range_limits(), x, past, y)
+    responses.past_stays_safe(chosen.stored_response, chosen.range_limits(), x, past, y)
   }
 
   recurrences.miss_is_bounded(
-    chosen.given.recurrence,
+    chosen.given_response.recurrence,
     r,
     chosen.missed.value(),
-    chosen.samples.size(),
-    chosen.range.size(),
-    chosen.noise.size(),
+    chosen.samples.reach(),
+    chosen.range.reach(),
+    chosen.noise.reach(),
     x,
     past,
     y,
@@ -135,8 +136,8 @@ spec fn Candidate.stays_near(self, exact_past: History, past: State, errors: Err
   opaque
   limits = @error_limits().times(errors.bottom)
   errors.bottom > 0
-    and @given.keeps(limits)
-    and @given.is_safe(errors.tops, limits)
+    and @given_response.keeps(limits)
+    and @given_response.is_safe(errors.tops, limits)
     and exact_past.is_ratio(
       @design.samples.fraction_bits,
       @fraction_bits,
@@ -148,7 +149,7 @@ spec fn Candidate.stays_near(self, exact_past: History, past: State, errors: Err
 // The denominator takes in the sample's and the coefficients', so that the new errors are whole.
 spec fn Candidate.errors_after(self, errors: Errors, sample: Fixed, past: State, y: Int) -> Errors {
   opaque
-  (r, steps) = (@given.recurrence, sample.steps())
+  (r, steps) = (@given_response.recurrence, sample.steps())
   common = errors.times(steps.bottom)
   x_error = gap(steps, sample.raw.value()) * errors.bottom
   noise = r.miss(sample.raw.value(), past, y) * parts_per_step * common.bottom
@@ -162,7 +163,7 @@ spec fn Candidate.errors_after(self, errors: Errors, sample: Fixed, past: State,
 proof fn rest_stays_near(chosen: Candidate) {
   claim chosen.stays_near(History.at_rest(), State {}, Errors {})
 
-  responses.rest_is_safe(chosen.given, chosen.error_limits())
+  responses.rest_is_safe(chosen.given_response, chosen.error_limits())
 }
 
 proof fn errors_expand(
@@ -176,7 +177,7 @@ proof fn errors_expand(
   claim chosen.stays_near(exact_past, past, errors.times(factor))
 
   limits = chosen.error_limits().times(errors.bottom)
-  responses.safety_scales(chosen.given, limits, errors.tops, factor)
+  responses.safety_scales(chosen.given_response, limits, errors.tops, factor)
   prove limits.times(factor) == chosen.error_limits().times(errors.bottom * factor)
   (tops, bottom) = (errors.added_to(past), parts_per_step * errors.bottom)
   (x_bits, y_bits) = (chosen.design.samples.fraction_bits, chosen.fraction_bits)
@@ -199,7 +200,7 @@ proof fn errors_follow_the_recurrence(
   y: Int,
   y_error: Int,
 ) {
-  spec r = chosen.given.recurrence
+  spec r = chosen.given_response.recurrence
   spec unit = parts_per_step * errors.bottom
   spec x_bits = chosen.design.samples.fraction_bits
   spec exact_y = chosen.design.formula.output(exact_x, exact_past)
@@ -212,13 +213,13 @@ proof fn errors_follow_the_recurrence(
   require r.miss(x_error, errors.tops, y_error) == -(r.miss(x, past, y) * unit)
 
   claim chosen.stays_near(exact_past.after(exact_x, exact_y), past.after(x, y), next)
-  claim is_near(exact_y.scaled(chosen.fraction_bits), y, chosen.errors.size())
+  claim is_near(exact_y.scaled(chosen.fraction_bits), y, chosen.errors.reach())
 
   limits = chosen.error_limits().times(errors.bottom)
   unfold chosen.stays_near(exact_past, past, errors)
   mul_monotonic(r.miss(x, past, y), chosen.missed.value(), unit)
   mul_monotonic(-chosen.missed.value(), r.miss(x, past, y), unit)
-  responses.past_stays_safe(chosen.given, limits, x_error, errors.tops, y_error)
+  responses.past_stays_safe(chosen.given_response, limits, x_error, errors.tops, y_error)
 
   sum_is_the_formula(
     r,
@@ -246,13 +247,13 @@ proof fn ratio_is_near(x: Fraction, bits: Int, raw: Int, error: Int, bottom: Int
   require is_ratio(x, bits, raw * unit + error, unit),
     errors.low.value() * bottom <= error <= errors.high.value() * bottom
 
-  claim is_near(x.scaled(bits), raw, errors.size())
+  claim is_near(x.scaled(bits), raw, errors.reach())
 
   equal_is_as_near(
     Fraction { top: raw * unit + error, bottom: unit },
     x.scaled(bits),
     raw,
-    errors.size(),
+    errors.reach(),
   )
 }
 
@@ -278,7 +279,7 @@ proof fn output_is_near(
   sample: Fixed,
   y: Int,
 ) {
-  spec r = chosen.given.recurrence
+  spec r = chosen.given_response.recurrence
   spec x = sample.raw.value()
   spec exact_y = chosen.design.formula.output(sample.exact, exact_past)
 
@@ -290,7 +291,7 @@ proof fn output_is_near(
     past.after(x, y),
     chosen.errors_after(errors, sample, past, y),
   )
-  claim is_near(exact_y.scaled(chosen.fraction_bits), y, chosen.errors.size())
+  claim is_near(exact_y.scaled(chosen.fraction_bits), y, chosen.errors.reach())
 
   (steps, a0) = (sample.steps(), r.a0.value())
   common = errors.times(steps.bottom)

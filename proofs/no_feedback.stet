@@ -18,7 +18,7 @@ spec fn Design.rounded_sums(self, bits: Int) -> (Int, Int) {
 
 spec fn Design.needs_all_of(self, range: Span, bits: Int) -> Bool {
   (@has_feedback() or (range.low.value(), range.high.value()) == @rounded_sums(bits))
-    and (not @is_silent() or range.size() == 0)
+    and (not @is_silent() or range.reach() == 0)
 }
 
 spec fn Candidate.has_no_spare_range(self) -> Bool { @design.needs_all_of(@range, @fraction_bits) }
@@ -139,7 +139,7 @@ proof fn ratio_rounds_to(
   }
 }
 
-proof fn steady_range_is_tight(
+proof fn range_has_no_allowance(
   design: Design,
   r: Recurrence,
   samples: Span,
@@ -151,8 +151,8 @@ proof fn steady_range_is_tight(
 
   require stands_for(r, formula, bits - design.samples.fraction_bits),
     is_span_of(samples, design.samples)
-  require r.has_feedback() or r.is_steady(samples, range, design.rounding)
-  require least != 0 or greatest != 0 or range.size() == 0
+  require r.has_feedback() or r.stays_within(samples, range, design.rounding)
+  require least != 0 or greatest != 0 or range.reach() == 0
 
   claim design.needs_all_of(range, bits)
 
@@ -240,7 +240,7 @@ proof fn sums_outgrow_the_word(
   log2: Int,
   word: Int,
 ) {
-  spec r = design.stored.recurrence
+  spec r = design.stored_response.recurrence
   spec bits = design.samples.fraction_bits
   spec finer = design.rounded_sums(bits + word + 1 - log2)
 

@@ -2,7 +2,7 @@
 
 part of recurrence
 
-pub proof fn output_stays_steady(
+pub proof fn output_stays_within(
   recurrence: Recurrence,
   samples: Span,
   outputs: Span,
@@ -11,7 +11,7 @@ pub proof fn output_stays_steady(
   past: State,
   y: Int,
 ) {
-  require recurrence.is_steady(samples, outputs, rounding),
+  require recurrence.stays_within(samples, outputs, rounding),
     samples.holds(x),
     past.is_within(samples, outputs)
   require rounding.leaves(recurrence.miss(x, past, y), recurrence.a0.value())

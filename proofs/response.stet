@@ -1,4 +1,4 @@
-// Why the output never leaves a Response's reach.
+// Why the output never leaves a Response's `output_range`.
 //
 // Multiply the recurrence, as it stood k samples ago, by the response's term k, and add those up
 // for the latest samples. What's still owed by the samples before them is a weighted sum of the
@@ -156,7 +156,7 @@ pub spec fn Response.keeps(self, limits: Limits) -> Bool {
     and @totals.sums().highest(limits, limits.y_most()) <= @scale.value() * limits.y_high
 }
 
-proof fn reach_is_kept(response: Response, limits: Limits, most: Int) {
+proof fn output_range_is_kept(response: Response, limits: Limits, most: Int) {
   spec sums = response.totals.sums()
   spec scale = response.scale.value()
 
