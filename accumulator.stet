@@ -77,5 +77,5 @@ fn term_range(coefficient: Fixed, values: Format, fraction_bits: Exponent) -> Sp
   claim result.high.value() == highest_term(weight(coefficient, values, fraction_bits), values)
 
   added = max(fraction_bits - coefficient.format.fraction_bits - values.fraction_bits, 0)
-  values.span().weighted_by(Span.zero().with_term(coefficient.raw.shl(added)))
+  values.span().times(coefficient.raw.shl(added))
 }

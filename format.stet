@@ -7,7 +7,7 @@ must only panic explicitly
 
 import big { Integer, power }
 import ./exact { Fraction, whole }
-import ./integers { divide_down, divide_up, larger, smaller }
+import ./integers { divide_down, divide_up, larger, signed_bits, smaller }
 import ./number { Exponent, Number, to_exponent }
 import ./rounding as roundings { Rounding }
 import ./span { Span }
@@ -216,10 +216,7 @@ pub fn Format.bits(self) -> Size {
   claim result == 1 or not fits(@min_raw.value(), @max_raw.value(), result - 1)
 
   if not @is_signed() { return max(@max_raw.magnitude.bit_length(), 1) }
-
-  // Two's complement reaches one further below 0 than above it.
-  furthest = larger(@min_raw.neg().sub_int(1), @max_raw)
-  1 + furthest.magnitude.bit_length()
+  signed_bits(@min_raw, @max_raw)
 }
 
 // Returns the range of the raw integers, widened to include 0.

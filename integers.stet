@@ -16,6 +16,16 @@ pub fn smaller(a: Integer, b: Integer) -> Integer {
   if a.compare(b) <= 0 { a } else { b }
 }
 
+// Returns the fewest bits that hold a range in two's complement.
+pub fn signed_bits(low: Integer, high: Integer) -> Size {
+  proved require low.value() <= high.value()
+  claim result >= 1 and -power(2, result - 1) <= low.value() and high.value() < power(2, result - 1)
+  claim result == 1 or low.value() < -power(2, result - 2) or high.value() >= power(2, result - 2)
+
+  // Two's complement reaches one further below 0 than above it.
+  1 + larger(low.neg().sub_int(1), high).magnitude.bit_length()
+}
+
 pub fn divide_down(dividend: Integer, divisor: Integer) -> Integer {
   proved require divisor.value() > 0
   claim result.value() * divisor.value()

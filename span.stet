@@ -3,7 +3,7 @@
 must only panic explicitly
 
 import big { Integer, power }
-import ./integers { larger, smaller }
+import ./integers { larger, signed_bits, smaller }
 
 pub type Span { pub readonly low: Integer, pub readonly high: Integer }
   claim @low.value() <= 0 <= @high.value()
@@ -48,7 +48,7 @@ pub fn Span.signed_bits(self) -> Size {
     and -power(2, result - 1) <= @low.value()
     and @high.value() < power(2, result - 1)
 
-  1 + larger(@low.neg().sub_int(1), @high).magnitude.bit_length()
+  signed_bits(@low, @high)
 }
 
 pub fn Span.negated(self) -> Span { Span { low: @high.neg(), high: @low.neg() } }
