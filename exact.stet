@@ -1,6 +1,8 @@
 // The arithmetic of a formula as it's written on paper. Claims use it to say what the exact answer
 // is, and none of it is ever compiled.
 
+part proofs/exact
+
 import big { power }
 
 pub spec data Fraction { top: Int, bottom: Int } where bottom > 0
@@ -83,64 +85,4 @@ pub spec fn Fraction.is_endless(self) -> Bool {
 pub spec fn Fraction.has_floor_log2(self, exponent: Int) -> Bool {
   size = @abs().scaled(-exponent)
   size.bottom <= size.top < 2 * size.bottom
-}
-
-pub proof fn scaled_keeps_order(x: Fraction, y: Fraction, exponent: Int) {
-  claim x.scaled(exponent).is_at_most(y.scaled(exponent)) == x.is_at_most(y)
-}
-
-pub proof fn rounding_keeps_order(x: Fraction, y: Fraction, exponent: Int, a: Int, b: Int) {
-  require x.is_at_most(y), x.scaled(exponent).rounds_to(a), y.scaled(exponent).rounds_to(b)
-  claim a <= b
-
-  scaled_keeps_order(x, y, exponent)
-  low = x.scaled(exponent)
-  high = y.scaled(exponent)
-  mul_monotonic((2 * a - 1) * low.bottom, 2 * low.top, high.bottom)
-}
-
-// Scaling twice is scaling once, whatever the signs of the exponents.
-pub proof fn powers_combine(m: Int, n: Int) {
-  claim power(2, m + n) * power(2, -m) * power(2, -n)
-    == power(2, -m - n) * power(2, m) * power(2, n)
-
-  // In each case, the largest of the three exponents is the sum of the other two.
-  if m >= 0 and n >= 0 {
-    big.exponents_add(2, m, n)
-  } else if m < 0 and n < 0 {
-    big.exponents_add(2, -m, -n)
-  } else if m + n >= 0 {
-    big.exponents_add(2, m + n, -min(m, n))
-  } else {
-    big.exponents_add(2, -m - n, max(m, n))
-  }
-}
-
-pub proof fn scalings_combine(x: Fraction, m: Int, n: Int) {
-  claim x.scaled(m).scaled(n).equals(x.scaled(m + n))
-
-  powers_combine(m, n)
-}
-
-pub proof fn scalings_multiply(x: Fraction, m: Int, y: Fraction, n: Int) {
-  claim x.scaled(m).times(y.scaled(n)).equals(x.times(y).scaled(m + n))
-
-  powers_combine(m, n)
-}
-
-pub proof fn scalings_divide(x: Fraction, m: Int, y: Fraction, n: Int) {
-  require y.top > 0
-  claim y.scaled(n).top > 0 and x.scaled(m).over(y.scaled(n)).equals(x.over(y).scaled(m - n))
-
-  powers_combine(m, -n)
-}
-
-pub proof fn nearest_is_unique(x: Fraction, rounded: Int) {
-  require x.rounds_to(rounded)
-  claim x.nearest() == rounded
-}
-
-pub proof fn equals_is_transitive(x: Fraction, y: Fraction, z: Fraction) {
-  require y.equals(x), y.equals(z)
-  claim x.equals(z)
 }

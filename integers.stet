@@ -1,5 +1,7 @@
 // What `big` lacks.
 
+part proofs/integers
+
 must only panic explicitly
 
 import big { Integer, Nat, power }

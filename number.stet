@@ -168,7 +168,7 @@ internal fn Number.binary_places(self) -> Exponent? {
 
   if @top.is_zero() { return 0 }
   raw = scaled.nearest()
-  proof whole_is_its_nearest(scaled.exact(), raw.value())
+  proof exact.whole_is_its_nearest(scaled.exact(), raw.value())
   spare = integers.trailing_zeros(raw.magnitude)
   proof odd_part_is_left(@exact(), enough, raw.value(), spare)
   to_exponent(enough - spare)

@@ -52,3 +52,11 @@ internal fn Rounding.noise(self, step: Integer) -> Span {
 internal spec fn Rounding.is_covered_by(self, noise: Span, step: Int) -> Bool {
   noise.holds(@offset(step)) and noise.holds(@offset(step) - (step - 1))
 }
+
+internal proof fn rounding_keeps_size(steps: Fraction, rounding: Rounding, least: Int) {
+  spec raw = rounding.applied_to(steps)
+
+  require least * steps.bottom <= steps.abs().top
+
+  claim if steps.top < 0 { raw <= -least } else { raw >= least }
+}

@@ -51,11 +51,6 @@ spec fn is_held_or_zero(values: Format, raw: Int) -> Bool {
   min(values.min_raw.value(), 0) <= raw <= max(values.max_raw.value(), 0)
 }
 
-proof fn term_is_between(weight: Int, values: Format, raw: Int) {
-  require is_held_or_zero(values, raw)
-  claim lowest_term(weight, values) <= weight * raw <= highest_term(weight, values)
-}
-
 proof fn whole_ratio_is_held(accumulator: Accumulator, sum: Fraction, raw: Int) {
   require is_ratio(sum, accumulator.fraction_bits, raw, 1), accumulator.bits >= 1
   require -power(2, accumulator.bits - 1) <= raw < power(2, accumulator.bits - 1)
@@ -83,11 +78,13 @@ proof fn any_sum_is_held(
   }
 
   bits = accumulator.fraction_bits
-  term_is_between(weight(stored.b0, samples, bits), samples, x)
-  term_is_between(weight(stored.b1, samples, bits), samples, past.x1)
-  term_is_between(weight(stored.b2, samples, bits), samples, past.x2)
-  term_is_between(weight(stored.a1, output, bits), output, past.y1)
-  term_is_between(weight(stored.a2, output, bits), output, past.y2)
+  (x_low, x_high) = (min(samples.min_raw.value(), 0), max(samples.max_raw.value(), 0))
+  (y_low, y_high) = (min(output.min_raw.value(), 0), max(output.max_raw.value(), 0))
+  integers.product_is_between(weight(stored.b0, samples, bits), x_low, x, x_high)
+  integers.product_is_between(weight(stored.b1, samples, bits), x_low, past.x1, x_high)
+  integers.product_is_between(weight(stored.b2, samples, bits), x_low, past.x2, x_high)
+  integers.product_is_between(weight(stored.a1, output, bits), y_low, past.y1, y_high)
+  integers.product_is_between(weight(stored.a2, output, bits), y_low, past.y2, y_high)
   sum_is_whole(stored, samples, output, bits, x, past)
   raw = whole_sum(stored, samples, output, bits, x, past)
   whole_ratio_is_held(accumulator, sum, raw)

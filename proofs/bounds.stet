@@ -43,11 +43,6 @@ proof fn bound_counts(format: Format, bits: Int) {
   exact.powers_combine(bits, -format.fraction_bits)
 }
 
-proof fn ceilings_agree(x: Fraction, y: Fraction, count: Int) {
-  require x.equals(y), is_at_most_ceiling(count, y)
-  claim is_at_most_ceiling(count, x)
-}
-
 proof fn bound_is_within(format: Format, carried: Fraction, steps: Fraction, is_rounded: Bool) {
   spec count = format.error_parts.value() - if is_rounded { parts_per_step } else { 0 }
 
@@ -55,7 +50,7 @@ proof fn bound_is_within(format: Format, carried: Fraction, steps: Fraction, is_
 
   claim format.has_bound_within(carried, is_rounded)
 
-  ceilings_agree(carried.scaled(format.fraction_bits), steps, count)
+  formats.ceilings_agree(carried.scaled(format.fraction_bits), steps, count)
 }
 
 // Whether `narrow` has the error of `wide`, and no more besides than the dropped bits can be worth.

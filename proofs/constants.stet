@@ -2,35 +2,17 @@
 
 part of fixed
 
-proof fn scaled_size(x: Fraction, log2: Int, bits: Int) {
-  spec size = x.scaled(bits - log2).abs()
-
-  require x.has_floor_log2(log2)
-
-  claim bits < 0 or power(2, bits) * size.bottom <= size.top
-  claim bits < -1 or size.top < power(2, bits + 1) * size.bottom
-
-  first = x.abs().scaled(-log2)
-  exact.scalings_combine(x.abs(), -log2, bits)
-  prove size == x.abs().scaled(bits - log2)
-  if bits >= 0 {
-    prove first.top * power(2, bits) * size.bottom == size.top * first.bottom
-    scaling_keeps_order(first.top, 2 * first.bottom, power(2, bits) * size.bottom)
-    scaling_keeps_order(power(2, bits + 1) * size.bottom, size.top, first.bottom)
-  }
-}
-
 // A number doesn't fit with its first 1 just past the word, and does with it under the top bit.
 proof fn top_bit_decides(x: Fraction, log2: Int, word: Int) {
   require x.has_floor_log2(log2), word >= 1
   claim not fits_when_rounded(x, word - log2, word)
   claim fits_when_rounded(x, word - 2 - log2, word)
 
-  scaled_size(x, log2, word)
+  exact.scaled_size(x, log2, word)
   past = x.scaled(word - log2)
   scaling_keeps_order(past.nearest().abs(), power(2, word), past.bottom)
 
-  scaled_size(x, log2, word - 2)
+  exact.scaled_size(x, log2, word - 2)
   under = x.scaled(word - 2 - log2)
   scaling_keeps_order(under.nearest().abs(), power(2, word - 1), under.bottom)
   prove under.nearest().abs() <= power(2, word - 1)
@@ -60,11 +42,6 @@ proof fn distance_counts(x: Fraction, u: Fraction, raw: Int, bits: Int) {
   scaling_keeps_order(0, steps.top - raw * steps.bottom, off.bottom)
 }
 
-proof fn equals_keep_order(x: Fraction, s: Int, y: Fraction, t: Int, bottom: Int) {
-  require bottom > 0, x.top * bottom == s * x.bottom, y.top * bottom == t * y.bottom, s <= t
-  claim x.is_at_most(y)
-}
-
 proof fn nearer_in_steps(x: Fraction, u: Fraction, a: Int, v: Fraction, b: Int, bits: Int) {
   spec steps = x.scaled(bits)
 
@@ -75,7 +52,7 @@ proof fn nearer_in_steps(x: Fraction, u: Fraction, a: Int, v: Fraction, b: Int, 
   distance_counts(x, u, a, bits)
   distance_counts(x, v, b, bits)
   (near, far) = (x.minus(u).abs(), x.minus(v).abs())
-  equals_keep_order(
+  exact.order_is_shared(
     near.scaled(bits),
     distance(steps, a),
     far.scaled(bits),

@@ -15,7 +15,7 @@ proof fn quotient_is_in_range(a: Fixed, b: Fixed, format: Format, raw: Int) {
 
   (least, divisor, most) = (b.format.min_raw.value(), b.raw.value(), b.format.max_raw.value())
   (low, past) = (format.min_raw.value(), format.max_raw.value() + 1)
-  product_is_between(least, divisor, most, past)
+  integers.product_is_between(past, least, divisor, most)
   scaling_keeps_order(low, raw + 1, divisor)
 }
 
@@ -59,9 +59,9 @@ proof fn errors_divide(
 
   // b(a + e) - a(b + f) = be - af, and each of those terms has a bound.
   prove off == b * y.bottom * gap(x, a) - a * x.bottom * gap(y, b)
-  sizes_multiply(a, a_format.reach(), x.bottom, x.bottom)
-  sizes_multiply(b * y.bottom, b * y.bottom, gap(x, a), a_error * x.bottom)
-  sizes_multiply(a * x.bottom, a_format.reach() * x.bottom, gap(y, b), b_error * y.bottom)
+  integers.sizes_multiply(a, a_format.reach(), x.bottom, x.bottom)
+  integers.sizes_multiply(b * y.bottom, b * y.bottom, gap(x, a), a_error * x.bottom)
+  integers.sizes_multiply(a * x.bottom, a_format.reach() * x.bottom, gap(y, b), b_error * y.bottom)
 
   needed = a_format.reach() * b_error * parts_per_step
   least_divisor_is_worst(least, b, error * margin - a_error * parts_per_step, needed)
@@ -107,7 +107,7 @@ proof fn quotient_is_near(a: Fixed, b: Fixed, format: Format, raw: Int, is_round
   )
   remainder_adds_error(steps, a.raw.value(), b.raw.value(), raw, error - added, added)
   exact.scalings_divide(a.exact, a.format.fraction_bits, b.exact, b.format.fraction_bits)
-  equal_is_as_near(steps, a.exact.over(b.exact).scaled(format.fraction_bits), raw, error)
+  formats.equal_is_as_near(steps, a.exact.over(b.exact).scaled(format.fraction_bits), raw, error)
 }
 
 proof fn quotient_overfills(a: Format, b: Format, b_bits: Int, word: Int, quotient: Format) {

@@ -249,7 +249,7 @@ proof fn ratio_is_near(x: Fraction, bits: Int, raw: Int, error: Int, bottom: Int
 
   claim is_near(x.scaled(bits), raw, errors.reach())
 
-  equal_is_as_near(
+  formats.equal_is_as_near(
     Fraction { top: raw * unit + error, bottom: unit },
     x.scaled(bits),
     raw,

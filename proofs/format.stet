@@ -1,6 +1,19 @@
-// Facts about shifts and ranges.
+// Facts about errors, shifts and ranges.
 
 part of format
+
+pub proof fn equal_is_as_near(x: Fraction, y: Fraction, raw: Int, error: Int) {
+  require x.equals(y), is_near(x, raw, error)
+  claim is_near(y, raw, error)
+
+  x_gap = (x.top - raw * x.bottom) * parts_per_step
+  mul_monotonic(x_gap, error * x.bottom, y.bottom)
+}
+
+pub proof fn ceilings_agree(x: Fraction, y: Fraction, count: Int) {
+  require x.equals(y), is_at_most_ceiling(count, y)
+  claim is_at_most_ceiling(count, x)
+}
 
 // Each bit that's dropped makes a range one bit narrower.
 proof fn fit_after_shift(

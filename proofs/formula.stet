@@ -70,19 +70,14 @@ proof fn new_recurrence_stands_for(r: Recurrence, formula: Formula) {
   claim formula.is_stable() == r.passes_jury()
 
   one = exact.whole(1)
-  order_is_shared(one, r.a0.value(), formula.a2.abs(), r.a2.value().abs(), r.a0.value())
-  order_is_shared(
+  exact.order_is_shared(one, r.a0.value(), formula.a2.abs(), r.a2.value().abs(), r.a0.value())
+  exact.order_is_shared(
     one.plus(formula.a2),
     r.a0.value() + r.a2.value(),
     formula.a1.abs(),
     r.a1.value().abs(),
     r.a0.value(),
   )
-}
-
-proof fn order_is_shared(x: Fraction, s: Int, y: Fraction, t: Int, bottom: Int) {
-  require bottom > 0, x.top * bottom == s * x.bottom, y.top * bottom == t * y.bottom
-  claim x.is_at_most(y) == (s <= t)
 }
 
 proof fn recurrence_scales(r: Recurrence, scaled: Recurrence, formula: Formula, exponent: Int) {
@@ -206,15 +201,11 @@ proof fn ratio_rounds(
   claim format.stores_by(rounding, full, raw)
 
   match rounding {
-    :down => equal_rounds_alike(Fraction { top, bottom }, full.scaled(format.fraction_bits), raw)
+    :down =>
+      exact.equal_rounds_alike(Fraction { top, bottom }, full.scaled(format.fraction_bits), raw)
     :nearest =>
-      equal_is_as_nearest(Fraction { top, bottom }, full.scaled(format.fraction_bits), raw)
+      exact.equal_is_as_nearest(Fraction { top, bottom }, full.scaled(format.fraction_bits), raw)
   }
-}
-
-proof fn equal_is_as_nearest(x: Fraction, y: Fraction, raw: Int) {
-  require x.equals(y), x.rounds_to(raw)
-  claim y.rounds_to(raw)
 }
 
 // Whether a coefficient, times a value with these fraction bits, has no more than `bits`.

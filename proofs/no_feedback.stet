@@ -134,8 +134,8 @@ proof fn ratio_rounds_to(
   claim rounding.applied_to(x.scaled(bits)) == raw
 
   match rounding {
-    :down => equal_rounds_alike(Fraction { top, bottom }, x.scaled(bits), raw)
-    :nearest => equal_is_as_nearest(Fraction { top, bottom }, x.scaled(bits), raw)
+    :down => exact.equal_rounds_alike(Fraction { top, bottom }, x.scaled(bits), raw)
+    :nearest => exact.equal_is_as_nearest(Fraction { top, bottom }, x.scaled(bits), raw)
   }
 }
 
@@ -206,24 +206,11 @@ proof fn end_outgrows_the_word(
   claim if end.top < 0 { raw <= -power(2, word + 1) } else { raw >= power(2, word + 1) }
 
   (shift, least) = (word + 1 - log2, power(2, word + 1))
-  scaled_size(size, log2, word + 1)
+  exact.scaled_size(size, log2, word + 1)
   exact.scalings_combine(end.abs(), bits, shift)
   prove size.top >= 0
-  equal_is_as_large(size.scaled(shift), end.abs().scaled(bits + shift), least)
-  rounding_keeps_size(steps, rounding, least)
-}
-
-proof fn equal_is_as_large(x: Fraction, y: Fraction, least: Int) {
-  require x.equals(y), least * x.bottom <= x.top
-  claim least * y.bottom <= y.top
-}
-
-proof fn rounding_keeps_size(steps: Fraction, rounding: Rounding, least: Int) {
-  spec raw = rounding.applied_to(steps)
-
-  require least * steps.bottom <= steps.abs().top
-
-  claim if steps.top < 0 { raw <= -least } else { raw >= least }
+  exact.equal_is_as_large(size.scaled(shift), end.abs().scaled(bits + shift), least)
+  roundings.rounding_keeps_size(steps, rounding, least)
 }
 
 proof fn size_counts(end: Fraction, bits: Int, top: Int, bottom: Int, size: Fraction) {

@@ -53,11 +53,6 @@ proof fn bottom_has_enough_bits(x: Fraction, places: Int, length: Int) {
   }
 }
 
-proof fn whole_is_its_nearest(x: Fraction, rounded: Int) {
-  require x.is_whole(), x.rounds_to(rounded)
-  claim x.top == rounded * x.bottom
-}
-
 proof fn odd_part_is_left(x: Fraction, places: Int, raw: Int, spare: Int) {
   require x.scaled(places).equals(whole(raw)), spare >= 0
   require raw.abs() % power(2, spare) == 0, raw.abs() / power(2, spare) % 2 == 1

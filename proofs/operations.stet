@@ -3,14 +3,6 @@
 
 part of fixed
 
-proof fn equal_is_as_near(x: Fraction, y: Fraction, raw: Int, error: Int) {
-  require x.equals(y), is_near(x, raw, error)
-  claim is_near(y, raw, error)
-
-  x_gap = (x.top - raw * x.bottom) * parts_per_step
-  mul_monotonic(x_gap, error * x.bottom, y.bottom)
-}
-
 // Moving the raw integer by up to `loss` adds that to the error.
 proof fn moving_adds_error(x: Fraction, raw: Int, error: Int, moved: Int, loss: Int, total: Int) {
   require is_near(x, raw, error), 0 <= raw - moved <= loss, total >= error + parts_per_step * loss
@@ -41,7 +33,12 @@ proof fn dropping_is_sound(wide: Fixed, format: Format, raw: Int) {
     error * power(2, count),
   )
   exact.scalings_combine(wide.exact, wide.format.fraction_bits, -count)
-  equal_is_as_near(steps.scaled(-count), wide.exact.scaled(format.fraction_bits), raw, error)
+  formats.equal_is_as_near(
+    steps.scaled(-count),
+    wide.exact.scaled(format.fraction_bits),
+    raw,
+    error,
+  )
 }
 
 // The exact answer, counted in steps.
@@ -67,7 +64,7 @@ proof fn widening_is_sound(narrow: Fixed, fraction_bits: Int) {
   mul_monotonic(gap, error * steps.bottom, factor)
   mul_monotonic(-error * steps.bottom, gap, factor)
   exact.scalings_combine(narrow.exact, narrow.format.fraction_bits, added)
-  equal_is_as_near(
+  formats.equal_is_as_near(
     steps.scaled(added),
     narrow.exact.scaled(fraction_bits),
     raw * factor,
@@ -89,12 +86,7 @@ proof fn sum_is_sound(a: Fixed, b: Fixed) {
   claim is_near(steps, raw, a.error() + b.error())
 
   errors_add(a.steps(), a.raw.value(), a.error(), b.steps(), b.raw.value(), b.error())
-  equal_is_as_near(a.steps().plus(b.steps()), steps, raw, a.error() + b.error())
-}
-
-proof fn product_is_between(low: Int, value: Int, high: Int, factor: Int) {
-  require low <= value <= high
-  claim min(low * factor, high * factor) <= value * factor <= max(low * factor, high * factor)
+  formats.equal_is_as_near(a.steps().plus(b.steps()), steps, raw, a.error() + b.error())
 }
 
 proof fn product_is_in_range(a: Fixed, b: Fixed, format: Format) {
@@ -103,18 +95,23 @@ proof fn product_is_in_range(a: Fixed, b: Fixed, format: Format) {
 
   a_low = a.format.min_raw.value()
   a_high = a.format.max_raw.value()
-  product_is_between(a_low, a.raw.value(), a_high, b.raw.value())
+  integers.product_is_between(b.raw.value(), a_low, a.raw.value(), a_high)
 
   // At a's low end, the product is between those with b's ends.
-  product_is_between(b.format.min_raw.value(), b.raw.value(), b.format.max_raw.value(), a_low)
+  integers.product_is_between(
+    a_low,
+    b.format.min_raw.value(),
+    b.raw.value(),
+    b.format.max_raw.value(),
+  )
 
   // And the same at a's other end.
-  product_is_between(b.format.min_raw.value(), b.raw.value(), b.format.max_raw.value(), a_high)
-}
-
-proof fn sizes_multiply(a: Int, a_most: Int, b: Int, b_most: Int) {
-  require -a_most <= a <= a_most, -b_most <= b <= b_most
-  claim -(a_most * b_most) <= a * b <= a_most * b_most
+  integers.product_is_between(
+    a_high,
+    b.format.min_raw.value(),
+    b.raw.value(),
+    b.format.max_raw.value(),
+  )
 }
 
 // How far the exact answer is from the raw integer, in parts of a step, times its bottom.
@@ -144,11 +141,11 @@ proof fn errors_multiply(
   prove product_gap
     == (a * x.bottom * gap(y, b) + b * y.bottom * gap(x, a)) * parts_per_step
       + gap(x, a) * gap(y, b)
-  sizes_multiply(a, a_format.reach(), x.bottom, x.bottom)
-  sizes_multiply(b, b_format.reach(), y.bottom, y.bottom)
-  sizes_multiply(a * x.bottom, a_format.reach() * x.bottom, gap(y, b), b_error * y.bottom)
-  sizes_multiply(b * y.bottom, b_format.reach() * y.bottom, gap(x, a), a_error * x.bottom)
-  sizes_multiply(gap(x, a), a_error * x.bottom, gap(y, b), b_error * y.bottom)
+  integers.sizes_multiply(a, a_format.reach(), x.bottom, x.bottom)
+  integers.sizes_multiply(b, b_format.reach(), y.bottom, y.bottom)
+  integers.sizes_multiply(a * x.bottom, a_format.reach() * x.bottom, gap(y, b), b_error * y.bottom)
+  integers.sizes_multiply(b * y.bottom, b_format.reach() * y.bottom, gap(x, a), a_error * x.bottom)
+  integers.sizes_multiply(gap(x, a), a_error * x.bottom, gap(y, b), b_error * y.bottom)
   worst = formats.product_error(a_format, b_format)
   prove -worst * bottom <= product_gap <= worst * bottom
 }
@@ -165,7 +162,7 @@ proof fn product_is_near(a: Fixed, b: Fixed, format: Format) {
 
   errors_multiply(a.steps(), a.raw.value(), a.format, b.steps(), b.raw.value(), b.format, error)
   exact.scalings_multiply(a.exact, a.format.fraction_bits, b.exact, b.format.fraction_bits)
-  equal_is_as_near(a.steps().times(b.steps()), steps, raw, error)
+  formats.equal_is_as_near(a.steps().times(b.steps()), steps, raw, error)
 }
 
 proof fn moving_the_point_is_sound(value: Fixed, exponent: Int) {
@@ -174,7 +171,7 @@ proof fn moving_the_point_is_sound(value: Fixed, exponent: Int) {
   claim is_near(steps, value.raw.value(), value.error())
 
   exact.scalings_combine(value.exact, exponent, value.format.fraction_bits - exponent)
-  equal_is_as_near(value.steps(), steps, value.raw.value(), value.error())
+  formats.equal_is_as_near(value.steps(), steps, value.raw.value(), value.error())
 }
 
 // The stored values may be in the other order than the exact ones, but only by their errors.

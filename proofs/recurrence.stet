@@ -17,21 +17,13 @@ pub proof fn output_stays_within(
   require rounding.leaves(recurrence.miss(x, past, y), recurrence.a0.value())
   claim outputs.holds(y)
 
-  term_is_in_range(recurrence.b0.value(), samples, x)
-  term_is_in_range(recurrence.b1.value(), samples, past.x1)
-  term_is_in_range(recurrence.b2.value(), samples, past.x2)
-  term_is_in_range(-recurrence.a1.value(), outputs, past.y1)
-  term_is_in_range(-recurrence.a2.value(), outputs, past.y2)
-}
-
-proof fn term_is_in_range(weight: Int, values: Span, value: Int) {
-  require values.holds(value)
-  claim weight * values.worst_for(weight) <= weight * value <= weight * values.best_for(weight)
-}
-
-pub proof fn product_is_bounded(factor: Int, value: Int, most: Int) {
-  require -most <= value <= most
-  claim -(factor.abs() * most) <= factor * value <= factor.abs() * most
+  (x_low, x_high) = (samples.low.value(), samples.high.value())
+  (y_low, y_high) = (outputs.low.value(), outputs.high.value())
+  integers.product_is_between(recurrence.b0.value(), x_low, x, x_high)
+  integers.product_is_between(recurrence.b1.value(), x_low, past.x1, x_high)
+  integers.product_is_between(recurrence.b2.value(), x_low, past.x2, x_high)
+  integers.product_is_between(-recurrence.a1.value(), y_low, past.y1, y_high)
+  integers.product_is_between(-recurrence.a2.value(), y_low, past.y2, y_high)
 }
 
 // Values that obey the stored recurrence, but for rounding, nearly obey the given one.
@@ -59,15 +51,10 @@ pub proof fn miss_is_bounded(
   lost = stored.miss(x, past, y)
   prove given.miss(x, past, y) * stored.a0.value()
     == b0 * x + b1 * past.x1 + b2 * past.x2 - a1 * past.y1 - a2 * past.y2 + lost * given.a0.value()
-  product_is_bounded(b0, x, x_most)
-  product_is_bounded(b1, past.x1, x_most)
-  product_is_bounded(b2, past.x2, x_most)
-  product_is_bounded(a1, past.y1, y_most)
-  product_is_bounded(a2, past.y2, y_most)
-  factor_cancels(given.miss(x, past, y), bound, stored.a0.value())
-}
-
-proof fn factor_cancels(value: Int, bound: Int, factor: Int) {
-  require factor > 0, -((bound + 1) * factor) < value * factor < (bound + 1) * factor
-  claim -bound <= value <= bound
+  integers.product_is_bounded(b0, x, x_most)
+  integers.product_is_bounded(b1, past.x1, x_most)
+  integers.product_is_bounded(b2, past.x2, x_most)
+  integers.product_is_bounded(a1, past.y1, y_most)
+  integers.product_is_bounded(a2, past.y2, y_most)
+  integers.factor_cancels(given.miss(x, past, y), bound, stored.a0.value())
 }

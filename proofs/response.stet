@@ -201,8 +201,8 @@ proof fn sums_scale(
     sums_scale(r, scaled, terms, at + 1, up, down)
     prove filter_term(scaled, terms, at) == filter_term(r, terms, at) * up
     prove missed_term(scaled, terms, at) == missed_term(r, terms, at) * down
-    sign_is_kept(filter_term(r, terms, at), up)
-    sign_is_kept(missed_term(r, terms, at), down)
+    integers.sign_is_kept(filter_term(r, terms, at), up)
+    integers.sign_is_kept(missed_term(r, terms, at), down)
   }
 }
 
@@ -270,8 +270,8 @@ proof fn later_sums_are_near(
     size_grows(short, terms, at - 1)
     size_grows(short, terms, at - 2)
     short_terms_are_near(r, short, terms, forward, feedback, at)
-    sign_is_kept(filter_term(short, terms, at), forward)
-    sign_is_kept(missed_term(short, terms, at), feedback)
+    integers.sign_is_kept(filter_term(short, terms, at), forward)
+    integers.sign_is_kept(missed_term(short, terms, at), feedback)
   }
 }
 
@@ -293,19 +293,12 @@ proof fn short_terms_are_near(
   claim (missed_term(r, terms, at) - missed_term(short, terms, at) * feedback).abs()
     <= sizes * (feedback - 1)
 
-  recurrences.product_is_bounded(now, r.b0.value() - short.b0.value() * forward, forward - 1)
-  recurrences.product_is_bounded(last, r.b1.value() - short.b1.value() * forward, forward - 1)
-  recurrences.product_is_bounded(before, r.b2.value() - short.b2.value() * forward, forward - 1)
-  recurrences.product_is_bounded(now, r.a0.value() - short.a0.value() * feedback, feedback - 1)
-  recurrences.product_is_bounded(last, r.a1.value() - short.a1.value() * feedback, feedback - 1)
-  recurrences.product_is_bounded(before, r.a2.value() - short.a2.value() * feedback, feedback - 1)
-}
-
-proof fn sign_is_kept(value: Int, factor: Int) {
-  require factor > 0
-  claim min(value * factor, 0) == min(value, 0) * factor
-    and max(value * factor, 0) == max(value, 0) * factor
-  claim (value * factor).abs() == value.abs() * factor
+  integers.product_is_bounded(now, r.b0.value() - short.b0.value() * forward, forward - 1)
+  integers.product_is_bounded(last, r.b1.value() - short.b1.value() * forward, forward - 1)
+  integers.product_is_bounded(before, r.b2.value() - short.b2.value() * forward, forward - 1)
+  integers.product_is_bounded(now, r.a0.value() - short.a0.value() * feedback, feedback - 1)
+  integers.product_is_bounded(last, r.a1.value() - short.a1.value() * feedback, feedback - 1)
+  integers.product_is_bounded(before, r.a2.value() - short.a2.value() * feedback, feedback - 1)
 }
 
 pub proof fn rest_is_safe(response: Response, limits: Limits) {
@@ -330,13 +323,6 @@ proof fn wider_sums_allow(wider: Sums, sums: Sums, limits: Limits, total: Int) {
   claim wider.allow(limits, total)
 }
 
-proof fn weighted_value_is_bounded(weight: Int, low: Int, value: Int, high: Int) {
-  require low <= value <= high
-  claim max(weight, 0) * low + min(weight, 0) * high
-    <= weight * value
-    <= max(weight, 0) * high + min(weight, 0) * low
-}
-
 proof fn terms_are_allowed(
   sums: Sums,
   limits: Limits,
@@ -355,9 +341,9 @@ proof fn terms_are_allowed(
   claim sums.with_terms(filter, feedback, missed)
     .allow(limits, total + filter * x + feedback * noise - missed * y)
 
-  weighted_value_is_bounded(filter, limits.x_low, x, limits.x_high)
-  weighted_value_is_bounded(feedback, limits.noise_low, noise, limits.noise_high)
-  recurrences.product_is_bounded(missed, y, limits.y_most())
+  integers.product_is_between(filter, limits.x_low, x, limits.x_high)
+  integers.product_is_between(feedback, limits.noise_low, noise, limits.noise_high)
+  integers.product_is_bounded(missed, y, limits.y_most())
 }
 
 // The noise is whatever has to be added to the right-hand side to make it a0 y.
@@ -510,9 +496,9 @@ proof fn totals_are_the_weights(r: Recurrence, terms: [Integer]) {
   prove filter_term(r, terms, 0) == b0 * first
   prove filter_term(r, terms, 1) == b1 * first
   prove filter_term(r, terms, 2) == b2 * first
-  sign_is_kept(b0, first)
-  sign_is_kept(b1, first)
-  sign_is_kept(b2, first)
+  integers.sign_is_kept(b0, first)
+  integers.sign_is_kept(b1, first)
+  integers.sign_is_kept(b2, first)
   unfold sums_from(r, terms, 0) 3
 }
 

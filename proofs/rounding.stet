@@ -11,11 +11,6 @@ spec fn Fixed.is_exactly(self, x: Fraction) -> Bool {
   is_steps(x, @format.fraction_bits, @raw.value())
 }
 
-proof fn equal_rounds_alike(x: Fraction, y: Fraction, raw: Int) {
-  require x.equals(y), x.rounds_down_to(raw)
-  claim y.rounds_down_to(raw)
-}
-
 // Rounding down and then dropping bits is the same as rounding down once.
 proof fn shift_rounds_down(full: Fraction, wide: Format, raw: Int, narrow: Format, kept: Int) {
   spec count = wide.fraction_bits - narrow.fraction_bits
@@ -27,7 +22,7 @@ proof fn shift_rounds_down(full: Fraction, wide: Format, raw: Int, narrow: Forma
   steps = full.scaled(wide.fraction_bits)
   mul_monotonic(kept * power(2, count), raw, steps.bottom)
   exact.scalings_combine(full, wide.fraction_bits, -count)
-  equal_rounds_alike(steps.scaled(-count), full.scaled(narrow.fraction_bits), kept)
+  exact.equal_rounds_alike(steps.scaled(-count), full.scaled(narrow.fraction_bits), kept)
 }
 
 proof fn shift_rounds_all_down(wide: Format, raw: Int, narrow: Format, kept: Int) {
@@ -98,5 +93,5 @@ proof fn steps_divide(
   y = b.number(b_raw)
   exact.scalings_divide(x, wide_bits, y, b.fraction_bits)
   steps = x.scaled(wide_bits).over(y.scaled(b.fraction_bits))
-  equal_rounds_alike(Fraction { top: wide_raw, bottom: b_raw }, steps, raw)
+  exact.equal_rounds_alike(Fraction { top: wide_raw, bottom: b_raw }, steps, raw)
 }
