@@ -20,6 +20,7 @@ part proofs/no_feedback
 part proofs/operations
 part proofs/ranges
 part proofs/rounding
+part proofs/steps
 
 must only panic explicitly
 

@@ -44,7 +44,7 @@ fn Fixed.wide_sum(self, other: Fixed) -> Fixed {
   (a, b) = @aligned_with(other)
   proof sum_is_sound(a, b)
   format = a.format.sum(b.format)
-  proof steps_add(@stored(), a.raw.value(), other.stored(), b.raw.value(), format)
+  proof sum_is_stored(@stored(), a.raw.value(), other.stored(), b.raw.value(), format)
   proof sum_range_is_tight(@format, other.format, format)
   proof sum_bound_is_tight(@format, other.format, format)
   Fixed { raw: a.raw.add(b.raw), format, exact: proof_only(a.exact.plus(b.exact)) }
@@ -60,7 +60,7 @@ fn Fixed.wide_product(self, other: Fixed) -> Fixed {
   format = @format.product(other.format)
   proof product_is_in_range(self, other, format)
   proof product_is_near(self, other, format)
-  proof steps_multiply(@format, @raw.value(), other.format, other.raw.value(), format)
+  proof product_is_stored(@format, @raw.value(), other.format, other.raw.value(), format)
   proof product_range_is_tight(@format, other.format, format)
   proof product_bound_is_tight(@format, other.format, format)
   Fixed { raw: @raw.mul(other.raw), format, exact: proof_only(@exact.times(other.exact)) }
@@ -78,7 +78,7 @@ fn Fixed.wide_square(self) -> Fixed {
   spec size = @raw.value().abs()
   proof product_grows(least, least, size, size)
   format = @format.square()
-  proof steps_multiply(@format, @raw.value(), @format, @raw.value(), format)
+  proof product_is_stored(@format, @raw.value(), @format, @raw.value(), format)
   proof square_range_is_tight(@format, format)
   proof product_bound_is_tight(@format, @format, format)
   Fixed { ..@wide_product(self), format }
@@ -149,7 +149,7 @@ fn Fixed.raw_quotient(self, divisor: Fixed, fraction_bits: Exponent, is_rounded:
   proof quotient_is_near(dividend, divisor, format, raw.value(), is_rounded)
   proof quotient_range_is_tight(@format, dividend.format, divisor.format, format)
   proof quotient_bound_is_tight(@format, dividend.format, divisor.format, format, is_rounded)
-  proof steps_divide(
+  proof quotient_is_stored(
     divisor.format,
     divisor.raw.value(),
     @stored(),
@@ -188,7 +188,7 @@ fn Fixed.wide_maximum(self, other: Fixed) -> Fixed {
   (a, b) = @aligned_with(other)
   proof maximum_is_near(a, b)
   format = a.format.maximum(b.format)
-  proof steps_keep_order(@stored(), a.raw.value(), other.stored(), b.raw.value(), format)
+  proof min_and_max_are_stored(@stored(), a.raw.value(), other.stored(), b.raw.value(), format)
   proof maximum_range_is_tight(@format, other.format, format)
   proof larger_bound_is_tight(@format, other.format, format)
   Fixed { raw: larger(a.raw, b.raw), format, exact: proof_only(a.exact.max(b.exact)) }
@@ -207,6 +207,12 @@ fn Fixed.wide_minimum(self, other: Fixed) -> Fixed {
   prove low_end(other.format, bits) == -high_end(other.format.negation(), bits)
   prove high_end(@format, bits) == -low_end(@format.negation(), bits)
   prove high_end(other.format, bits) == -low_end(other.format.negation(), bits)
+  proof steps_negate(
+    @stored().negated().max(other.stored().negated()),
+    bits,
+    -minimum.raw.value(),
+    1,
+  )
   proof steps_are_stored(@stored().min(other.stored()), minimum.format, minimum.raw.value())
   proof minimum_range_is_tight(@format, other.format, minimum.format)
   proof larger_bound_is_tight(@format, other.format, minimum.format)

@@ -51,8 +51,8 @@ spec fn is_held_or_zero(values: Format, raw: Int) -> Bool {
   min(values.min_raw.value(), 0) <= raw <= max(values.max_raw.value(), 0)
 }
 
-proof fn whole_ratio_is_held(accumulator: Accumulator, sum: Fraction, raw: Int) {
-  require is_ratio(sum, accumulator.fraction_bits, raw, 1), accumulator.bits >= 1
+proof fn whole_steps_are_held(accumulator: Accumulator, sum: Fraction, raw: Int) {
+  require is_steps(sum, accumulator.fraction_bits, raw, 1), accumulator.bits >= 1
   require -power(2, accumulator.bits - 1) <= raw < power(2, accumulator.bits - 1)
   claim accumulator.holds(sum)
 }
@@ -87,20 +87,20 @@ proof fn any_sum_is_held(
   integers.product_is_between(weight(stored.a2, output, bits), y_low, past.y2, y_high)
   sum_is_whole(stored, samples, output, bits, x, past)
   raw = whole_sum(stored, samples, output, bits, x, past)
-  whole_ratio_is_held(accumulator, sum, raw)
+  whole_steps_are_held(accumulator, sum, raw)
 
   // The half step is a whole number of the accumulator's steps, so the sum with it is held too.
   if rounding is :nearest and bits > output.fraction_bits {
     half = half_step(bits - output.fraction_bits, rounding)
     half_step_is_whole(output, bits)
-    ratios_add(sum, raw, output.half_step(), half, bits, 1)
-    whole_ratio_is_held(accumulator, sum.plus(output.half_step()), raw + half)
+    steps_add(sum, raw, output.half_step(), half, bits, 1)
+    whole_steps_are_held(accumulator, sum.plus(output.half_step()), raw + half)
   }
 }
 
 proof fn half_step_is_whole(output: Format, bits: Int) {
   require bits > output.fraction_bits
-  claim is_ratio(output.half_step(), bits, power(2, bits - output.fraction_bits - 1), 1)
+  claim is_steps(output.half_step(), bits, power(2, bits - output.fraction_bits - 1), 1)
 
   exact.powers_combine(bits, -output.fraction_bits - 1)
 }

@@ -2,11 +2,6 @@
 
 part of fixed
 
-// Whether a number comes to this many steps of 2^-bits.
-spec fn counts(x: Fraction, bits: Int, steps: Fraction) -> Bool { x.scaled(bits).equals(steps) }
-
-spec fn parts(count: Int) -> Fraction { Fraction { top: count, bottom: parts_per_step } }
-
 // A format's error, counted in parts of a step of 2^-bits.
 spec fn error_at(format: Format, bits: Int) -> Int {
   format.error_parts.value() * power(2, bits - format.fraction_bits)
@@ -16,41 +11,28 @@ spec fn error_can_widen(format: Format, bits: Int) -> Bool {
   bits >= format.fraction_bits or format.error_parts.value() == 0
 }
 
-proof fn counts_add(x: Fraction, s: Fraction, y: Fraction, t: Fraction, bits: Int) {
-  require counts(x, bits, s), counts(y, bits, t)
-  claim counts(x.plus(y), bits, s.plus(t))
-}
-
-proof fn counts_multiply(x: Fraction, m: Int, s: Fraction, y: Fraction, n: Int, t: Fraction) {
-  require counts(x, m, s), counts(y, n, t)
-  claim counts(x.times(y), m + n, s.times(t))
-
-  exact.scalings_multiply(x, m, y, n)
-  exact.equals_is_transitive(x.times(y).scaled(m + n), x.scaled(m).times(y.scaled(n)), s.times(t))
-}
-
-proof fn counts_divide(x: Fraction, m: Int, s: Fraction, y: Fraction, n: Int, t: Fraction) {
-  require counts(x, m, s), counts(y, n, t), t.top > 0
-  claim y.top > 0 and counts(x.over(y), m - n, s.over(t))
-
-  exact.scalings_divide(x, m, y, n)
-}
-
-proof fn bound_counts(format: Format, bits: Int) {
+proof fn bound_is_steps(format: Format, bits: Int) {
   require error_can_widen(format, bits)
-  claim counts(format.bound(), bits, parts(error_at(format, bits)))
+  claim is_steps(format.bound(), bits, error_at(format, bits), parts_per_step)
 
   exact.powers_combine(bits, -format.fraction_bits)
 }
 
-proof fn bound_is_within(format: Format, carried: Fraction, steps: Fraction, is_rounded: Bool) {
+proof fn bound_is_within(
+  format: Format,
+  carried: Fraction,
+  top: Int,
+  bottom: Int,
+  is_rounded: Bool,
+) {
   spec count = format.error_parts.value() - if is_rounded { parts_per_step } else { 0 }
 
-  require counts(carried, format.fraction_bits, steps), is_at_most_ceiling(count, steps)
+  require is_steps(carried, format.fraction_bits, top, bottom), bottom > 0
+  require is_at_most_ceiling(count, Fraction { top, bottom })
 
   claim format.has_bound_within(carried, is_rounded)
 
-  formats.ceilings_agree(carried.scaled(format.fraction_bits), steps, count)
+  formats.ceilings_agree(carried.scaled(format.fraction_bits), Fraction { top, bottom }, count)
 }
 
 // Whether `narrow` has the error of `wide`, and no more besides than the dropped bits can be worth.
@@ -75,7 +57,8 @@ proof fn one_step_is_enough(wide: Format, narrow: Format, carried: Fraction, is_
   prove is_at_most_ceiling(before, steps)
   mul_monotonic((after - 1) * power(2, count), before - 1, steps.bottom)
   exact.scalings_combine(carried, wide.fraction_bits, -count)
-  bound_is_within(narrow, carried, steps.scaled(-count), is_rounded or count > 0)
+  fewer = steps.scaled(-count)
+  bound_is_within(narrow, carried, fewer.top, fewer.bottom, is_rounded or count > 0)
 }
 
 proof fn dropping_adds_at_most_a_step(wide: Format, narrow: Format) {
@@ -104,17 +87,11 @@ proof fn sum_bound_is_tight(a: Format, b: Format, format: Format) {
 
   claim format.has_bound_within(a.bound().plus(b.bound()), false)
 
-  (s, t) = (parts(error_at(a, bits)), parts(error_at(b, bits)))
-  bound_counts(a, bits)
-  bound_counts(b, bits)
-  bound_is_within(format, a.bound().plus(b.bound()), s.plus(t), false)
-}
-
-proof fn counts_keep_order(x: Fraction, s: Int, y: Fraction, t: Int, bits: Int) {
-  require counts(x, bits, parts(s)), counts(y, bits, parts(t))
-  claim x.is_at_most(y) == (s <= t)
-
-  exact.scaled_keeps_order(x, y, bits)
+  (s, t) = (error_at(a, bits), error_at(b, bits))
+  bound_is_steps(a, bits)
+  bound_is_steps(b, bits)
+  steps_add(a.bound(), s, b.bound(), t, bits, parts_per_step)
+  bound_is_within(format, a.bound().plus(b.bound()), s + t, parts_per_step, false)
 }
 
 proof fn larger_bound_is_tight(a: Format, b: Format, format: Format) {
@@ -126,9 +103,9 @@ proof fn larger_bound_is_tight(a: Format, b: Format, format: Format) {
   claim format.has_bound_within(a.bound().max(b.bound()), false)
 
   // Both bounds are counted in the result's steps, which keeps their order.
-  bound_counts(a, bits)
-  bound_counts(b, bits)
-  counts_keep_order(a.bound(), error_at(a, bits), b.bound(), error_at(b, bits), bits)
+  bound_is_steps(a, bits)
+  bound_is_steps(b, bits)
+  steps_keep_order(a.bound(), error_at(a, bits), b.bound(), error_at(b, bits), bits, parts_per_step)
 }
 
 proof fn product_bound_is_tight(a: Format, b: Format, format: Format) {
@@ -137,22 +114,21 @@ proof fn product_bound_is_tight(a: Format, b: Format, format: Format) {
   claim format.has_bound_within(a.carried_by_product(b), false)
 
   (m, n) = (a.fraction_bits, b.fraction_bits)
-  (x, y) = (exact.whole(a.reach()), exact.whole(b.reach()))
-  (e, f) = (parts(a.error_parts.value()), parts(b.error_parts.value()))
-  counts_multiply(a.largest_size(), m, x, b.bound(), n, f)
-  counts_multiply(b.largest_size(), n, y, a.bound(), m, e)
-  counts_multiply(a.bound(), m, e, b.bound(), n, f)
-
+  (x, y, unit) = (a.reach(), b.reach(), parts_per_step)
+  (e, f) = (a.error_parts.value(), b.error_parts.value())
   (left, right) = (a.largest_size().times(b.bound()), b.largest_size().times(a.bound()))
-  first_order = x.times(f).plus(y.times(e))
-  counts_add(left.plus(right), first_order, a.bound().times(b.bound()), e.times(f), m + n)
-  worst = Fraction { top: formats.product_error(a, b), bottom: parts_per_step * parts_per_step }
-  exact.equals_is_transitive(
-    a.carried_by_product(b).scaled(m + n),
-    first_order.plus(e.times(f)),
-    worst,
-  )
-  bound_is_within(format, a.carried_by_product(b), worst, false)
+  bound_is_steps(a, m)
+  bound_is_steps(b, n)
+  steps_multiply(a.largest_size(), m, x, 1, b.bound(), n, f, unit)
+  steps_multiply(b.largest_size(), n, y, 1, a.bound(), m, e, unit)
+  steps_add(left, x * f, right, y * e, m + n, unit)
+
+  // The product of the two bounds is in parts of a part.
+  (first_order, second_order) = (left.plus(right), a.bound().times(b.bound()))
+  steps_expand(first_order, m + n, x * f + y * e, unit, unit)
+  steps_multiply(a.bound(), m, e, unit, b.bound(), n, f, unit)
+  steps_add(first_order, (x * f + y * e) * unit, second_order, e * f, m + n, unit * unit)
+  bound_is_within(format, a.carried_by_product(b), formats.product_error(a, b), unit * unit, false)
 }
 
 proof fn quotient_bound_is_tight(
@@ -172,28 +148,24 @@ proof fn quotient_bound_is_tight(
 
   claim format.has_bound_within(a.carried_by_quotient(b), is_rounded)
 
-  (x, y) = (exact.whole(widened.reach()), exact.whole(b.min_raw.value()))
-  (e, f) = (parts(widened.error_parts.value()), parts(b.error_parts.value()))
+  (x, y, unit) = (widened.reach(), b.min_raw.value(), parts_per_step)
+  (e, f) = (widened.error_parts.value(), b.error_parts.value())
   least = b.lowest()
-  bound_counts(a, m)
+  bound_is_steps(a, m)
+  bound_is_steps(b, n)
   scaling_keeps_order(-a.min_raw.value(), a.max_raw.value(), power(2, m - a.fraction_bits))
   widening_keeps_number(a, a.reach(), m)
-  counts_multiply(least, n, y, a.bound(), m, e)
-  counts_multiply(a.largest_size(), m, x, b.bound(), n, f)
-  counts_add(
-    least.times(a.bound()),
-    y.times(e),
-    a.largest_size().times(b.bound()),
-    x.times(f),
-    m + n,
-  )
-  counts_multiply(least, n, y, least.minus(b.bound()), n, y.minus(f))
 
-  spread = least.times(a.bound()).plus(a.largest_size().times(b.bound()))
-  below = least.times(least.minus(b.bound()))
-  (s, t) = (y.times(e).plus(x.times(f)), y.times(y.minus(f)))
-  counts_divide(spread, m + n, s, below, 2 * n, t)
-  worst = Fraction { top: y.top * e.top + x.top * f.top, bottom: b.min_raw.value() * b.margin() }
-  exact.equals_is_transitive(spread.over(below).scaled(m - n), s.over(t), worst)
-  bound_is_within(format, spread.over(below), worst, is_rounded)
+  (left, right) = (least.times(a.bound()), a.largest_size().times(b.bound()))
+  steps_multiply(least, n, y, 1, a.bound(), m, e, unit)
+  steps_multiply(a.largest_size(), m, x, 1, b.bound(), n, f, unit)
+  steps_add(left, y * e, right, x * f, m + n, unit)
+
+  steps_expand(least, n, y, 1, unit)
+  steps_add(least, y * unit, b.bound(), f, n, unit)
+  steps_multiply(least, n, y, 1, least.minus(b.bound()), n, b.margin(), unit)
+
+  (spread, below) = (left.plus(right), least.times(least.minus(b.bound())))
+  steps_divide(spread, m + n, y * e + x * f, below, 2 * n, y * b.margin(), unit)
+  bound_is_within(format, spread.over(below), y * e + x * f, y * b.margin(), is_rounded)
 }

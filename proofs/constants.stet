@@ -30,36 +30,29 @@ proof fn equal_is_as_far(x: Fraction, y: Fraction, a: Int, b: Int) {
 }
 
 // The distance between two numbers, counted in steps, when one is a whole number of them.
-proof fn distance_counts(x: Fraction, u: Fraction, raw: Int, bits: Int) {
+proof fn distance_is_steps(x: Fraction, u: Fraction, raw: Int, bits: Int) {
   spec steps = x.scaled(bits)
 
-  require is_steps(u, bits, raw)
+  require is_steps(u, bits, raw, 1)
 
-  claim counts(x.minus(u).abs(), bits, Fraction { top: distance(steps, raw), bottom: steps.bottom })
+  claim is_steps(x.minus(u).abs(), bits, distance(steps, raw), steps.bottom)
 
-  counts_add(x, steps, u.negated(), exact.whole(-raw), bits)
-  off = x.minus(u).scaled(bits)
-  scaling_keeps_order(0, steps.top - raw * steps.bottom, off.bottom)
+  steps_expand(u, bits, raw, 1, steps.bottom)
+  steps_add(x, steps.top, u, raw * steps.bottom, bits, steps.bottom)
+  steps_keep_sign(x.minus(u), bits, steps.top - raw * steps.bottom, steps.bottom)
 }
 
 proof fn nearer_in_steps(x: Fraction, u: Fraction, a: Int, v: Fraction, b: Int, bits: Int) {
   spec steps = x.scaled(bits)
 
-  require is_steps(u, bits, a), is_steps(v, bits, b), distance(steps, a) <= distance(steps, b)
+  require is_steps(u, bits, a, 1), is_steps(v, bits, b, 1), distance(steps, a) <= distance(steps, b)
 
   claim x.minus(u).abs().is_at_most(x.minus(v).abs())
 
-  distance_counts(x, u, a, bits)
-  distance_counts(x, v, b, bits)
+  distance_is_steps(x, u, a, bits)
+  distance_is_steps(x, v, b, bits)
   (near, far) = (x.minus(u).abs(), x.minus(v).abs())
-  exact.order_is_shared(
-    near.scaled(bits),
-    distance(steps, a),
-    far.scaled(bits),
-    distance(steps, b),
-    steps.bottom,
-  )
-  exact.scaled_keeps_order(near, far, bits)
+  steps_keep_order(near, distance(steps, a), far, distance(steps, b), bits, steps.bottom)
 }
 
 proof fn nearest_is_nearer(x: Fraction, raw: Int, other: Int) {

@@ -70,7 +70,7 @@ proof fn output_is_rounded(chosen: Candidate, format: Format, x: Int, past: Stat
 
   bits = format.fraction_bits
   stored_sum_is_the_formula(r, Formula.stored(stored), samples, format, x, past)
-  ratio_rounds(full, format, rounding, r.right_side(x, past), r.a0.value(), y)
+  steps_round(full, bits, rounding, r.right_side(x, past), r.a0.value(), y)
   if has_no_finer_term(stored, samples.fraction_bits, bits, bits) {
     sum_is_whole(stored, samples, format, bits, x, past)
     whole_leaves_no_remainder(
@@ -138,7 +138,7 @@ spec fn Candidate.stays_near(self, exact_past: History, past: State, errors: Err
   errors.bottom > 0
     and @given_response.keeps(limits)
     and @given_response.is_safe(errors.tops, limits)
-    and exact_past.is_ratio(
+    and exact_past.is_steps(
       @design.samples.fraction_bits,
       @fraction_bits,
       errors.added_to(past),
@@ -182,10 +182,10 @@ proof fn errors_expand(
   (tops, bottom) = (errors.added_to(past), parts_per_step * errors.bottom)
   (x_bits, y_bits) = (chosen.design.samples.fraction_bits, chosen.fraction_bits)
   prove errors.times(factor).added_to(past) == tops.times(factor)
-  ratio_expands(exact_past.x1, x_bits, tops.x1, bottom, factor)
-  ratio_expands(exact_past.x2, x_bits, tops.x2, bottom, factor)
-  ratio_expands(exact_past.y1, y_bits, tops.y1, bottom, factor)
-  ratio_expands(exact_past.y2, y_bits, tops.y2, bottom, factor)
+  steps_expand(exact_past.x1, x_bits, tops.x1, bottom, factor)
+  steps_expand(exact_past.x2, x_bits, tops.x2, bottom, factor)
+  steps_expand(exact_past.y1, y_bits, tops.y1, bottom, factor)
+  steps_expand(exact_past.y2, y_bits, tops.y2, bottom, factor)
 }
 
 // The step itself, once the sample's error and the output's are whole numbers.
@@ -208,7 +208,7 @@ proof fn errors_follow_the_recurrence(
 
   require chosen.stays_near(exact_past, past, errors),
     r.miss(x, past, y).abs() <= chosen.missed.value()
-  require is_ratio(exact_x, x_bits, x * unit + x_error, unit)
+  require is_steps(exact_x, x_bits, x * unit + x_error, unit)
   require x_error.abs() <= chosen.design.samples.error_parts.value() * errors.bottom
   require r.miss(x_error, errors.tops, y_error) == -(r.miss(x, past, y) * unit)
 
@@ -234,17 +234,19 @@ proof fn errors_follow_the_recurrence(
   )
   prove r.right_side(x * unit + x_error, errors.added_to(past))
     == (y * unit + y_error) * r.a0.value()
-  ratio_reduces(exact_y, chosen.fraction_bits, y * unit + y_error, unit, r.a0.value())
-  ratio_is_near(exact_y, chosen.fraction_bits, y, y_error, errors.bottom, chosen.errors)
+  steps_reduce(exact_y, chosen.fraction_bits, y * unit + y_error, unit, r.a0.value())
+  steps_are_near(exact_y, chosen.fraction_bits, y, y_error, errors.bottom, chosen.errors)
   prove next.added_to(past.after(x, y))
     == errors.added_to(past).after(x * unit + x_error, y * unit + y_error)
+  prove exact_past.after(exact_x, exact_y)
+    .is_steps(x_bits, chosen.fraction_bits, next.added_to(past.after(x, y)), unit)
   unfold chosen.stays_near(exact_past.after(exact_x, exact_y), past.after(x, y), next)
 }
 
-proof fn ratio_is_near(x: Fraction, bits: Int, raw: Int, error: Int, bottom: Int, errors: Span) {
+proof fn steps_are_near(x: Fraction, bits: Int, raw: Int, error: Int, bottom: Int, errors: Span) {
   spec unit = parts_per_step * bottom
 
-  require is_ratio(x, bits, raw * unit + error, unit),
+  require is_steps(x, bits, raw * unit + error, unit),
     errors.low.value() * bottom <= error <= errors.high.value() * bottom
 
   claim is_near(x.scaled(bits), raw, errors.reach())
@@ -257,14 +259,14 @@ proof fn ratio_is_near(x: Fraction, bits: Int, raw: Int, error: Int, bottom: Int
   )
 }
 
-proof fn sample_is_ratio(sample: Fixed, factor: Int) {
+proof fn sample_is_steps(sample: Fixed, factor: Int) {
   spec bottom = sample.steps().bottom * factor
   spec error = gap(sample.steps(), sample.raw.value()) * factor
   spec unit = parts_per_step * bottom
 
   require factor > 0
 
-  claim is_ratio(sample.exact, sample.format.fraction_bits, sample.raw.value() * unit + error, unit)
+  claim is_steps(sample.exact, sample.format.fraction_bits, sample.raw.value() * unit + error, unit)
   claim error.abs() <= sample.error() * bottom
 
   most = sample.error() * sample.steps().bottom
@@ -301,7 +303,7 @@ proof fn output_is_near(
 
   // The coefficients' denominator goes in too, so that dividing by it leaves no remainder.
   errors_expand(chosen, exact_past, past, common, a0)
-  sample_is_ratio(sample, errors.bottom * a0)
+  sample_is_steps(sample, errors.bottom * a0)
   errors_follow_the_recurrence(
     chosen,
     exact_past,

@@ -2,27 +2,21 @@
 
 part of fixed
 
-// Whether a number comes to top / bottom steps of 2^-bits.
-spec fn is_ratio(x: Fraction, bits: Int, top: Int, bottom: Int) -> Bool {
-  opaque
-  bottom > 0 and counts(x, bits, Fraction { top, bottom })
-}
-
 // Whether a recurrence has a formula's coefficients, with each b multiplied by 2^exponent.
 spec fn stands_for(r: Recurrence, formula: Formula, exponent: Int) -> Bool {
   a0 = r.a0.value()
-  is_ratio(formula.b0, exponent, r.b0.value(), a0)
-    and is_ratio(formula.b1, exponent, r.b1.value(), a0)
-    and is_ratio(formula.b2, exponent, r.b2.value(), a0)
-    and is_ratio(formula.a1, 0, r.a1.value(), a0)
-    and is_ratio(formula.a2, 0, r.a2.value(), a0)
+  is_steps(formula.b0, exponent, r.b0.value(), a0)
+    and is_steps(formula.b1, exponent, r.b1.value(), a0)
+    and is_steps(formula.b2, exponent, r.b2.value(), a0)
+    and is_steps(formula.a1, 0, r.a1.value(), a0)
+    and is_steps(formula.a2, 0, r.a2.value(), a0)
 }
 
-spec fn History.is_ratio(self, x_bits: Int, y_bits: Int, tops: State, bottom: Int) -> Bool {
-  is_ratio(@x1, x_bits, tops.x1, bottom)
-    and is_ratio(@x2, x_bits, tops.x2, bottom)
-    and is_ratio(@y1, y_bits, tops.y1, bottom)
-    and is_ratio(@y2, y_bits, tops.y2, bottom)
+spec fn History.is_steps(self, x_bits: Int, y_bits: Int, tops: State, bottom: Int) -> Bool {
+  is_steps(@x1, x_bits, tops.x1, bottom)
+    and is_steps(@x2, x_bits, tops.x2, bottom)
+    and is_steps(@y1, y_bits, tops.y1, bottom)
+    and is_steps(@y2, y_bits, tops.y2, bottom)
 }
 
 spec fn History.stored(past: State, samples: Format, output: Format) -> History {
@@ -32,33 +26,6 @@ spec fn History.stored(past: State, samples: Format, output: Format) -> History 
     y1: output.number(past.y1),
     y2: output.number(past.y2),
   }
-}
-
-proof fn ratio_scales(x: Fraction, top: Int, bottom: Int, exponent: Int) {
-  require is_ratio(x, 0, top, bottom)
-  claim is_ratio(x, exponent, top * power(2, exponent), bottom * power(2, -exponent))
-}
-
-proof fn ratio_expands(x: Fraction, bits: Int, top: Int, bottom: Int, factor: Int) {
-  require is_ratio(x, bits, top, bottom), factor > 0
-  claim is_ratio(x, bits, top * factor, bottom * factor)
-}
-
-proof fn ratio_reduces(x: Fraction, bits: Int, top: Int, bottom: Int, factor: Int) {
-  require is_ratio(x, bits, top * factor, bottom * factor), factor > 0
-  claim is_ratio(x, bits, top, bottom)
-}
-
-proof fn ratios_multiply(x: Fraction, m: Int, s: Int, p: Int, y: Fraction, n: Int, t: Int, q: Int) {
-  require is_ratio(x, m, s, p), is_ratio(y, n, t, q)
-  claim is_ratio(x.times(y), m + n, s * t, p * q)
-
-  counts_multiply(x, m, Fraction { top: s, bottom: p }, y, n, Fraction { top: t, bottom: q })
-}
-
-proof fn ratios_add(x: Fraction, s: Int, y: Fraction, t: Int, bits: Int, bottom: Int) {
-  require is_ratio(x, bits, s, bottom), is_ratio(y, bits, t, bottom)
-  claim is_ratio(x.plus(y), bits, s + t, bottom) and is_ratio(x.minus(y), bits, s - t, bottom)
 }
 
 proof fn new_recurrence_stands_for(r: Recurrence, formula: Formula) {
@@ -85,11 +52,11 @@ proof fn recurrence_scales(r: Recurrence, scaled: Recurrence, formula: Formula, 
     scaled.is_multiple_of(r, power(2, exponent), power(2, -exponent))
   claim stands_for(scaled, formula, exponent)
 
-  ratio_scales(formula.b0, r.b0.value(), r.a0.value(), exponent)
-  ratio_scales(formula.b1, r.b1.value(), r.a0.value(), exponent)
-  ratio_scales(formula.b2, r.b2.value(), r.a0.value(), exponent)
-  ratio_expands(formula.a1, 0, r.a1.value(), r.a0.value(), power(2, -exponent))
-  ratio_expands(formula.a2, 0, r.a2.value(), r.a0.value(), power(2, -exponent))
+  steps_scale(formula.b0, r.b0.value(), r.a0.value(), exponent)
+  steps_scale(formula.b1, r.b1.value(), r.a0.value(), exponent)
+  steps_scale(formula.b2, r.b2.value(), r.a0.value(), exponent)
+  steps_expand(formula.a1, 0, r.a1.value(), r.a0.value(), power(2, -exponent))
+  steps_expand(formula.a2, 0, r.a2.value(), r.a0.value(), power(2, -exponent))
 }
 
 // The terms, each counted in steps over one denominator.
@@ -110,16 +77,16 @@ proof fn terms_add_up(
   spec t4 = formula.a2.times(past.y2)
   spec forward = terms.b0 + terms.b1 + terms.b2
 
-  require is_ratio(t0, bits, terms.b0, bottom), is_ratio(t1, bits, terms.b1, bottom)
-  require is_ratio(t2, bits, terms.b2, bottom), is_ratio(t3, bits, terms.a1, bottom)
-  require is_ratio(t4, bits, terms.a2, bottom)
+  require is_steps(t0, bits, terms.b0, bottom), is_steps(t1, bits, terms.b1, bottom)
+  require is_steps(t2, bits, terms.b2, bottom), is_steps(t3, bits, terms.a1, bottom)
+  require is_steps(t4, bits, terms.a2, bottom)
 
-  claim is_ratio(formula.output(x, past), bits, forward - terms.a1 - terms.a2, bottom)
+  claim is_steps(formula.output(x, past), bits, forward - terms.a1 - terms.a2, bottom)
 
-  ratios_add(t0, terms.b0, t1, terms.b1, bits, bottom)
-  ratios_add(t0.plus(t1), terms.b0 + terms.b1, t2, terms.b2, bits, bottom)
-  ratios_add(t0.plus(t1).plus(t2), forward, t3, terms.a1, bits, bottom)
-  ratios_add(t0.plus(t1).plus(t2).minus(t3), forward - terms.a1, t4, terms.a2, bits, bottom)
+  steps_add(t0, terms.b0, t1, terms.b1, bits, bottom)
+  steps_add(t0.plus(t1), terms.b0 + terms.b1, t2, terms.b2, bits, bottom)
+  steps_add(t0.plus(t1).plus(t2), forward, t3, terms.a1, bits, bottom)
+  steps_add(t0.plus(t1).plus(t2).minus(t3), forward - terms.a1, t4, terms.a2, bits, bottom)
 }
 
 proof fn sum_is_the_formula(
@@ -135,16 +102,16 @@ proof fn sum_is_the_formula(
 ) {
   spec a0 = r.a0.value()
 
-  require stands_for(r, formula, y_bits - x_bits), is_ratio(x, x_bits, top, bottom)
-  require past.is_ratio(x_bits, y_bits, tops, bottom)
+  require stands_for(r, formula, y_bits - x_bits), is_steps(x, x_bits, top, bottom)
+  require past.is_steps(x_bits, y_bits, tops, bottom)
 
-  claim is_ratio(formula.output(x, past), y_bits, r.right_side(top, tops), a0 * bottom)
+  claim is_steps(formula.output(x, past), y_bits, r.right_side(top, tops), a0 * bottom)
 
-  ratios_multiply(formula.b0, y_bits - x_bits, r.b0.value(), a0, x, x_bits, top, bottom)
-  ratios_multiply(formula.b1, y_bits - x_bits, r.b1.value(), a0, past.x1, x_bits, tops.x1, bottom)
-  ratios_multiply(formula.b2, y_bits - x_bits, r.b2.value(), a0, past.x2, x_bits, tops.x2, bottom)
-  ratios_multiply(formula.a1, 0, r.a1.value(), a0, past.y1, y_bits, tops.y1, bottom)
-  ratios_multiply(formula.a2, 0, r.a2.value(), a0, past.y2, y_bits, tops.y2, bottom)
+  steps_multiply(formula.b0, y_bits - x_bits, r.b0.value(), a0, x, x_bits, top, bottom)
+  steps_multiply(formula.b1, y_bits - x_bits, r.b1.value(), a0, past.x1, x_bits, tops.x1, bottom)
+  steps_multiply(formula.b2, y_bits - x_bits, r.b2.value(), a0, past.x2, x_bits, tops.x2, bottom)
+  steps_multiply(formula.a1, 0, r.a1.value(), a0, past.y1, y_bits, tops.y1, bottom)
+  steps_multiply(formula.a2, 0, r.a2.value(), a0, past.y2, y_bits, tops.y2, bottom)
   terms = Terms {
     b0: r.b0.value() * top,
     b1: r.b1.value() * tops.x1,
@@ -168,7 +135,7 @@ proof fn stored_sum_is_the_formula(
 
   require stands_for(r, formula, output.fraction_bits - samples.fraction_bits)
 
-  claim is_ratio(
+  claim is_steps(
     formula.output(samples.number(x), history),
     output.fraction_bits,
     r.right_side(x, past),
@@ -186,26 +153,6 @@ proof fn stored_sum_is_the_formula(
     past,
     1,
   )
-}
-
-proof fn ratio_rounds(
-  full: Fraction,
-  format: Format,
-  rounding: Rounding,
-  top: Int,
-  bottom: Int,
-  raw: Int,
-) {
-  require is_ratio(full, format.fraction_bits, top, bottom),
-    rounding.leaves(top - raw * bottom, bottom)
-  claim format.stores_by(rounding, full, raw)
-
-  match rounding {
-    :down =>
-      exact.equal_rounds_alike(Fraction { top, bottom }, full.scaled(format.fraction_bits), raw)
-    :nearest =>
-      exact.equal_is_as_nearest(Fraction { top, bottom }, full.scaled(format.fraction_bits), raw)
-  }
 }
 
 // Whether a coefficient, times a value with these fraction bits, has no more than `bits`.
@@ -249,7 +196,7 @@ spec fn whole_sum(
 
 proof fn term_is_whole(coefficient: Fixed, values: Format, raw: Int, bits: Int) {
   require is_no_finer(coefficient, values.fraction_bits, bits)
-  claim is_ratio(
+  claim is_steps(
     coefficient.stored().times(values.number(raw)),
     bits,
     weight(coefficient, values, bits) * raw,
@@ -258,7 +205,7 @@ proof fn term_is_whole(coefficient: Fixed, values: Format, raw: Int, bits: Int) 
 
   (own_bits, shifted) = (bits - values.fraction_bits, weight(coefficient, values, bits))
   widening_keeps_number(coefficient.format, coefficient.raw.value(), own_bits)
-  ratios_multiply(
+  steps_multiply(
     coefficient.stored(),
     own_bits,
     shifted,
@@ -282,7 +229,7 @@ proof fn sum_is_whole(
 
   require has_no_finer_term(stored, samples.fraction_bits, output.fraction_bits, bits)
 
-  claim is_ratio(
+  claim is_steps(
     Formula.stored(stored).output(samples.number(x), history),
     bits,
     whole_sum(stored, samples, output, bits, x, past),
@@ -313,8 +260,8 @@ proof fn whole_leaves_no_remainder(
   bottom: Int,
   raw: Int,
 ) {
-  require is_ratio(full, bits, whole, 1),
-    is_ratio(full, bits, top, bottom),
+  require is_steps(full, bits, whole, 1),
+    is_steps(full, bits, top, bottom),
     (top - raw * bottom).abs() < bottom
   claim top == raw * bottom
 

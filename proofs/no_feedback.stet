@@ -50,11 +50,6 @@ proof fn zero_is_stored(stored: Fixed, number: Number, word: Word) {
   claim if number.exact().top == 0 { stored.stored().top == 0 }
 }
 
-proof fn ratio_has_sign(x: Fraction, bits: Int, top: Int, bottom: Int) {
-  require is_ratio(x, bits, top, bottom)
-  claim (x.top < 0) == (top < 0) and (x.top == 0) == (top == 0)
-}
-
 proof fn signs_are_shared(r: Recurrence, formula: Formula, exponent: Int) {
   require stands_for(r, formula, exponent)
 
@@ -63,14 +58,14 @@ proof fn signs_are_shared(r: Recurrence, formula: Formula, exponent: Int) {
   claim (formula.b1.top < 0) == (r.b1.value() < 0) and (formula.b1.top == 0) == (r.b1.value() == 0)
   claim (formula.b2.top < 0) == (r.b2.value() < 0) and (formula.b2.top == 0) == (r.b2.value() == 0)
 
-  ratio_has_sign(formula.b0, exponent, r.b0.value(), r.a0.value())
-  ratio_has_sign(formula.b1, exponent, r.b1.value(), r.a0.value())
-  ratio_has_sign(formula.b2, exponent, r.b2.value(), r.a0.value())
-  ratio_has_sign(formula.a1, 0, r.a1.value(), r.a0.value())
-  ratio_has_sign(formula.a2, 0, r.a2.value(), r.a0.value())
+  steps_keep_sign(formula.b0, exponent, r.b0.value(), r.a0.value())
+  steps_keep_sign(formula.b1, exponent, r.b1.value(), r.a0.value())
+  steps_keep_sign(formula.b2, exponent, r.b2.value(), r.a0.value())
+  steps_keep_sign(formula.a1, 0, r.a1.value(), r.a0.value())
+  steps_keep_sign(formula.a2, 0, r.a2.value(), r.a0.value())
 }
 
-proof fn sum_at_ends_is_ratio(
+proof fn sum_at_ends_is_steps(
   r: Recurrence,
   formula: Formula,
   samples: Format,
@@ -84,7 +79,7 @@ proof fn sum_at_ends_is_ratio(
 
   require stands_for(r, formula, bits - samples.fraction_bits)
 
-  claim is_ratio(
+  claim is_steps(
     formula.sum_at_ends(samples, along, against),
     bits,
     r.b0.value() * x + r.b1.value() * x1 + r.b2.value() * x2,
@@ -115,28 +110,11 @@ proof fn forward_range_is_the_sums(
 ) {
   require stands_for(r, formula, bits - samples.fraction_bits), is_span_of(span, samples)
 
-  claim is_ratio(formula.least_sum(samples), bits, r.least_forward(span), r.a0.value())
-  claim is_ratio(formula.greatest_sum(samples), bits, r.greatest_forward(span), r.a0.value())
+  claim is_steps(formula.least_sum(samples), bits, r.least_forward(span), r.a0.value())
+  claim is_steps(formula.greatest_sum(samples), bits, r.greatest_forward(span), r.a0.value())
 
-  sum_at_ends_is_ratio(r, formula, samples, bits, span.low.value(), span.high.value())
-  sum_at_ends_is_ratio(r, formula, samples, bits, span.high.value(), span.low.value())
-}
-
-proof fn ratio_rounds_to(
-  x: Fraction,
-  bits: Int,
-  rounding: Rounding,
-  top: Int,
-  bottom: Int,
-  raw: Int,
-) {
-  require is_ratio(x, bits, top, bottom), rounding.leaves(top - raw * bottom, bottom)
-  claim rounding.applied_to(x.scaled(bits)) == raw
-
-  match rounding {
-    :down => exact.equal_rounds_alike(Fraction { top, bottom }, x.scaled(bits), raw)
-    :nearest => exact.equal_is_as_nearest(Fraction { top, bottom }, x.scaled(bits), raw)
-  }
+  sum_at_ends_is_steps(r, formula, samples, bits, span.low.value(), span.high.value())
+  sum_at_ends_is_steps(r, formula, samples, bits, span.high.value(), span.low.value())
 }
 
 proof fn range_has_no_allowance(
@@ -159,7 +137,7 @@ proof fn range_has_no_allowance(
   signs_are_shared(r, formula, bits - design.samples.fraction_bits)
   if not r.has_feedback() {
     forward_range_is_the_sums(r, formula, design.samples, samples, bits)
-    ratio_rounds_to(
+    steps_round(
       formula.least_sum(design.samples),
       bits,
       design.rounding,
@@ -167,7 +145,7 @@ proof fn range_has_no_allowance(
       r.a0.value(),
       range.low.value(),
     )
-    ratio_rounds_to(
+    steps_round(
       formula.greatest_sum(design.samples),
       bits,
       design.rounding,
@@ -201,7 +179,7 @@ proof fn end_outgrows_the_word(
   spec steps = end.scaled(bits + word + 1 - log2)
   spec raw = rounding.applied_to(steps)
 
-  require counts(end.abs(), bits, size), size.has_floor_log2(log2), word >= 1
+  require is_steps(end.abs(), bits, size.top, size.bottom), size.has_floor_log2(log2), word >= 1
 
   claim if end.top < 0 { raw <= -power(2, word + 1) } else { raw >= power(2, word + 1) }
 
@@ -211,13 +189,6 @@ proof fn end_outgrows_the_word(
   prove size.top >= 0
   exact.equal_is_as_large(size.scaled(shift), end.abs().scaled(bits + shift), least)
   roundings.rounding_keeps_size(steps, rounding, least)
-}
-
-proof fn size_counts(end: Fraction, bits: Int, top: Int, bottom: Int, size: Fraction) {
-  require is_ratio(end, bits, top, bottom), size.equals(Fraction { top: top.abs(), bottom })
-  claim counts(end.abs(), bits, size) and (end.top < 0) == (top < 0)
-
-  ratio_has_sign(end, bits, top, bottom)
 }
 
 proof fn sums_outgrow_the_word(
@@ -246,6 +217,7 @@ proof fn sums_outgrow_the_word(
     (formula.greatest_sum(design.samples), greatest)
   }
 
-  size_counts(end, bits, top, r.a0.value(), size)
+  steps_keep_sign(end, bits, top, r.a0.value())
+  exact.equals_is_transitive(end.abs().scaled(bits), r.largest_forward(samples), size)
   end_outgrows_the_word(end, bits, size, log2, design.rounding, word)
 }

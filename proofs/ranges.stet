@@ -17,8 +17,8 @@ spec fn can_widen(format: Format, fraction_bits: Int) -> Bool {
 
 proof fn widening_keeps_ends(format: Format, fraction_bits: Int) {
   require can_widen(format, fraction_bits)
-  claim is_steps(format.lowest(), fraction_bits, low_end(format, fraction_bits))
-  claim is_steps(format.highest(), fraction_bits, high_end(format, fraction_bits))
+  claim is_steps(format.lowest(), fraction_bits, low_end(format, fraction_bits), 1)
+  claim is_steps(format.highest(), fraction_bits, high_end(format, fraction_bits), 1)
 
   widening_keeps_number(format, format.min_raw.value(), fraction_bits)
   widening_keeps_number(format, format.max_raw.value(), fraction_bits)
@@ -37,10 +37,10 @@ proof fn sum_range_is_tight(a: Format, b: Format, format: Format) {
 
   widening_keeps_ends(a, bits)
   widening_keeps_ends(b, bits)
-  steps_add(a.lowest(), low_end(a, bits), b.lowest(), low_end(b, bits), format)
+  sum_is_stored(a.lowest(), low_end(a, bits), b.lowest(), low_end(b, bits), format)
 
   // And the same at the high end.
-  steps_add(a.highest(), high_end(a, bits), b.highest(), high_end(b, bits), format)
+  sum_is_stored(a.highest(), high_end(a, bits), b.highest(), high_end(b, bits), format)
 }
 
 proof fn maximum_range_is_tight(a: Format, b: Format, format: Format) {
@@ -54,10 +54,10 @@ proof fn maximum_range_is_tight(a: Format, b: Format, format: Format) {
 
   widening_keeps_ends(a, bits)
   widening_keeps_ends(b, bits)
-  steps_keep_order(a.lowest(), low_end(a, bits), b.lowest(), low_end(b, bits), format)
+  min_and_max_are_stored(a.lowest(), low_end(a, bits), b.lowest(), low_end(b, bits), format)
 
   // And the same at the high end.
-  steps_keep_order(a.highest(), high_end(a, bits), b.highest(), high_end(b, bits), format)
+  min_and_max_are_stored(a.highest(), high_end(a, bits), b.highest(), high_end(b, bits), format)
 }
 
 proof fn minimum_range_is_tight(a: Format, b: Format, format: Format) {
@@ -71,10 +71,10 @@ proof fn minimum_range_is_tight(a: Format, b: Format, format: Format) {
 
   widening_keeps_ends(a, bits)
   widening_keeps_ends(b, bits)
-  steps_keep_order(b.lowest(), low_end(b, bits), a.lowest(), low_end(a, bits), format)
-  steps_keep_order(b.highest(), high_end(b, bits), a.highest(), high_end(a, bits), format)
-  steps_are_stored(a.lowest().min(b.lowest()), format, format.min_raw.value())
-  steps_are_stored(a.highest().min(b.highest()), format, format.max_raw.value())
+  min_and_max_are_stored(a.lowest(), low_end(a, bits), b.lowest(), low_end(b, bits), format)
+
+  // And the same at the high end.
+  min_and_max_are_stored(a.highest(), high_end(a, bits), b.highest(), high_end(b, bits), format)
 }
 
 proof fn product_range_is_tight(a: Format, b: Format, format: Format) {
@@ -83,10 +83,10 @@ proof fn product_range_is_tight(a: Format, b: Format, format: Format) {
   require formats.is_corner_product(format.max_raw.value(), a, b)
   claim format.is_range_of_product(a, b)
 
-  steps_multiply(a, a.min_raw.value(), b, b.min_raw.value(), format)
-  steps_multiply(a, a.min_raw.value(), b, b.max_raw.value(), format)
-  steps_multiply(a, a.max_raw.value(), b, b.min_raw.value(), format)
-  steps_multiply(a, a.max_raw.value(), b, b.max_raw.value(), format)
+  product_is_stored(a, a.min_raw.value(), b, b.min_raw.value(), format)
+  product_is_stored(a, a.min_raw.value(), b, b.max_raw.value(), format)
+  product_is_stored(a, a.max_raw.value(), b, b.min_raw.value(), format)
+  product_is_stored(a, a.max_raw.value(), b, b.max_raw.value(), format)
 }
 
 proof fn square_range_is_tight(a: Format, format: Format) {
@@ -106,23 +106,23 @@ proof fn square_range_is_tight(a: Format, format: Format) {
   prove low * high <= max(low * low, high * high)
 
   // The low end is the square of the value that's nearest 0.
-  steps_multiply(a, least, a, least, format)
-  steps_multiply(a, low, a, low, format)
-  steps_multiply(a, high, a, high, format)
+  product_is_stored(a, least, a, least, format)
+  product_is_stored(a, low, a, low, format)
+  product_is_stored(a, high, a, high, format)
 }
 
 proof fn corner_divides(x: Fraction, raw: Int, bits: Int, b: Format, b_raw: Int, format: Format) {
   spec low = format.min_raw.value()
   spec high = format.max_raw.value()
 
-  require b_raw > 0, is_steps(x, bits, raw), format.fraction_bits == bits - b.fraction_bits
+  require b_raw > 0, is_steps(x, bits, raw, 1), format.fraction_bits == bits - b.fraction_bits
 
   claim b.number(b_raw).top > 0
   claim if is_floor(raw, b_raw, low) { format.stores(x.over(b.number(b_raw)), low) }
   claim if is_floor(raw, b_raw, high) { format.stores(x.over(b.number(b_raw)), high) }
 
-  if is_floor(raw, b_raw, low) { steps_divide(b, b_raw, x, bits, raw, format, low) }
-  if is_floor(raw, b_raw, high) { steps_divide(b, b_raw, x, bits, raw, format, high) }
+  if is_floor(raw, b_raw, low) { quotient_is_stored(b, b_raw, x, bits, raw, format, low) }
+  if is_floor(raw, b_raw, high) { quotient_is_stored(b, b_raw, x, bits, raw, format, high) }
 }
 
 proof fn quotient_range_is_tight(a: Format, widened: Format, b: Format, format: Format) {

@@ -2,13 +2,8 @@
 
 part of fixed
 
-// Whether a number is exactly `raw` steps of 2^-fraction_bits.
-spec fn is_steps(x: Fraction, fraction_bits: Int, raw: Int) -> Bool {
-  x.top * power(2, fraction_bits) == raw * x.bottom * power(2, -fraction_bits)
-}
-
 spec fn Fixed.is_exactly(self, x: Fraction) -> Bool {
-  is_steps(x, @format.fraction_bits, @raw.value())
+  is_steps(x, @format.fraction_bits, @raw.value(), 1)
 }
 
 // Rounding down and then dropping bits is the same as rounding down once.
@@ -39,45 +34,51 @@ proof fn shift_rounds_all_down(wide: Format, raw: Int, narrow: Format, kept: Int
   claim narrow.stores(wide.number(raw), kept)
 }
 
-proof fn widening_keeps_number(narrow: Format, raw: Int, fraction_bits: Int) {
-  spec added = fraction_bits - narrow.fraction_bits
-
-  require added >= 0 or raw == 0
-
-  claim is_steps(narrow.number(raw), fraction_bits, raw * power(2, added))
-
-  exact.powers_combine(fraction_bits, -narrow.fraction_bits)
-}
-
 proof fn steps_are_stored(x: Fraction, format: Format, raw: Int) {
-  require is_steps(x, format.fraction_bits, raw)
+  require is_steps(x, format.fraction_bits, raw, 1)
   claim format.stores(x, raw)
 }
 
-proof fn steps_add(x: Fraction, a: Int, y: Fraction, b: Int, format: Format) {
-  require is_steps(x, format.fraction_bits, a), is_steps(y, format.fraction_bits, b)
+proof fn sum_is_stored(x: Fraction, a: Int, y: Fraction, b: Int, format: Format) {
+  require is_steps(x, format.fraction_bits, a, 1), is_steps(y, format.fraction_bits, b, 1)
   claim format.stores(x.plus(y), a + b)
+
+  steps_add(x, a, y, b, format.fraction_bits, 1)
+  steps_are_stored(x.plus(y), format, a + b)
 }
 
-proof fn steps_keep_order(x: Fraction, a: Int, y: Fraction, b: Int, format: Format) {
+proof fn min_and_max_are_stored(x: Fraction, a: Int, y: Fraction, b: Int, format: Format) {
   spec bits = format.fraction_bits
 
-  require is_steps(x, bits, a), is_steps(y, bits, b)
+  require is_steps(x, bits, a, 1), is_steps(y, bits, b, 1)
 
-  claim is_steps(x.max(y), bits, max(a, b)) and format.stores(x.max(y), max(a, b))
+  claim format.stores(x.min(y), min(a, b))
+  claim format.stores(x.max(y), max(a, b)) and is_steps(x.max(y), bits, max(a, b), 1)
 
-  prove x.is_at_most(y) == (a <= b)
+  steps_keep_order(x, a, y, b, bits, 1)
+  steps_keep_order(y, b, x, a, bits, 1)
+  steps_are_stored(x, format, a)
+  steps_are_stored(y, format, b)
 }
 
-proof fn steps_multiply(a: Format, a_raw: Int, b: Format, b_raw: Int, format: Format) {
+proof fn product_is_stored(a: Format, a_raw: Int, b: Format, b_raw: Int, format: Format) {
   require format.fraction_bits == a.fraction_bits + b.fraction_bits
   claim format.stores(a.number(a_raw).times(b.number(b_raw)), a_raw * b_raw)
 
-  exact.powers_combine(a.fraction_bits, b.fraction_bits)
+  steps_multiply(
+    a.number(a_raw),
+    a.fraction_bits,
+    a_raw,
+    1,
+    b.number(b_raw),
+    b.fraction_bits,
+    b_raw,
+    1,
+  )
   steps_are_stored(a.number(a_raw).times(b.number(b_raw)), format, a_raw * b_raw)
 }
 
-proof fn steps_divide(
+proof fn quotient_is_stored(
   b: Format,
   b_raw: Int,
   x: Fraction,
@@ -86,12 +87,11 @@ proof fn steps_divide(
   quotient: Format,
   raw: Int,
 ) {
-  require b_raw > 0, is_steps(x, wide_bits, wide_raw), is_floor(wide_raw, b_raw, raw)
+  require b_raw > 0, is_steps(x, wide_bits, wide_raw, 1), is_floor(wide_raw, b_raw, raw)
   require quotient.fraction_bits == wide_bits - b.fraction_bits
   claim b.number(b_raw).top > 0 and quotient.stores(x.over(b.number(b_raw)), raw)
 
   y = b.number(b_raw)
-  exact.scalings_divide(x, wide_bits, y, b.fraction_bits)
-  steps = x.scaled(wide_bits).over(y.scaled(b.fraction_bits))
-  exact.equal_rounds_alike(Fraction { top: wide_raw, bottom: b_raw }, steps, raw)
+  steps_divide(x, wide_bits, wide_raw, y, b.fraction_bits, b_raw, 1)
+  steps_round(x.over(y), quotient.fraction_bits, :down, wide_raw, b_raw, raw)
 }
