@@ -277,9 +277,7 @@ pub fn Fixed.div(self, divisor: Fixed) -> Fixed fails DivisorMayBeZero | NeedsWo
     @wide_quotient(divisor, bits, limit)
   }
 
-  limited = quotient.limited_to(limit)
-  proof quotient_range_stays_tight(@format, divisor.format, quotient.format, limited.format)
-  limited
+  quotient.limited_to(limit)
 }
 
 // Multiplies by 2^exponent. Only the binary point moves, so it costs a device nothing.

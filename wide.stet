@@ -73,9 +73,10 @@ fn Fixed.wide_square(self) -> Fixed {
   claim result.format.has_bound_within(@format.carried_by_product(@format), false)
   claim result.format.fraction_bits == 2 * @format.fraction_bits
 
-  // A square grows with its root's size, so it's no less than that of the least size.
   spec least = @format.least().value()
   spec size = @raw.value().abs()
+
+  // A square grows with its root's size, so it's no less than that of the least size.
   proof product_grows(least, least, size, size)
   format = @format.square()
   proof product_is_stored(@format, @raw.value(), @format, @raw.value(), format)

@@ -88,10 +88,11 @@ proof fn sum_bound_is_tight(a: Format, b: Format, format: Format) {
   claim format.has_bound_within(a.bound().plus(b.bound()), false)
 
   (s, t) = (error_at(a, bits), error_at(b, bits))
+
+  // Both bounds are counted in the result's steps, so their counts add up.
   bound_is_steps(a, bits)
-  bound_is_steps(b, bits)
+  bound_is_steps(b, bits)  // The same for b.
   steps_add(a.bound(), s, b.bound(), t, bits, parts_per_step)
-  bound_is_within(format, a.bound().plus(b.bound()), s + t, parts_per_step, false)
 }
 
 proof fn larger_bound_is_tight(a: Format, b: Format, format: Format) {
@@ -117,14 +118,13 @@ proof fn product_bound_is_tight(a: Format, b: Format, format: Format) {
   (x, y, unit) = (a.reach(), b.reach(), parts_per_step)
   (e, f) = (a.error_parts.value(), b.error_parts.value())
   (left, right) = (a.largest_size().times(b.bound()), b.largest_size().times(a.bound()))
-  bound_is_steps(a, m)
-  bound_is_steps(b, n)
   steps_multiply(a.largest_size(), m, x, 1, b.bound(), n, f, unit)
   steps_multiply(b.largest_size(), n, y, 1, a.bound(), m, e, unit)
   steps_add(left, x * f, right, y * e, m + n, unit)
 
-  // The product of the two bounds is in parts of a part.
   (first_order, second_order) = (left.plus(right), a.bound().times(b.bound()))
+
+  // The product of the two bounds is in parts of a part, so the rest is counted in those too.
   steps_expand(first_order, m + n, x * f + y * e, unit, unit)
   steps_multiply(a.bound(), m, e, unit, b.bound(), n, f, unit)
   steps_add(first_order, (x * f + y * e) * unit, second_order, e * f, m + n, unit * unit)
@@ -152,7 +152,6 @@ proof fn quotient_bound_is_tight(
   (e, f) = (widened.error_parts.value(), b.error_parts.value())
   least = b.lowest()
   bound_is_steps(a, m)
-  bound_is_steps(b, n)
   scaling_keeps_order(-a.min_raw.value(), a.max_raw.value(), power(2, m - a.fraction_bits))
   widening_keeps_number(a, a.reach(), m)
 
@@ -161,7 +160,7 @@ proof fn quotient_bound_is_tight(
   steps_multiply(a.largest_size(), m, x, 1, b.bound(), n, f, unit)
   steps_add(left, y * e, right, x * f, m + n, unit)
 
-  steps_expand(least, n, y, 1, unit)
+  // The least divisor, less its bound, is its margin.
   steps_add(least, y * unit, b.bound(), f, n, unit)
   steps_multiply(least, n, y, 1, least.minus(b.bound()), n, b.margin(), unit)
 

@@ -37,7 +37,10 @@ proof fn distance_is_steps(x: Fraction, u: Fraction, raw: Int, bits: Int) {
 
   claim is_steps(x.minus(u).abs(), bits, distance(steps, raw), steps.bottom)
 
+  // Both are counted over one bottom.
   steps_expand(u, bits, raw, 1, steps.bottom)
+
+  // So their difference is too.
   steps_add(x, steps.top, u, raw * steps.bottom, bits, steps.bottom)
   steps_keep_sign(x.minus(u), bits, steps.top - raw * steps.bottom, steps.bottom)
 }

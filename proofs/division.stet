@@ -16,6 +16,8 @@ proof fn quotient_is_in_range(a: Fixed, b: Fixed, format: Format, raw: Int) {
   (least, divisor, most) = (b.format.min_raw.value(), b.raw.value(), b.format.max_raw.value())
   (low, past) = (format.min_raw.value(), format.max_raw.value() + 1)
   integers.product_is_between(past, least, divisor, most)
+
+  // The low end is below the next raw integer, since it is once both are times the divisor.
   scaling_keeps_order(low, raw + 1, divisor)
 }
 

@@ -264,6 +264,4 @@ proof fn whole_leaves_no_remainder(
     is_steps(full, bits, top, bottom),
     (top - raw * bottom).abs() < bottom
   claim top == raw * bottom
-
-  exact.equals_is_transitive(exact.whole(whole), full.scaled(bits), Fraction { top, bottom })
 }

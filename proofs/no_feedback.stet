@@ -42,7 +42,7 @@ proof fn silence_is_stored(
   // Each b that's given as 0 is stored as 0.
   zero_is_stored(stored.b0, numbers.b0, word)
   zero_is_stored(stored.b1, numbers.b1, word)
-  zero_is_stored(stored.b2, numbers.b2, word)
+  zero_is_stored(stored.b2, numbers.b2, word)  // That makes all three.
 }
 
 proof fn zero_is_stored(stored: Fixed, number: Number, word: Word) {

@@ -95,6 +95,8 @@ proof fn product_is_in_range(a: Fixed, b: Fixed, format: Format) {
 
   a_low = a.format.min_raw.value()
   a_high = a.format.max_raw.value()
+
+  // The product is between those with a's ends.
   integers.product_is_between(b.raw.value(), a_low, a.raw.value(), a_high)
 
   // At a's low end, the product is between those with b's ends.

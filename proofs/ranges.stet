@@ -103,7 +103,6 @@ proof fn square_range_is_tight(a: Format, format: Format) {
   // The product of the two ends is no more than the larger of their squares.
   mul_monotonic(low, high, high.abs())
   mul_monotonic(low, high, low.abs())
-  prove low * high <= max(low * low, high * high)
 
   // The low end is the square of the value that's nearest 0.
   product_is_stored(a, least, a, least, format)
@@ -140,17 +139,4 @@ proof fn quotient_range_is_tight(a: Format, widened: Format, b: Format, format: 
   corner_divides(a.lowest(), widened.min_raw.value(), bits, b, b.max_raw.value(), format)
   corner_divides(a.highest(), widened.max_raw.value(), bits, b, b.min_raw.value(), format)
   corner_divides(a.highest(), widened.max_raw.value(), bits, b, b.max_raw.value(), format)
-}
-
-proof fn quotient_range_stays_tight(a: Format, b: Format, wide: Format, narrow: Format) {
-  require wide.is_range_of_quotient(a, b)
-  require every full: Fraction {
-    if wide.stores(full, wide.min_raw.value()) { narrow.stores(full, narrow.min_raw.value()) }
-  }
-
-  require every full: Fraction {
-    if wide.stores(full, wide.max_raw.value()) { narrow.stores(full, narrow.max_raw.value()) }
-  }
-
-  claim narrow.is_range_of_quotient(a, b)
 }

@@ -43,8 +43,8 @@ proof fn sum_is_stored(x: Fraction, a: Int, y: Fraction, b: Int, format: Format)
   require is_steps(x, format.fraction_bits, a, 1), is_steps(y, format.fraction_bits, b, 1)
   claim format.stores(x.plus(y), a + b)
 
+  // The sum is a whole number of steps too, so nothing is rounded.
   steps_add(x, a, y, b, format.fraction_bits, 1)
-  steps_are_stored(x.plus(y), format, a + b)
 }
 
 proof fn min_and_max_are_stored(x: Fraction, a: Int, y: Fraction, b: Int, format: Format) {
@@ -57,8 +57,6 @@ proof fn min_and_max_are_stored(x: Fraction, a: Int, y: Fraction, b: Int, format
 
   steps_keep_order(x, a, y, b, bits, 1)
   steps_keep_order(y, b, x, a, bits, 1)
-  steps_are_stored(x, format, a)
-  steps_are_stored(y, format, b)
 }
 
 proof fn product_is_stored(a: Format, a_raw: Int, b: Format, b_raw: Int, format: Format) {
@@ -75,7 +73,6 @@ proof fn product_is_stored(a: Format, a_raw: Int, b: Format, b_raw: Int, format:
     b_raw,
     1,
   )
-  steps_are_stored(a.number(a_raw).times(b.number(b_raw)), format, a_raw * b_raw)
 }
 
 proof fn quotient_is_stored(

@@ -49,22 +49,15 @@ proof fn steps_multiply(x: Fraction, m: Int, s: Int, p: Int, y: Fraction, n: Int
   claim is_steps(x.times(y), m + n, s * t, p * q)
 
   exact.scalings_multiply(x, m, y, n)
-  exact.equals_is_transitive(x.times(y).scaled(m + n), x.scaled(m).times(y.scaled(n)), Fraction {
-    top: s * t,
-    bottom: p * q,
-  })
 }
 
 proof fn steps_divide(x: Fraction, m: Int, s: Int, y: Fraction, n: Int, t: Int, bottom: Int) {
   require is_steps(x, m, s, bottom), is_steps(y, n, t, bottom), t > 0
   claim y.top > 0 and is_steps(x.over(y), m - n, s, t)
 
-  steps_keep_sign(y, n, t, bottom)
   exact.scalings_divide(x, m, y, n)
-  exact.equals_is_transitive(x.over(y).scaled(m - n), x.scaled(m).over(y.scaled(n)), Fraction {
-    top: s,
-    bottom: t,
-  })
+  quotient = Fraction { top: s, bottom: t }
+  exact.equals_is_transitive(x.over(y).scaled(m - n), x.scaled(m).over(y.scaled(n)), quotient)
 }
 
 proof fn steps_keep_sign(x: Fraction, bits: Int, top: Int, bottom: Int) {
@@ -77,7 +70,6 @@ proof fn steps_keep_order(x: Fraction, s: Int, y: Fraction, t: Int, bits: Int, b
   require is_steps(x, bits, s, bottom), is_steps(y, bits, t, bottom)
   claim x.is_at_most(y) == (s <= t)
 
-  exact.order_is_shared(x.scaled(bits), s, y.scaled(bits), t, bottom)
   exact.scaled_keeps_order(x, y, bits)
 }
 
