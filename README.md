@@ -37,7 +37,12 @@ A format has `fraction_bits`, `bits()`, `is_signed()`, `min_raw`, `max_raw`, `mi
 
 `word_limit` is optional, and with none, results grow as wide as they need. A result has the larger of its operands' limits, and an operand with none takes the other's. So to use a rounded constant in a formula with no limit, write `Fixed.constant(number("0.1"), 32).limited_to(none)`.
 
-A quotient is sure to come out even if the divisor is a constant power of two, if the dividend is exactly 0, or if both are exact constants whose quotient's bits end, as 9/6's do. A constant here is anything whose range is one value, such as 2 + 2.
+A quotient is sure to come out even in three cases, where a constant is anything whose range is one value, such as 2 + 2:
+- The dividend is exactly 0.
+- The divisor is a constant that's stored as a power of two, or the negative of one.
+- Both are constants, the dividend is exact, and the quotient of their stored values has bits that end, as 9/6 does.
+
+The divisor needn't be exact, since its error just goes into the bound. So 3, over a 2.9 that's stored as 3, is `1 ± 0.0345`, but the other way round needs a word limit.
 
 Each operation takes its operands to be unrelated, so `x.sub(x)` has twice the range of `x`, and `x.square()` is tighter than `x.mul(x)`.
 

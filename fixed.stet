@@ -227,9 +227,10 @@ DivisorMayBeZero is Shown {
 }
 
 // The quotient gets as many fraction bits as the word has room for, so it needs a word limit. But
-// it only gets the bits that it needs if it's sure to come out even: if the divisor is a constant
-// power of two, the dividend is exactly 0, or both are exact constants whose quotient ends. Only
-// the formats decide whether this fails.
+// it only gets the bits that it needs if it's sure to come out even: if the dividend is exactly 0,
+// if the divisor is a constant that's stored as a power of two or its negative, or if the dividend
+// is an exact constant whose bits end once it's divided by a constant's stored value. The divisor
+// needn't be exact. Only the formats decide whether this fails.
 pub fn Fixed.div(self, divisor: Fixed) -> Fixed fails DivisorMayBeZero | NeedsWordLimit {
   spec word_limit = @format.limit_with(divisor.format)
   spec even_bits = @format.bits_to_divide_evenly(divisor.format)

@@ -140,6 +140,11 @@ test "of two constants, only the dividend has to be exact to divide evenly" {
   expect nearly_three.div(three) fails NeedsWordLimit {}
 }
 
+test "a constant that's rounded to a power of two divides evenly" {
+  nearly_four = Fixed.constant(number("-3.9"), 2).limited_to(none)
+  expect "{count(6, 0, 9).div(nearly_four)}" == "-1.5 ± 0.0577 (raw -6, Q3.2)"
+}
+
 test "a divisor that varies needs a word limit, even if none of its values leaves a remainder" {
   expect Fixed.constant(number("6")).div(count(each(1..=3), 1, 3)) fails NeedsWordLimit {}
 }
