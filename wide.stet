@@ -130,6 +130,9 @@ fn Fixed.wide_quotient(self, divisor: Fixed, even_bits: Size?, word_limit: Word?
   fraction_bits = to_exponent(@format.fraction_bits + word + divisor_bits)
   quotient = @raw_quotient(divisor, fraction_bits, is_rounded: true)
   proof quotient_overfills(@format, divisor.format, divisor_bits, word, quotient.format)
+
+  // The prover only finds this by a long search.
+  proof zero_divides_to_zero(@format.widened_to(fraction_bits), divisor.format, quotient.format)
   quotient
 }
 

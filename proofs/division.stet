@@ -130,6 +130,12 @@ proof fn quotient_overfills(a: Format, b: Format, b_bits: Int, word: Int, quotie
   scaling_keeps_order(-power(2, word), low, most)
 }
 
+proof fn zero_divides_to_zero(a: Format, b: Format, quotient: Format) {
+  require b.margin() > 0, formats.is_corner_quotient(quotient.min_raw.value(), a, b)
+  require formats.is_corner_quotient(quotient.max_raw.value(), a, b)
+  claim a.reach() != 0 or quotient.reach() == 0
+}
+
 spec fn is_negation(a: Format, minus_a: Format) -> Bool {
   minus_a.min_raw.value() == -a.max_raw.value()
     and minus_a.max_raw.value() == -a.min_raw.value()
