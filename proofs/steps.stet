@@ -56,8 +56,6 @@ proof fn steps_divide(x: Fraction, m: Int, s: Int, y: Fraction, n: Int, t: Int, 
   claim y.top > 0 and is_steps(x.over(y), m - n, s, t)
 
   exact.scalings_divide(x, m, y, n)
-  quotient = Fraction { top: s, bottom: t }
-  exact.equals_is_transitive(x.over(y).scaled(m - n), x.scaled(m).over(y.scaled(n)), quotient)
 }
 
 proof fn steps_keep_sign(x: Fraction, bits: Int, top: Int, bottom: Int) {
